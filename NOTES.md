@@ -1,0 +1,19 @@
+# Notes
+
+## Open questions about the spec
+- **May a year have no maturity?** The spec says that some principal comes due each year, but also
+  that no split in multiples of $5,000 may be more even, and $0 is such a multiple. We let a year
+  have $0 when that is the most even, and say so under the schedule. It happens when there are very
+  few bonds, or when a long first period's interest is already more than a level payment.
+- **Which twelve months are a year?** We use bond years, which end on each maturity date. A town
+  whose fiscal year separates a maturity from the interest payment before it would get other totals.
+- **May principal be deferred?** We take "each year" to rule that out, so the first maturity has to
+  fall on the first or the second interest date.
+
+## Rules that must always hold
+1. Every maturity is a multiple of $5,000, and none is negative.
+2. The maturities add up to exactly what I borrow.
+3. No other split has a smaller gap between my highest and my lowest year.
+4. I pay interest on each bond, at its own rate, until it matures and never after.
+5. The first period costs what its 30/360 days cost, and the sizing counts that.
+6. The payments that I'm shown add up, to the cent, and are the ones that were leveled.
