@@ -1,0 +1,59 @@
+// What a bond issue costs each year. Money is in cents, principal is counted in $5,000 bonds, and
+// years are numbered from 0. A split is a list of how many bonds mature in each year.
+
+pub const bond_cents = 500_000
+
+// The spec has no limits. These are far beyond any real issue, and keep the arithmetic in 64 bits.
+pub const max_bonds = 20_000_000
+pub const max_years = 100
+pub const max_first_days = 1800
+
+pub type BondCount = Int where 1 <= it <= max_bonds
+pub type Rate = Int where 0 <= it <= 1_000_000  // In millionths a year, so 4% is 40,000.
+pub type Rates = List<Rate> where 1 <= it.size <= max_years
+pub type FirstDays = Int where 0 <= it <= max_first_days
+
+pub data Terms {
+  bonds: BondCount,
+  rates: Rates,                    // The rate of the bonds that mature in each year.
+  first_days: FirstDays,           // The 30/360 days from the issue to the first interest payment.
+  pays_twice_in_first_year: Bool,  // False if the first bonds mature with that payment.
+}
+
+pub fn Terms.years(self) -> Int { @rates.size }
+
+// Returns one interest payment, rounded to the nearest cent, with half a cent rounded up.
+// `coupons` is the sum of the outstanding bonds' rates. For $5,000 bonds and rates in millionths,
+// that is 360 days' interest in half cents.
+pub fn interest(coupons: Int, days: Int) -> Int { (coupons * days + 360).floor_div(720) }
+
+// Returns the total of a year's interest payments.
+pub fn Terms.interest_in(self, year: Int, coupons: Int) -> Int {
+  half_year = interest(coupons, 180)
+  if year > 0 { return 2 * half_year }
+  interest(coupons, @first_days) + if @pays_twice_in_first_year { half_year } else { 0 }
+}
+
+// Returns the sum of the rates of the bonds that are outstanding during a year.
+pub fn Terms.coupons(self, split: [Int], year: Int) -> Int {
+  var total = 0
+  for maturity in year..@years() { total += split[maturity] * @rates[maturity] }
+  total
+}
+
+// Returns a year's principal plus its interest.
+pub fn Terms.payment(self, split: [Int], year: Int) -> Int {
+  split[year] * bond_cents + @interest_in(year, @coupons(split, year))
+}
+
+// Returns the highest year's payment less the lowest year's.
+pub fn Terms.gap(self, split: [Int]) -> Int {
+  var lowest = @payment(split, 0), highest = lowest
+  for year in 1..@years() {
+    payment = @payment(split, year)
+    lowest = min(lowest, payment)
+    highest = max(highest, payment)
+  }
+
+  highest - lowest
+}

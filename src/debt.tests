@@ -1,0 +1,26 @@
+fn three_years(first_days: FirstDays, pays_twice_in_first_year: Bool) -> Terms {
+  Terms { bonds: 6, rates: [30_000, 40_000, 50_000], first_days, pays_twice_in_first_year }
+}
+
+// $5,000 at 3%, $10,000 at 4% and $15,000 at 5% cost $150, $400 and $750 a year.
+test "each bond earns its own rate until it matures" {
+  terms = three_years(180, true)
+  expect terms.payment([1, 2, 3], 0) == 6_300_00
+  expect terms.payment([1, 2, 3], 1) == 11_150_00
+  expect terms.payment([1, 2, 3], 2) == 15_750_00
+  expect terms.gap([1, 2, 3]) == 9_450_00
+}
+
+test "the first period costs what its days cost, and only changes the first year" {
+  expect three_years(270, true).payment([1, 2, 3], 0) == 5_000_00 + 975_00 + 650_00
+  expect three_years(90, true).payment([1, 2, 3], 0) == 5_000_00 + 325_00 + 650_00
+  expect three_years(90, false).payment([1, 2, 3], 0) == 5_000_00 + 325_00
+  expect three_years(90, false).payment([1, 2, 3], 1) == 11_150_00
+}
+
+test "each payment is rounded to the nearest cent, and half a cent goes up" {
+  expect interest(41_250, 180) == 103_13  // $103.125
+  expect interest(40_000, 1) == 56        // $0.5556
+  expect interest(40_000, 2) == 1_11      // $1.1111
+  expect three_years(180, true).interest_in(1, 41_250) == 206_26
+}
