@@ -1,0 +1,77 @@
+// The payment dates, and the 30/360 day count.
+import time { Date }
+import ./debt
+
+pub table Problem       | message: LogLine {
+  interest_before_issue | "--first-interest has to be after --issue-date"
+  first_period_too_long | "--first-interest has to be within five years of --issue-date"
+  principal_off_cycle   | "--first-principal has to be on --first-interest, or six months after it"
+  past_last_year        | "the last maturity would be after the year 9999"
+}
+
+pub data Calendar {
+  issue_date: Date,
+  first_days: debt.FirstDays,
+  years: List<List<Date>>,  // Each year's payment dates. Its bonds mature on the last of them.
+}
+
+pub fn Calendar.new(
+  issue_date: Date,
+  first_interest: Date,
+  first_principal: Date,
+  year_count: Int,
+) -> Calendar {
+  if first_interest <= issue_date { fail Problem.interest_before_issue }
+  first_days = debt.FirstDays.of(days_30_360(issue_date, first_interest))
+    else fail Problem.first_period_too_long
+
+  day = payment_day(first_interest, first_principal)
+  if first_interest.with_day(day) != first_interest { fail Problem.principal_off_cycle }
+  var first_year: List<Date> = [first_interest]
+  if first_principal != first_interest {
+    if months_later(first_interest, 6, day) != first_principal { fail Problem.principal_off_cycle }
+    first_year.push(first_principal)
+  }
+
+  var years: List<List<Date>> = [first_year]
+  for year in 1..year_count {
+    years.push([
+      months_later(first_principal, 12 * year - 6, day),
+      months_later(first_principal, 12 * year, day),
+    ])
+  }
+
+  Calendar { issue_date, first_days, years }
+}
+
+pub fn Calendar.terms(self, bonds: debt.BondCount, rates: debt.Rates) -> debt.Terms {
+  require rates.size == @years.size
+
+  debt.Terms {
+    bonds,
+    rates,
+    first_days: @first_days,
+    pays_twice_in_first_year: @years[0].size == 2,
+  }
+}
+
+// Counts days by the municipal bond rule (MSRB G-33). A 31st at the start counts as the 30th, and
+// so does one at the end if the start is a 30th or a 31st. February's last day counts as it is.
+fn days_30_360(start: Date, end: Date) -> Int {
+  start_day = min(start.day, 30)
+  end_day = if start_day == 30 { min(end.day, 30) } else { end.day }
+  360 * (end.year - start.year) + 30 * (end.month - start.month) + end_day - start_day
+}
+
+// Returns the day of the month on which payments fall, in the months that are long enough.
+fn payment_day(first_interest: Date, first_principal: Date) -> Int {
+  if is_month_end(first_interest) and is_month_end(first_principal) { return 31 }
+  max(first_interest.day, first_principal.day)
+}
+
+fn is_month_end(date: Date) -> Bool { date == date.with_day(31) }
+
+fn months_later(date: Date, months: Int, day: Int) -> Date {
+  later = date.plus_months(months) else fail Problem.past_last_year
+  later.with_day(day)
+}

@@ -1,0 +1,65 @@
+fn date(text: Str) -> Date { Date.read(text) else panic("not a date") }
+
+fn days(start: Str, end: Str) -> Int { days_30_360(date(start), date(end)) }
+
+// Returns two years of payment dates, with a bar between the years.
+fn two_years(issue_date: Str, first_interest: Str, first_principal: Str) -> Text {
+  calendar = Calendar(date(issue_date), date(first_interest), date(first_principal), 2)
+  calendar.years.map(dates => dates.map(each => "{each}").join(" ")).join(" | ")
+}
+
+test "months have thirty days" {
+  expect days("2027-01-15", "2027-07-15") == 180
+  expect days("2027-03-15", "2027-12-01") == 256
+  expect days("2027-11-20", "2028-02-01") == 71
+  expect days("2027-02-28", "2027-03-01") == 3
+}
+
+test "days at the ends of months" {
+  expect days("2027-01-31", "2027-07-31") == 180
+  expect days("2027-01-31", "2027-02-01") == 1
+  expect days("2027-01-30", "2027-01-31") == 0
+  expect days("2027-01-15", "2027-01-31") == 16
+  expect days("2027-08-31", "2028-02-29") == 179
+  expect days("2027-02-28", "2027-08-31") == 183
+}
+
+test "a later date is never fewer days away" (start: Date, end: Date, later: Date) {
+  if start <= end <= later {
+    expect 0 <= days_30_360(start, end) <= days_30_360(start, later)
+  }
+}
+
+test "the first year has one payment or two" {
+  expect two_years("2027-03-15", "2027-12-01", "2028-06-01")
+    == "2027-12-01 2028-06-01 | 2028-12-01 2029-06-01"
+  expect two_years("2027-03-15", "2027-12-01", "2027-12-01") == "2027-12-01 | 2028-06-01 2028-12-01"
+}
+
+test "payments at the end of a month stay there" {
+  expect two_years("2027-01-06", "2027-06-30", "2027-06-30") == "2027-06-30 | 2027-12-31 2028-06-30"
+  expect two_years("2027-01-06", "2027-02-28", "2027-08-31")
+    == "2027-02-28 2027-08-31 | 2028-02-29 2028-08-31"
+}
+
+test "a short February doesn't move the other payments" {
+  expect two_years("2027-01-06", "2027-08-30", "2028-02-29")
+    == "2027-08-30 2028-02-29 | 2028-08-30 2029-02-28"
+  expect two_years("2027-01-06", "2027-02-28", "2027-08-28")
+    == "2027-02-28 2027-08-28 | 2028-02-28 2028-08-28"
+}
+
+test "dates that don't fit together are refused" {
+  expect two_years(
+    "2027-06-01",
+    each("2027-06-01", "2027-05-31"),
+    "2027-12-01",
+  ) fails :interest_before_issue
+  expect two_years("2022-05-30", "2027-06-01", "2027-12-01") fails :first_period_too_long
+  expect two_years("9999-01-01", "9999-06-01", "9999-12-01") fails :past_last_year
+}
+
+test "the first maturity is on the first or the second interest date" {
+  principal = each("2026-12-15", "2027-06-16", "2027-12-14", "2027-12-16", "2028-06-15")
+  expect two_years("2027-01-06", "2027-06-15", principal) fails :principal_off_cycle
+}
