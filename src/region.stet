@@ -1,0 +1,117 @@
+// A region is a set of splits, given by a range for the number of bonds outstanding in each year
+// and a range for the lowest year's payment. Narrowing it cuts away splits whose gap is over a
+// limit, and never one that's within the limit.
+import ./debt { Terms, bond_cents }
+
+// Both ends are included.
+pub data Range { low: Int, high: Int }
+
+pub fn Range.width(self) -> Int { @high - @low }
+
+pub data Region {
+  outstanding: List<Range>,  // At the start of each year, and then after the last one.
+  lowest: Range,
+}
+
+// Returns the region that holds every split.
+pub fn Region.whole(terms: Terms) -> Region {
+  var outstanding = List.filled(terms.years() + 1, Range { low: 0, high: terms.bonds })
+  outstanding[0].low = terms.bonds
+  outstanding[terms.years()].high = 0
+
+  // No rate is over 100%, so the last year can't cost more than twice what's borrowed, plus the
+  // first period's interest if it's the only year.
+  dearest = terms.bonds * bond_cents + terms.interest_in(terms.years() - 1, terms.bonds * 1_000_000)
+  Region { outstanding, lowest: Range { low: 0, high: dearest } }
+}
+
+// This is 0 when only one split is left.
+pub fn Region.width(self) -> Int { @outstanding.sum(range => range.width()) }
+
+// Narrows each year by its neighbors, from the last year to the first and back again. Returns false
+// if that leaves no split.
+pub fn Region.narrow(edit self, terms: Terms, limit: Int) -> Bool {
+  var extras = List.filled(terms.years(), Range { low: 0, high: 0 })
+  for year in reverse 0..terms.years() {
+    if year + 1 < terms.years() {
+      rise = terms.rates[year + 1] - terms.rates[year]
+      extras[year] = extras[year + 1].plus_multiple(rise, @outstanding[year + 1])
+    }
+
+    if not @narrow_start(terms, limit, year, extras[year]) { return false }
+  }
+
+  for year in 0..terms.years() {
+    if not @narrow_end(terms, limit, year, extras[year]) { return false }
+  }
+
+  true
+}
+
+fn Range.plus_multiple(self, factor: Int, other: Range) -> Range {
+  if factor >= 0 {
+    Range { low: @low + factor * other.low, high: @high + factor * other.high }
+  } else {
+    Range { low: @low + factor * other.high, high: @high + factor * other.low }
+  }
+}
+
+// Returns a year's interest, as if all its outstanding bonds had that year's rate, with `extra`
+// coupons for the later bonds' different rates. Rates change little from year to year, so a range
+// for `extra` loses far less than a range for all the coupons would.
+fn interest_on(terms: Terms, year: Int, outstanding: Int, extra: Int) -> Int {
+  terms.interest_in(year, terms.rates[year] * outstanding + extra)
+}
+
+// Narrows the bonds outstanding at the start of a year, given those at its end.
+fn Region.narrow_start(edit self, terms: Terms, limit: Int, year: Int, extra: Range) -> Bool {
+  start = @outstanding[year]
+  end = @outstanding[year + 1]
+  too_much = @lowest.high + limit + 1
+  low = max(end.low, first_to_cost(terms, year, start, end.low, extra.high, @lowest.low))
+  high = first_to_cost(terms, year, start, end.high, extra.low, too_much) - 1
+  @outstanding[year] = Range { low, high }
+  low <= high
+}
+
+// Returns the fewest bonds in `start` that make the year cost at least `amount` when `end` bonds
+// are left after it, or one more than `start.high` if none do.
+fn first_to_cost(terms: Terms, year: Int, start: Range, end: Int, extra: Int, amount: Int) -> Int {
+  var low = start.low, high = start.high + 1
+  while low < high {
+    middle = low + (high - low) / 2
+    if (middle - end) * bond_cents + interest_on(terms, year, middle, extra) >= amount {
+      high = middle
+    } else {
+      low = middle + 1
+    }
+  }
+
+  low
+}
+
+// Narrows the bonds outstanding at the end of a year, given those at its start, and then narrows
+// the lowest payment by what this year can cost.
+fn Region.narrow_end(edit self, terms: Terms, limit: Int, year: Int, extra: Range) -> Bool {
+  start = @outstanding[year]
+  least_interest = interest_on(terms, year, start.low, extra.low)
+  most_interest = interest_on(terms, year, start.high, extra.high)
+  fewest_due = max(0, (@lowest.low - most_interest).ceil_div(bond_cents))
+  most_due = (@lowest.high + limit - least_interest).floor_div(bond_cents)
+  end = Range {
+    low: max(@outstanding[year + 1].low, start.low - most_due),
+    high: min(@outstanding[year + 1].high, start.high - fewest_due),
+  }
+
+  if end.low > end.high { return false }
+  @outstanding[year + 1] = end
+
+  least_payment = max(0, start.low - end.high) * bond_cents + least_interest
+  most_payment = (start.high - end.low) * bond_cents + most_interest
+  @lowest = Range {
+    low: max(@lowest.low, least_payment - limit),
+    high: min(@lowest.high, most_payment),
+  }
+
+  @lowest.low <= @lowest.high
+}
