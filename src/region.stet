@@ -28,6 +28,51 @@ pub fn Region.whole(terms: Terms) -> Region {
 // This is 0 when only one split is left.
 pub fn Region.width(self) -> Int { @outstanding.sum(range => range.width()) }
 
+// Returns the split of a region whose width is 0.
+pub fn Region.only_split(self) -> List<Int> {
+  List.filled_by(@outstanding.size - 1, year => @outstanding[year].low - @outstanding[year + 1].low)
+}
+
+// Divides a region that has more than one split, and returns the likelier half first. Any division
+// would give the right answer, so the weights here were chosen only for speed.
+pub fn Region.halves(self, terms: Terms) -> (Region, Region) {
+  year = @year_to_halve(terms)
+  if @lowest.width() > 3 * @coupon_doubt(terms, year) {
+    (lower, upper) = @lowest.halves()
+    return (Region { ..self, lowest: upper }, Region { ..self, lowest: lower })
+  }
+
+  var first = self, second = self
+  (lower, upper) = @outstanding[year].halves()
+  first.outstanding[year] = lower
+  second.outstanding[year] = upper
+  (first, second)
+}
+
+fn Range.halves(self) -> (Range, Range) {
+  middle = @low + @width() / 2
+  (Range { low: @low, high: middle }, Range { low: middle + 1, high: @high })
+}
+
+// Returns the undecided year that leaves the most doubt about the interest of the years before it.
+fn Region.year_to_halve(self, terms: Terms) -> Int {
+  var chosen = 0, most_doubt = 0
+  for year in reverse 1..terms.years() {
+    doubt = @coupon_doubt(terms, year) * year
+    if @outstanding[year].width() > 0 and (chosen == 0 or doubt > most_doubt) {
+      chosen = year
+      most_doubt = doubt
+    }
+  }
+
+  chosen
+}
+
+// Returns how far the earlier years' coupons can move with the bonds outstanding in this year.
+fn Region.coupon_doubt(self, terms: Terms, year: Int) -> Int {
+  @outstanding[year].width() * (terms.rates[year] - terms.rates[year - 1]).abs()
+}
+
 // Narrows each year by its neighbors, from the last year to the first and back again. Returns false
 // if that leaves no split.
 pub fn Region.narrow(edit self, terms: Terms, limit: Int) -> Bool {
