@@ -1,0 +1,27 @@
+import ./model
+
+type Few = Int where 0 <= it <= 4000
+
+fn date(text: Str) -> Date { Date.read(text) else panic("not a date") }
+
+test "principal is paid on the year's last date, and interest on both" {
+  dates = Calendar(date("2027-03-01"), date("2027-12-01"), date("2028-06-01"), 2)
+  years = lay_out(dates, dates.terms(3, [30_000, 40_000]), [1, 2])
+  expect years.flat_map(year => year.payments) == [
+    Payment { date: date("2027-12-01"), principal: 0, interest: 412_50 },
+    Payment { date: date("2028-06-01"), principal: 5_000_00, interest: 275_00 },
+    Payment { date: date("2028-12-01"), principal: 0, interest: 200_00 },
+    Payment { date: date("2029-06-01"), principal: 10_000_00, interest: 200_00 },
+  ]
+}
+
+test "each year's payments add up to the model's" (maturities: List<(Few, debt.Rate)>) {
+  split: List<Int> = maturities.map(maturity => Int(maturity.0))
+  bonds = debt.BondCount.of(split.sum()) else return
+  rates = debt.Rates.of(maturities.map(maturity => maturity.1)) else return
+  first_principal = date(each("2027-12-01", "2028-06-01"))
+  dates = Calendar(date("2027-03-14"), date("2027-12-01"), first_principal, rates.size)
+  terms = dates.terms(bonds, rates)
+  expect lay_out(dates, terms, split).map(year => year.total())
+    == model.annual_payments(terms, split)
+}
