@@ -1,0 +1,46 @@
+// Amounts and rates as people write them.
+import ./debt
+
+type Dollars = Decimal(2)
+type Percent = Decimal(4)
+
+pub fn dollars(cents: Int) -> Text { Dollars.units(cents).text().with_commas() }
+
+// Shows three decimal places, as bond documents do, or four if the rate needs them.
+pub fn percent(rate: debt.Rate) -> Text { "{Percent.units(rate).text().trim_suffix("0")}%" }
+
+pub data Amount { bonds: debt.BondCount }
+
+Amount is Shown {
+  fn text(self) -> Text { "${dollars(@bonds * debt.bond_cents)}" }
+}
+
+pub Amount is FromText {
+  misfit = "must be a multiple of $5,000, from $5,000 to $100 billion"
+
+  fn read(text: Str) -> Amount? {
+    number = text.trim_prefix("$")
+    plain = number.replace(",", "")
+
+    // A misplaced comma often means a missing digit.
+    if number != plain and number != plain.with_commas() { return none }
+    cents = (try Dollars.read(plain)).units
+    if cents % debt.bond_cents != 0 { return none }
+    Amount { bonds: try debt.BondCount.of(cents / debt.bond_cents) }
+  }
+}
+
+pub data InterestRate { millionths: debt.Rate }
+
+InterestRate is Shown {
+  fn text(self) -> Text { percent(@millionths) }
+}
+
+pub InterestRate is FromText {
+  misfit = "must be a percentage from 0 to 100, with at most four decimal places"
+
+  fn read(text: Str) -> InterestRate? {
+    percentage = try Percent.read(text.trim_suffix("%"))
+    InterestRate { millionths: try debt.Rate.of(percentage.units) }
+  }
+}

@@ -1,0 +1,29 @@
+test "an amount may have a dollar sign, commas and cents" {
+  text = each("1250000", "1,250,000", "$1,250,000", "1,250,000.00")
+  expect Amount.read(text) == Amount { bonds: 250 }
+}
+
+test "an amount that can't be issued, or that looks mistyped, is refused" {
+  text = each("", "0", "-5000", "4999", "5000.01", "1,25,000", "1,250,00", "5m", "100000005000")
+  expect Amount.read(text) is none
+}
+
+test "a rate is a percentage" {
+  expect InterestRate.read(each("4.125", "4.125%", "4.12500"))
+    == InterestRate { millionths: 41_250 }
+  expect InterestRate.read("0") == InterestRate { millionths: 0 }
+}
+
+test "a rate is never rounded or guessed at" {
+  expect InterestRate.read(each("", "%", "-1", "100.0001", "4.12345", "3,5", "four")) is none
+}
+
+test "figures are printed as bond documents print them" {
+  expect dollars(1_234_567_89) == "1,234,567.89" and dollars(5) == "0.05"
+  expect percent(40_000) == "4.000%" and percent(40_625) == "4.0625%"
+}
+
+test "what's printed reads back the same" (amount: Amount, rate: InterestRate) {
+  expect Amount.read("{amount}") == amount
+  expect InterestRate.read("{rate}") == rate
+}
