@@ -1,13 +1,11 @@
 // Finds the split with the smallest gap, by branch and bound. It asks whether any split is within a
 // limit, and moves the limit until the answer is yes for one gap and no for a cent less.
-import ./debt { Terms, bond_cents }
+import ./debt { Terms }
+import ./guess
 import ./region { Region }
 
 pub fn level(terms: Terms) -> List<Int> {
-  var best = List.filled(terms.years(), 0)
-  best[terms.years() - 1] = terms.bonds
-
-  var floor = 0, is_final_check = false
+  var best = guess.split(terms), floor = 0, is_final_check = false
   while floor < terms.gap(best) {
     limit = next_limit(floor, terms.gap(best), is_final_check)
     match find(terms, limit, Region.whole(terms)) {
@@ -22,10 +20,9 @@ pub fn level(terms: Terms) -> List<Int> {
 }
 
 // Every second limit is a cent under the best gap so far, since that gap is often the smallest and
-// then one search settles it. The others bisect, starting from below, where the answer usually is.
+// then one search settles it. The others bisect.
 fn next_limit(low: Int, best_gap: Int, is_final_check: Bool) -> Int {
-  if is_final_check { return best_gap - 1 }
-  min(low + (best_gap - low) / 2, 2 * low + bond_cents)
+  if is_final_check { best_gap - 1 } else { low + (best_gap - low) / 2 }
 }
 
 // Returns a split whose gap is within the limit, or none if the region has no such split.

@@ -1,0 +1,39 @@
+// A quick first split, sized as it would be by hand. It's close to level, but often not the best.
+import ./debt { Terms, bond_cents }
+
+// Finds about the highest payment that every year can be brought up to.
+pub fn split(terms: Terms) -> List<Int> {
+  var best = List.filled(terms.years(), 0)
+  best[0] = terms.bonds
+
+  var low = 0, high = terms.payment(best, 0) * 2
+  while low < high {
+    target = high - (high - low) / 2
+    if fill(terms, target) is some(filled) {
+      best = filled
+      low = target
+    } else {
+      high = target - 1
+    }
+  }
+
+  best
+}
+
+// Brings each year up to `target`, from the last year back, since a year's interest depends on the
+// later maturities. The first year takes what's left over. Returns none if the bonds run out.
+fn fill(terms: Terms, target: Int) -> List<Int>? {
+  var filled = List.filled(terms.years(), 0), left: Int = terms.bonds, coupons = 0
+  for year in reverse 0..terms.years() {
+    rate = terms.rates[year]
+    shortfall = max(0, target - terms.interest_in(year, coupons))
+    due = shortfall.ceil_div(bond_cents + terms.interest_in(year, rate))
+    if due > left { return none }
+    filled[year] = due
+    left -= due
+    coupons += due * rate
+  }
+
+  filled[0] += left
+  filled
+}
