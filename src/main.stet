@@ -12,12 +12,15 @@ import ./search
 // Divides a bond issue into yearly maturities, in $5,000 steps, so that the annual payments are as
 // even as possible.
 data Options {
-  amount: Amount,         // how much to borrow, a multiple of $5,000
-  issue_date: Date,       // when interest starts, as 2027-03-15
-  first_interest: Date,   // the first interest payment; the rest follow every six months
+  amount: Amount,  // how much to borrow, a multiple of $5,000
+  issue_date: Date,  // when interest starts, as 2027-03-15
+  first_interest: Date,  // the first interest payment; the rest follow every six months
   first_principal: Date,  // the first maturity, on that date or six months later; the rest yearly
-  rates: YearlyRates,     // each year's rate in percent, as 3.125, from the first maturity on
+  max_steps: Millions = 300,  // when to stop searching, in millions of steps
+  rates: YearlyRates,  // each year's rate in percent, as 3.125, from the first maturity on
 }
+
+type Millions = Int where 0 <= it <= 1_000_000_000
 
 type YearlyRates = List<InterestRate>
   where 1 <= it.size <= debt.max_years, "needs one rate for each year, for 1 to 100 years"
@@ -27,6 +30,7 @@ Options is cli.Cli {
   issue_date as "--issue-date DATE",
   first_interest as "--first-interest DATE",
   first_principal as "--first-principal DATE",
+  max_steps as "--max-steps MILLIONS",
   rates as "RATE"
 }
 
@@ -39,10 +43,12 @@ fn main() -> u8 {
   }
 
   terms = dates.terms(options.amount.bonds, options.rates.map(rate => rate.millionths))
-  years = schedule.lay_out(dates, terms, search.level(terms))
-  io.write_stdout(report.text(dates, years)) catch e {
+  answer = search.level(terms, options.max_steps * 1_000_000)
+  years = schedule.lay_out(dates, terms, answer.split)
+  io.write_stdout(report.text(dates, years, answer.floor)) catch e {
     return io.report(1, "sizer: the schedule is incomplete: {e}")
   }
 
-  0
+  if answer.is_confirmed(terms) { return 0 }
+  io.report(3, "sizer: a more even split may exist; raise --max-steps to search longer")
 }

@@ -34,6 +34,16 @@ test "a year with no maturity is pointed out" with scenarios {
   })
 }
 
+test "a search that's cut short says so" with scenarios {
+  with_tool(() => {
+    outcome = run_command("--amount 1,000,000 {dates} --max-steps 0 3 3.1 3.25 3.4 3.5")
+    expect outcome.exit_code == 3
+    expect outcome.stdout.contains("NOT CONFIRMED: the smallest may be as low as 0.00\n")
+    expect outcome.stderr
+      == "sizer: a more even split may exist; raise --max-steps to search longer\n"
+  })
+}
+
 test "mistakes are refused with the option's name" with scenarios {
   with_tool(() => {
     expect run_command("{dates} 4") == refusal("--amount is needed")

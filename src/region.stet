@@ -33,11 +33,18 @@ pub fn Region.only_split(self) -> List<Int> {
   List.filled_by(@outstanding.size - 1, year => @outstanding[year].low - @outstanding[year + 1].low)
 }
 
-// Divides a region that has more than one split, and returns the likelier half first. Any division
-// would give the right answer, so the weights here were chosen only for speed.
-pub fn Region.halves(self, terms: Terms) -> (Region, Region) {
+// How much doubt about a year's coupons counts against doubt about the lowest payment, in choosing
+// which range to halve. Any choice gives the right answer, so these were picked only for speed.
+pub table Tactic | year_weight_in_tenths: Int {
+  balanced       | 30
+  payment_first  | 3
+  years_first    | 100_000
+}
+
+// Divides a region that has more than one split, and returns the likelier half first.
+pub fn Region.halves(self, terms: Terms, tactic: Tactic) -> (Region, Region) {
   year = @year_to_halve(terms)
-  if @lowest.width() > 3 * @coupon_doubt(terms, year) {
+  if 10 * @lowest.width() > tactic.year_weight_in_tenths * @coupon_doubt(terms, year) {
     (lower, upper) = @lowest.halves()
     return (Region { ..self, lowest: upper }, Region { ..self, lowest: lower })
   }

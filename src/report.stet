@@ -4,8 +4,9 @@ import ./calendar { Calendar }
 import ./figures { dollars, percent }
 import ./schedule { Year }
 
-pub fn text(calendar: Calendar, years: [Year]) -> Text {
-  [heading(calendar, years), by_year(years), evenness(years), by_date(years)].join("\n")
+// `floor` is the gap that no split can go below.
+pub fn text(calendar: Calendar, years: [Year], floor: Int) -> Text {
+  [heading(calendar, years), by_year(years), evenness(years, floor), by_date(years)].join("\n")
 }
 
 fn heading(calendar: Calendar, years: [Year]) -> Text {
@@ -41,13 +42,20 @@ fn row(take labels: List<Text>, principal: Int, interest: Int) -> List<Text> {
   labels + [dollars(principal), dollars(interest), dollars(principal + interest)]
 }
 
-fn evenness(years: [Year]) -> Text {
+fn evenness(years: [Year], floor: Int) -> Text {
   highest = years.max_by(year => year.total()) else panic("there's at least one year")
   lowest = years.min_by(year => year.total()) else panic("there's at least one year")
+  gap = highest.total() - lowest.total()
+  verdict: Text = if gap <= floor {
+    "no other split has a smaller one"
+  } else {
+    "NOT CONFIRMED: the smallest may be as low as {dollars(floor)}"
+  }
+
   rows: List<List<Text>> = [
     ["Highest year", dollars(highest.total()), "ending {highest.end}"],
     ["Lowest year", dollars(lowest.total()), "ending {lowest.end}"],
-    ["Gap", dollars(highest.total() - lowest.total()), "no other split has a smaller one"],
+    ["Gap", dollars(gap), verdict],
   ]
 
   var summary = unicode.format_table(rows, [:left, :right, :left])

@@ -2,42 +2,75 @@
 // limit, and moves the limit until the answer is yes for one gap and no for a cent less.
 import ./debt { Terms }
 import ./guess
-import ./region { Region }
+import ./region { Region, Tactic }
 
-pub fn level(terms: Terms) -> List<Int> {
-  var best = guess.split(terms), floor = 0, is_final_check = false
-  while floor < terms.gap(best) {
-    limit = next_limit(floor, terms.gap(best), is_final_check)
-    match find(terms, limit, Region.whole(terms)) {
-      some(split) => best = split
-      none => floor = limit + 1
-    }
+// A step narrows one year of one region.
+const first_allowance = 20_000
 
-    is_final_check = not is_final_check
+pub data Answer {
+  split: List<Int>,
+  floor: Int,  // No split has a gap below this.
+}
+
+// This is only false if the search ran out of steps.
+pub fn Answer.is_confirmed(self, terms: Terms) -> Bool { terms.gap(@split) <= @floor }
+
+// Nearly every issue is settled in the first round. A question that's slow for one tactic is often
+// quick for another, so later rounds take turns with them, and allow each question more steps.
+pub fn level(terms: Terms, max_steps: Int) -> Answer {
+  var answer = Answer { split: guess.split(terms), floor: 0 }
+  var steps_left = max_steps, allowance = first_allowance, round = 0
+  while steps_left > 0 and not answer.is_confirmed(terms) {
+    answer.improve(terms, Tactic.all[round % Tactic.all.size], allowance, edit steps_left)
+    allowance += allowance / 2
+    round += 1
   }
 
-  best
+  answer
 }
 
-// Every second limit is a cent under the best gap so far, since that gap is often the smallest and
-// then one search settles it. The others bisect.
-fn next_limit(low: Int, best_gap: Int, is_final_check: Bool) -> Int {
-  if is_final_check { best_gap - 1 } else { low + (best_gap - low) / 2 }
+// Bisects between the floor and the best gap. Every second limit is a cent under the best gap
+// instead, since that gap is often the smallest, and then one question settles it.
+fn Answer.improve(edit self, terms: Terms, tactic: Tactic, allowance: Int, edit steps_left: Int) {
+  var low = @floor, is_final_check = false
+  while steps_left > 0 and low < terms.gap(@split) {
+    gap = terms.gap(@split)
+    limit = if is_final_check { gap - 1 } else { low + (gap - low) / 2 }
+    is_final_check = not is_final_check
+
+    granted = min(allowance, steps_left)
+    var unused = granted
+    match find(terms, limit, Region.whole(terms), tactic, edit unused) {
+      :found(split) => @split = split
+      :impossible => {
+        @floor = limit + 1
+        low = limit + 1
+      }
+      :undecided => low = limit + 1
+    }
+
+    steps_left -= granted - unused
+  }
 }
 
-// Returns a split whose gap is within the limit, or none if the region has no such split.
-fn find(terms: Terms, limit: Int, take region: Region) -> List<Int>? {
+type Outcome = found(List<Int>) | impossible | undecided
+
+// Looks in the region for a split whose gap is within the limit.
+fn find(terms: Terms, limit: Int, take region: Region, tactic: Tactic, edit steps: Int) -> Outcome {
   loop {
+    if steps <= 0 { return :undecided }
+    steps -= terms.years()
     width = region.width()
-    if not region.narrow(terms, limit) { return none }
+    if not region.narrow(terms, limit) { return :impossible }
     if region.width() >= width - width / 16 { break }  // Halving will now get there sooner.
   }
 
   if region.width() == 0 {
     split = region.only_split()
-    return if terms.gap(split) <= limit { split } else { none }
+    return if terms.gap(split) <= limit { :found(split) } else { :impossible }
   }
 
-  (first, second) = region.halves(terms)
-  find(terms, limit, first) else find(terms, limit, second)
+  (first, second) = region.halves(terms, tactic)
+  outcome = find(terms, limit, first, tactic, edit steps)
+  if outcome is :impossible { find(terms, limit, second, tactic, edit steps) } else { outcome }
 }

@@ -9,24 +9,30 @@ fn regular(bonds: debt.BondCount, rates: debt.Rates) -> Terms {
   Terms { bonds, rates, first_days: 180, pays_twice_in_first_year: true }
 }
 
+fn confirmed_split(terms: Terms) -> List<Int> {
+  answer = level(terms, 10_000_000)
+  expect answer.is_confirmed(terms)
+  answer.split
+}
+
 fn expect_most_even(terms: Terms) {
-  split = level(terms)
+  split = confirmed_split(terms)
   expect split.size == terms.rates.size and split.sum() == terms.bonds
   expect split.all(bonds => bonds >= 0)
   expect model.gap(terms, split) == model.smallest_gap(terms)
 }
 
 test "splits that can be worked out by hand" {
-  expect level(regular(7, [40_000])) == [7]
-  expect level(regular(12, [0, 0, 0])) == [4, 4, 4]
-  expect level(regular(41, [50_000, 50_000])) == [20, 21]  // $110,250 in both years.
+  expect confirmed_split(regular(7, [40_000])) == [7]
+  expect confirmed_split(regular(12, [0, 0, 0])) == [4, 4, 4]
+  expect confirmed_split(regular(41, [50_000, 50_000])) == [20, 21]  // $110,250 in both years.
 }
 
 test "a long first period moves principal out of the first year, and a short one moves it in" {
   terms = regular(410, [50_000, 50_000])
-  expect level(terms) == [200, 210]
-  expect level(Terms { ..terms, first_days: 324 }) == [196, 214]
-  expect level(Terms { ..terms, first_days: 36 }) == [204, 206]
+  expect confirmed_split(terms) == [200, 210]
+  expect confirmed_split(Terms { ..terms, first_days: 324 }) == [196, 214]
+  expect confirmed_split(Terms { ..terms, first_days: 36 }) == [204, 206]
 }
 
 test "no split is more even, at any rates" (
@@ -47,4 +53,27 @@ test "no split is more even, at market rates" {
     first_days: rng.below(540),
     pays_twice_in_first_year: rng.below(2) == 0,
   })
+}
+
+test "every tactic finds the same gap" {
+  rates: List<debt.Rate> = List.filled_by(20, year => 30_000 + 500 * year)
+  terms = Terms { ..regular(2400, rates), first_days: each(45, 180, 330, 600) }
+  var answer = Answer { split: guess.split(terms), floor: 0 }, steps_left = 10_000_000
+  answer.improve(terms, each(Tactic.all), 10_000_000, edit steps_left)
+  expect answer.floor == model.gap(terms, answer.split)
+  expect answer.floor == model.gap(terms, confirmed_split(terms))
+}
+
+test "a search that runs out of steps still has a split, and a true floor" {
+  terms = regular(15, [30_000, 50_000, 35_000, 45_000])
+  answer = level(terms, 8 * each(0..30))
+  expect answer.split.sum() == 15
+  expect answer.floor <= model.smallest_gap(terms) <= model.gap(terms, answer.split)
+  expect not level(terms, 0).is_confirmed(terms)
+}
+
+test "forty years with a first period of fourteen months" {
+  rates: List<debt.Rate> = List.filled_by(40, year => 42_400 + 80 * (year - 8).abs() / 100 * 100)
+  terms = Terms { ..regular(1568, rates), first_days: 420 }
+  expect confirmed_split(terms)[0] == 0  // Its interest alone is over a level payment.
 }

@@ -29,6 +29,17 @@ expect_text err 'multiple of $5,000'
 expect_exit 0 "$PROGRAM" --help
 expect_text out usage
 
+# The largest amount over a century of rising rates.
+expect_exit 0 "$PROGRAM" --amount 100,000,000,000 --issue-date 2027-06-01 \
+  --first-interest 2027-12-01 --first-principal 2028-06-01 $(seq 200 299 | sed 's/./&./')
+expect_text out '2127-06-01'
+expect_text out 'no other split has a smaller one'
+
+# With a long first period this is too hard to confirm, and the search has to stop and say so.
+expect_exit 3 "$PROGRAM" --amount 100,000,000,000 $dates --max-steps 10 \
+  $(seq 200 299 | sed 's/./&./')
+expect_text out 'NOT CONFIRMED'
+
 # The largest amount, the most years, the highest rates and the longest first period.
 expect_exit 0 "$PROGRAM" --amount 100,000,000,000 --issue-date 2022-12-01 \
   --first-interest 2027-12-01 --first-principal 2028-06-01 $(yes 100 | head -n 100)
