@@ -1,5 +1,6 @@
 // What a bond issue costs each year. Money is in cents, principal is counted in $5,000 bonds, and
 // years are numbered from 0. A split is a list of how many bonds mature in each year.
+import ./rules
 
 pub const bond_cents = 500_000
 
@@ -25,10 +26,16 @@ pub fn Terms.years(self) -> Int { @rates.size }
 // Returns one interest payment, rounded to the nearest cent, with half a cent rounded up.
 // `coupons` is the sum of the outstanding bonds' rates. For $5,000 bonds and rates in millionths,
 // that is 360 days' interest in half cents.
-pub fn interest(coupons: Int, days: Int) -> Int { (coupons * days + 360).floor_div(720) }
+pub fn interest(coupons: Int, days: Int) -> Int {
+  claim result == rules.period_interest(coupons, days)
+
+  (coupons * days + 360).floor_div(720)
+}
 
 // Returns the total of a year's interest payments.
 pub fn Terms.interest_in(self, year: Int, coupons: Int) -> Int {
+  claim result == rules.year_interest(self, year, coupons)
+
   half_year = interest(coupons, 180)
   if year > 0 { return 2 * half_year }
   interest(coupons, @first_days) + if @pays_twice_in_first_year { half_year } else { 0 }
@@ -36,20 +43,37 @@ pub fn Terms.interest_in(self, year: Int, coupons: Int) -> Int {
 
 // Returns the sum of the rates of the bonds that are outstanding during a year.
 pub fn Terms.coupons(self, split: [Int], year: Int) -> Int {
+  require split.size == @years() and 0 <= year <= @years()
+  claim result == rules.coupons(self, split, year)
+
   var total = 0
-  for maturity in year..@years() { total += split[maturity] * @rates[maturity] }
+  for maturity in reverse year..@years() {
+    invariant total == rules.coupons(self, split, maturity)
+
+    total += split[maturity] * @rates[maturity]
+  }
+
   total
 }
 
 // Returns a year's principal plus its interest.
 pub fn Terms.payment(self, split: [Int], year: Int) -> Int {
+  require split.size == @years() and 0 <= year < @years()
+  claim result == rules.payment(self, split, year)
+
   split[year] * bond_cents + @interest_in(year, @coupons(split, year))
 }
 
 // Returns the highest year's payment less the lowest year's.
 pub fn Terms.gap(self, split: [Int]) -> Int {
+  require split.size == @years()
+  claim result == rules.gap(self, split)
+
   var lowest = @payment(split, 0), highest = lowest
   for year in 1..@years() {
+    invariant lowest == rules.lowest(self, split, year)
+    invariant highest == rules.highest(self, split, year)
+
     payment = @payment(split, year)
     lowest = min(lowest, payment)
     highest = max(highest, payment)

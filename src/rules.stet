@@ -1,0 +1,58 @@
+// The spec's terms, as the claims use them. None of this is built into the program.
+import ./debt { Terms }
+
+// Each year has a whole number of $5,000 bonds, and together they are the amount borrowed.
+pub spec fn is_split(terms: Terms, split: [Int]) -> Bool {
+  split.size == terms.rates.size
+    and split.sum() == terms.bonds
+    and every bonds in split { bonds >= 0 }
+}
+
+// The sum of the rates of the bonds that mature in this year or later.
+pub spec fn coupons(terms: Terms, split: [Int], year: Int) -> Int {
+  decreases max(split.size - year, 0)
+
+  if year < 0 or year >= split.size or year >= terms.rates.size { return 0 }
+  split[year] * terms.rates[year] + coupons(terms, split, year + 1)
+}
+
+// $5,000 times each rate in millionths, times days / 360, to the nearest cent.
+pub spec fn period_interest(rate_sum: Int, days: Int) -> Int {
+  divisor = 1_000_000 * 360
+  (5_000_00 * (rate_sum * days) + divisor / 2).floor_div(divisor)
+}
+
+pub spec fn year_interest(terms: Terms, year: Int, rate_sum: Int) -> Int {
+  opening = period_interest(rate_sum, if year > 0 { 180 } else { terms.first_days })
+  if year > 0 or terms.pays_twice_in_first_year {
+    opening + period_interest(rate_sum, 180)
+  } else {
+    opening
+  }
+}
+
+pub spec fn payment(terms: Terms, split: [Int], year: Int) -> Int {
+  5_000_00 * (split.get(year) else 0) + year_interest(terms, year, coupons(terms, split, year))
+}
+
+// The lowest payment in the first `years` years.
+pub spec fn lowest(terms: Terms, split: [Int], years: Int) -> Int {
+  claim every year in 0..years { result <= payment(terms, split, year) }
+
+  if years <= 1 { return payment(terms, split, 0) }
+  min(lowest(terms, split, years - 1), payment(terms, split, years - 1))
+}
+
+// The highest payment in the first `years` years.
+pub spec fn highest(terms: Terms, split: [Int], years: Int) -> Int {
+  claim every year in 0..years { result >= payment(terms, split, year) }
+
+  if years <= 1 { return payment(terms, split, 0) }
+  max(highest(terms, split, years - 1), payment(terms, split, years - 1))
+}
+
+pub spec fn gap(terms: Terms, split: [Int]) -> Int {
+  claim result >= 0
+
+  highest(terms, split, terms.rates.size) - lowest(terms, split, terms.rates.size)
+}
