@@ -2,19 +2,45 @@
 // and a range for the lowest year's payment. Narrowing it cuts away splits whose gap is over a
 // limit, and never one that's within the limit.
 import ./debt { Terms, bond_cents }
+import ./rules
+
+part proofs/region
 
 // Both ends are included.
 pub data Range { low: Int, high: Int }
 
 pub fn Range.width(self) -> Int { @high - @low }
 
+pub spec fn Range.has(self, number: Int) -> Bool { @low <= number <= @high }
+
 pub data Region {
   outstanding: List<Range>,  // At the start of each year, and then after the last one.
   lowest: Range,
 }
 
+// Whether the region has this split, and its gap is within the limit.
+pub spec fn Region.has(self, terms: Terms, limit: Int, split: [Int]) -> Bool {
+  rules.is_split(terms, split)
+    and rules.gap(terms, split) <= limit
+    and @outstanding.size == split.size + 1
+    and @lowest.has(rules.lowest(terms, split, split.size))
+    and every year in 0..=split.size { @outstanding[year].has(outstanding_in(split, year)) }
+}
+
+pub spec fn outstanding_in(split: [Int], year: Int) -> Int {
+  if 0 <= year <= split.size { split[year..].sum() } else { 0 }
+}
+
 // Returns the region that holds every split.
 pub fn Region.whole(terms: Terms) -> Region {
+  claim every split: List<Int>, limit: Int {
+    if rules.is_split(terms, split) and rules.gap(terms, split) <= limit {
+      result.has(terms, limit, split)
+    }
+  } by {
+    within_whole(terms, split)
+  }
+
   var outstanding = List.filled(terms.years() + 1, Range { low: 0, high: terms.bonds })
   outstanding[0].low = terms.bonds
   outstanding[terms.years()].high = 0
@@ -30,6 +56,12 @@ pub fn Region.width(self) -> Int { @outstanding.sum(range => range.width()) }
 
 // Returns the split of a region whose width is 0.
 pub fn Region.only_split(self) -> List<Int> {
+  claim every terms: Terms, limit: Int, split: List<Int> {
+    if @width() == 0 and @has(terms, limit, split) { result == split }
+  } by {
+    is_only_split(self, terms, limit, split)
+  }
+
   List.filled_by(@outstanding.size - 1, year => @outstanding[year].low - @outstanding[year + 1].low)
 }
 
@@ -43,6 +75,12 @@ pub table Tactic | year_weight_in_tenths: Int {
 
 // Divides a region that has more than one split, and returns the likelier half first.
 pub fn Region.halves(self, terms: Terms, tactic: Tactic) -> (Region, Region) {
+  claim every limit: Int, split: List<Int> {
+    if @has(terms, limit, split) {
+      result.0.has(terms, limit, split) or result.1.has(terms, limit, split)
+    }
+  }
+
   year = @year_to_halve(terms)
   if 10 * @lowest.width() > tactic.year_weight_in_tenths * @coupon_doubt(terms, year) {
     (lower, upper) = @lowest.halves()
@@ -83,17 +121,39 @@ fn Region.coupon_doubt(self, terms: Terms, year: Int) -> Int {
 // Narrows each year by its neighbors, from the last year to the first and back again. Returns false
 // if that leaves no split.
 pub fn Region.narrow(edit self, terms: Terms, limit: Int) -> Bool {
+  claim every split: List<Int> {
+    if (old self).has(terms, limit, split) { result and @has(terms, limit, split) }
+  }
+
   var extras = List.filled(terms.years(), Range { low: 0, high: 0 })
   for year in reverse 0..terms.years() {
+    invariant extras.size == terms.years()
+    invariant extras[terms.years() - 1] == Range { low: 0, high: 0 }
+    invariant every split: List<Int> {
+      if (old self).has(terms, limit, split) {
+        @has(terms, limit, split) and has_extras(extras, terms, split, year)
+      }
+    }
+
     if year + 1 < terms.years() {
       rise = terms.rates[year + 1] - terms.rates[year]
       extras[year] = extras[year + 1].plus_multiple(rise, @outstanding[year + 1])
+    }
+
+    prove every split: List<Int> {
+      if (old self).has(terms, limit, split) { extras[year].has(extra_in(terms, split, year)) }
+    } by {
+      extra_step(terms, split, year)
     }
 
     if not @narrow_start(terms, limit, year, extras[year]) { return false }
   }
 
   for year in 0..terms.years() {
+    invariant every split: List<Int> {
+      if (old self).has(terms, limit, split) { @has(terms, limit, split) }
+    }
+
     if not @narrow_end(terms, limit, year, extras[year]) { return false }
   }
 
@@ -101,6 +161,10 @@ pub fn Region.narrow(edit self, terms: Terms, limit: Int) -> Bool {
 }
 
 fn Range.plus_multiple(self, factor: Int, other: Range) -> Range {
+  claim every base: Int, number: Int {
+    if @has(base) and other.has(number) { result.has(base + factor * number) }
+  }
+
   if factor >= 0 {
     Range { low: @low + factor * other.low, high: @high + factor * other.high }
   } else {
@@ -112,16 +176,51 @@ fn Range.plus_multiple(self, factor: Int, other: Range) -> Range {
 // coupons for the later bonds' different rates. Rates change little from year to year, so a range
 // for `extra` loses far less than a range for all the coupons would.
 fn interest_on(terms: Terms, year: Int, outstanding: Int, extra: Int) -> Int {
+  require 0 <= year < terms.years()
+  claim result == interest_with(terms, year, outstanding, extra)
+
   terms.interest_in(year, terms.rates[year] * outstanding + extra)
 }
 
 // Narrows the bonds outstanding at the start of a year, given those at its end.
 fn Region.narrow_start(edit self, terms: Terms, limit: Int, year: Int, extra: Range) -> Bool {
+  require 0 <= year < terms.years()
+  claim every split: List<Int> {
+    if (old self).has(terms, limit, split) and extra.has(extra_in(terms, split, year)) {
+      result and @has(terms, limit, split)
+    }
+  }
+
   start = @outstanding[year]
   end = @outstanding[year + 1]
   too_much = @lowest.high + limit + 1
-  low = max(end.low, first_to_cost(terms, year, start, end.low, extra.high, @lowest.low))
+  enough = first_to_cost(terms, year, start, end.low, extra.high, @lowest.low)
+  low = max(end.low, enough)
   high = first_to_cost(terms, year, start, end.high, extra.low, too_much) - 1
+  prove every split: List<Int> {
+    if @has(terms, limit, split) and extra.has(extra_in(terms, split, year)) {
+      low <= outstanding_in(split, year) <= high
+    }
+  } by {
+    year_of_split(terms, split, year)
+    interest_grows(
+      terms,
+      year,
+      outstanding_in(split, year),
+      enough - 1,
+      extra_in(terms, split, year),
+      extra.high,
+    )
+    interest_grows(
+      terms,
+      year,
+      high + 1,
+      outstanding_in(split, year),
+      extra.low,
+      extra_in(terms, split, year),
+    )
+  }
+
   @outstanding[year] = Range { low, high }
   low <= high
 }
@@ -129,8 +228,16 @@ fn Region.narrow_start(edit self, terms: Terms, limit: Int, year: Int, extra: Ra
 // Returns the fewest bonds in `start` that make the year cost at least `amount` when `end` bonds
 // are left after it, or one more than `start.high` if none do.
 fn first_to_cost(terms: Terms, year: Int, start: Range, end: Int, extra: Int, amount: Int) -> Int {
+  require 0 <= year < terms.years()
+  claim result <= start.low or cost_with(terms, year, result - 1, end, extra) < amount
+  claim result > start.high or cost_with(terms, year, result, end, extra) >= amount
+
   var low = start.low, high = start.high + 1
   while low < high {
+    invariant low <= start.low or cost_with(terms, year, low - 1, end, extra) < amount
+    invariant high > start.high or cost_with(terms, year, high, end, extra) >= amount
+    invariant low <= high or low > start.high
+
     middle = low + (high - low) / 2
     if (middle - end) * bond_cents + interest_on(terms, year, middle, extra) >= amount {
       high = middle
@@ -145,6 +252,31 @@ fn first_to_cost(terms: Terms, year: Int, start: Range, end: Int, extra: Int, am
 // Narrows the bonds outstanding at the end of a year, given those at its start, and then narrows
 // the lowest payment by what this year can cost.
 fn Region.narrow_end(edit self, terms: Terms, limit: Int, year: Int, extra: Range) -> Bool {
+  require 0 <= year < terms.years()
+  claim every split: List<Int> {
+    if (old self).has(terms, limit, split) and extra.has(extra_in(terms, split, year)) {
+      result and @has(terms, limit, split)
+    }
+  } by {
+    year_of_split(terms, split, year)
+    interest_grows(
+      terms,
+      year,
+      (old self).outstanding[year].low,
+      outstanding_in(split, year),
+      extra.low,
+      extra_in(terms, split, year),
+    )
+    interest_grows(
+      terms,
+      year,
+      outstanding_in(split, year),
+      (old self).outstanding[year].high,
+      extra_in(terms, split, year),
+      extra.high,
+    )
+  }
+
   start = @outstanding[year]
   least_interest = interest_on(terms, year, start.low, extra.low)
   most_interest = interest_on(terms, year, start.high, extra.high)
