@@ -23,6 +23,12 @@ pub data Terms {
 
 pub fn Terms.years(self) -> Int { @rates.size }
 
+pub fn Terms.is_split(self, split: [Int]) -> Bool {
+  claim result == rules.is_split(self, split)
+
+  split.size == @years() and split.all(bonds => bonds >= 0) and split.sum() == @bonds
+}
+
 // Returns one interest payment, rounded to the nearest cent, with half a cent rounded up.
 // `coupons` is the sum of the outstanding bonds' rates. For $5,000 bonds and rates in millionths,
 // that is 360 days' interest in half cents.

@@ -1,13 +1,18 @@
 // A quick first split, sized as it would be by hand. It's close to level, but often not the best.
 import ./debt { Terms, bond_cents }
+import ./rules
 
 // Finds about the highest payment that every year can be brought up to.
 pub fn split(terms: Terms) -> List<Int> {
+  claim rules.is_split(terms, result)
+
   var best = List.filled(terms.years(), 0)
   best[0] = terms.bonds
 
   var low = 0, high = terms.payment(best, 0) * 2
   while low < high {
+    invariant rules.is_split(terms, best)
+
     target = high - (high - low) / 2
     if fill(terms, target) is some(filled) {
       best = filled
@@ -23,8 +28,15 @@ pub fn split(terms: Terms) -> List<Int> {
 // Brings each year up to `target`, from the last year back, since a year's interest depends on the
 // later maturities. The first year takes what's left over. Returns none if the bonds run out.
 fn fill(terms: Terms, target: Int) -> List<Int>? {
+  claim if result is some(filled) { rules.is_split(terms, filled) }
+
   var filled = List.filled(terms.years(), 0), left: Int = terms.bonds, coupons = 0
   for year in reverse 0..terms.years() {
+    invariant filled.size == terms.years() and left >= 0 and filled.sum() + left == terms.bonds
+    invariant every at, bonds in filled {
+      bonds >= 0 and if at < year { bonds == 0 }
+    }
+
     rate = terms.rates[year]
     shortfall = max(0, target - terms.interest_in(year, coupons))
     due = shortfall.ceil_div(bond_cents + terms.interest_in(year, rate))

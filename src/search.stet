@@ -3,6 +3,7 @@
 import ./debt { Terms }
 import ./guess
 import ./region { Region, Tactic }
+import ./rules
 
 // A step narrows one year of one region.
 const first_allowance = 20_000
@@ -12,15 +13,35 @@ pub data Answer {
   floor: Int,  // No split has a gap below this.
 }
 
+spec fn Answer.is_sound(self, terms: Terms) -> Bool {
+  rules.is_split(terms, @split) and every other: List<Int> {
+    if rules.is_split(terms, other) { rules.gap(terms, other) >= @floor }
+  }
+}
+
 // This is only false if the search ran out of steps.
 pub fn Answer.is_confirmed(self, terms: Terms) -> Bool { terms.gap(@split) <= @floor }
 
 // Nearly every issue is settled in the first round. A question that's slow for one tactic is often
 // quick for another, so later rounds take turns with them, and allow each question more steps.
 pub fn level(terms: Terms, max_steps: Int) -> Answer {
+  claim rules.is_split(terms, result.split)
+  claim every other: List<Int> {
+    if rules.is_split(terms, other) { rules.gap(terms, other) >= result.floor }
+  }
+
+  // No other split leaves a smaller gap.
+  claim if result.is_confirmed(terms) {
+    every other: List<Int> {
+      if rules.is_split(terms, other) { rules.gap(terms, other) >= rules.gap(terms, result.split) }
+    }
+  }
+
   var answer = Answer { split: guess.split(terms), floor: 0 }
   var steps_left = max_steps, allowance = first_allowance, round = 0
   while steps_left > 0 and not answer.is_confirmed(terms) {
+    invariant answer.is_sound(terms)
+
     answer.improve(terms, Tactic.all[round % Tactic.all.size], allowance, edit steps_left)
     allowance += allowance / 2
     round += 1
@@ -32,8 +53,13 @@ pub fn level(terms: Terms, max_steps: Int) -> Answer {
 // Bisects between the floor and the best gap. Every second limit is a cent under the best gap
 // instead, since that gap is often the smallest, and then one question settles it.
 fn Answer.improve(edit self, terms: Terms, tactic: Tactic, allowance: Int, edit steps_left: Int) {
+  proved require @is_sound(terms)
+  claim @is_sound(terms)
+
   var low = @floor, is_final_check = false
   while steps_left > 0 and low < terms.gap(@split) {
+    invariant @is_sound(terms)
+
     gap = terms.gap(@split)
     limit = if is_final_check { gap - 1 } else { low + (gap - low) / 2 }
     is_final_check = not is_final_check
@@ -57,7 +83,19 @@ type Outcome = found(List<Int>) | impossible | undecided
 
 // Looks in the region for a split whose gap is within the limit.
 fn find(terms: Terms, limit: Int, take region: Region, tactic: Tactic, edit steps: Int) -> Outcome {
+  claim if result is :found(split) {
+    rules.is_split(terms, split) and rules.gap(terms, split) <= limit
+  }
+
+  claim if result is :impossible {
+    every split: List<Int> { not (old region).has(terms, limit, split) }
+  }
+
   loop {
+    invariant every split: List<Int> {
+      if (old region).has(terms, limit, split) { region.has(terms, limit, split) }
+    }
+
     if steps <= 0 { return :undecided }
     steps -= terms.years()
     width = region.width()
@@ -67,7 +105,11 @@ fn find(terms: Terms, limit: Int, take region: Region, tactic: Tactic, edit step
 
   if region.width() == 0 {
     split = region.only_split()
-    return if terms.gap(split) <= limit { :found(split) } else { :impossible }
+    return if terms.is_split(split) and terms.gap(split) <= limit {
+      :found(split)
+    } else {
+      :impossible
+    }
   }
 
   (first, second) = region.halves(terms, tactic)
