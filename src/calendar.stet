@@ -9,10 +9,19 @@ pub table Problem       | message: LogLine {
   past_last_year        | "the last maturity would be after the year 9999"
 }
 
-pub data Calendar {
-  issue_date: Date,
-  first_days: debt.FirstDays,
-  years: List<List<Date>>,  // Each year's payment dates. Its bonds mature on the last of them.
+pub type Calendar {
+  pub readonly issue_date: Date,
+  pub readonly first_days: debt.FirstDays,
+  // Each year's payment dates. Its bonds mature on the last of them.
+  pub readonly years: List<List<Date>>,
+}
+  claim every year, dates in @years { dates.size == 2 or (year == 0 and dates.size == 1) }
+
+// Whether the calendar has a date for each payment that the terms count, and no others.
+pub spec fn Calendar.fits(self, terms: debt.Terms) -> Bool {
+  @years.size == terms.rates.size and every year, dates in @years {
+    dates.size == if year > 0 or terms.pays_twice_in_first_year { 2 } else { 1 }
+  }
 }
 
 pub fn Calendar.new(
@@ -46,6 +55,8 @@ pub fn Calendar.new(
 
 pub fn Calendar.terms(self, bonds: debt.BondCount, rates: debt.Rates) -> debt.Terms {
   require rates.size == @years.size
+  claim @fits(result)
+  claim result.bonds == bonds and result.rates == rates and result.first_days == @first_days
 
   debt.Terms {
     bonds,
