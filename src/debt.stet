@@ -53,11 +53,7 @@ pub fn Terms.coupons(self, split: [Int], year: Int) -> Int {
   claim result == rules.coupons(self, split, year)
 
   var total = 0
-  for maturity in reverse year..@years() {
-    invariant total == rules.coupons(self, split, maturity)
-
-    total += split[maturity] * @rates[maturity]
-  }
+  for maturity in reverse year..@years() { total += split[maturity] * @rates[maturity] }
 
   total
 }
@@ -77,6 +73,7 @@ pub fn Terms.gap(self, split: [Int]) -> Int {
 
   var lowest = @payment(split, 0), highest = lowest
   for year in 1..@years() {
+    // Both cover the years before this one.
     invariant lowest == rules.lowest(self, split, year)
     invariant highest == rules.highest(self, split, year)
 

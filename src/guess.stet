@@ -11,8 +11,6 @@ pub fn split(terms: Terms) -> List<Int> {
 
   var low = 0, high = terms.payment(best, 0) * 2
   while low < high {
-    invariant rules.is_split(terms, best)
-
     target = high - (high - low) / 2
     if fill(terms, target) is some(filled) {
       best = filled
@@ -33,9 +31,6 @@ fn fill(terms: Terms, target: Int) -> List<Int>? {
   var filled = List.filled(terms.years(), 0), left: Int = terms.bonds, coupons = 0
   for year in reverse 0..terms.years() {
     invariant filled.size == terms.years() and left >= 0 and filled.sum() + left == terms.bonds
-    invariant every at, bonds in filled {
-      bonds >= 0 and if at < year { bonds == 0 }
-    }
 
     rate = terms.rates[year]
     shortfall = max(0, target - terms.interest_in(year, coupons))

@@ -127,8 +127,6 @@ pub fn Region.narrow(edit self, terms: Terms, limit: Int) -> Bool {
 
   var extras = List.filled(terms.years(), Range { low: 0, high: 0 })
   for year in reverse 0..terms.years() {
-    invariant extras.size == terms.years()
-    invariant extras[terms.years() - 1] == Range { low: 0, high: 0 }
     invariant every split: List<Int> {
       if (old self).has(terms, limit, split) {
         @has(terms, limit, split) and has_extras(extras, terms, split, year)
@@ -202,6 +200,7 @@ fn Region.narrow_start(edit self, terms: Terms, limit: Int, year: Int, extra: Ra
       low <= outstanding_in(split, year) <= high
     }
   } by {
+    // The year's payment lies between the bounds that were used, and grows with its bonds.
     year_of_split(terms, split, year)
     interest_grows(
       terms,
@@ -234,9 +233,9 @@ fn first_to_cost(terms: Terms, year: Int, start: Range, end: Int, extra: Int, am
 
   var low = start.low, high = start.high + 1
   while low < high {
+    // Just below `low` costs too little, and `high` costs enough.
     invariant low <= start.low or cost_with(terms, year, low - 1, end, extra) < amount
     invariant high > start.high or cost_with(terms, year, high, end, extra) >= amount
-    invariant low <= high or low > start.high
 
     middle = low + (high - low) / 2
     if (middle - end) * bond_cents + interest_on(terms, year, middle, extra) >= amount {

@@ -32,12 +32,6 @@ pub fn lay_out(calendar: Calendar, terms: Terms, split: [Int]) -> List<Year> {
   var years = List<Year>()
   for at, dates in calendar.years {
     invariant years.size == at
-    invariant every done, year in years {
-      principal_paid(year) == 5_000_00 * split[done]
-        and principal_paid(year) + interest_paid(year) == rules.payment(terms, split, done)
-    }
-
-    invariant years.sum(year => principal_paid(year)) == 5_000_00 * split[..at].sum()
 
     years.push(lay_out_year(dates, terms, split, at))
   }

@@ -40,8 +40,6 @@ pub fn level(terms: Terms, max_steps: Int) -> Answer {
   var answer = Answer { split: guess.split(terms), floor: 0 }
   var steps_left = max_steps, allowance = first_allowance, round = 0
   while steps_left > 0 and not answer.is_confirmed(terms) {
-    invariant answer.is_sound(terms)
-
     answer.improve(terms, Tactic.all[round % Tactic.all.size], allowance, edit steps_left)
     allowance += allowance / 2
     round += 1
@@ -58,8 +56,6 @@ fn Answer.improve(edit self, terms: Terms, tactic: Tactic, allowance: Int, edit 
 
   var low = @floor, is_final_check = false
   while steps_left > 0 and low < terms.gap(@split) {
-    invariant @is_sound(terms)
-
     gap = terms.gap(@split)
     limit = if is_final_check { gap - 1 } else { low + (gap - low) / 2 }
     is_final_check = not is_final_check

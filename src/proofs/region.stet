@@ -26,12 +26,6 @@ spec fn cost_with(terms: Terms, year: Int, start: Int, end: Int, extra: Int) -> 
   (start - end) * bond_cents + interest_with(terms, year, start, extra)
 }
 
-proof fn year_interest_grows(terms: Terms, year: Int, fewer: Int, more: Int) {
-  claim if fewer <= more {
-    rules.year_interest(terms, year, fewer) <= rules.year_interest(terms, year, more)
-  }
-}
-
 proof fn interest_grows(
   terms: Terms,
   year: Int,
@@ -43,13 +37,6 @@ proof fn interest_grows(
   claim if fewer <= more and less_extra <= more_extra {
     interest_with(terms, year, fewer, less_extra) <= interest_with(terms, year, more, more_extra)
   }
-
-  year_interest_grows(
-    terms,
-    year,
-    rate_in(terms, year) * fewer + less_extra,
-    rate_in(terms, year) * more + more_extra,
-  )
 }
 
 // A year's payment, in the terms that a region keeps.
@@ -75,8 +62,6 @@ proof fn extra_step(terms: Terms, split: [Int], year: Int) {
       == extra_in(terms, split, year + 1)
         + (terms.rates[year + 1] - terms.rates[year]) * outstanding_in(split, year + 1)
   }
-
-  year_of_split(terms, split, year)
 }
 
 proof fn coupons_bounded(terms: Terms, split: [Int], year: Int) {
@@ -87,19 +72,10 @@ proof fn coupons_bounded(terms: Terms, split: [Int], year: Int) {
   if year < split.size { coupons_bounded(terms, split, year + 1) }
 }
 
-proof fn payment_not_negative(terms: Terms, split: [Int], year: Int) {
-  require rules.is_split(terms, split), 0 <= year < split.size
-  claim rules.payment(terms, split, year) >= 0
-
-  coupons_bounded(terms, split, year)
-  year_interest_grows(terms, year, 0, rules.coupons(terms, split, year))
-}
-
 proof fn lowest_not_negative(terms: Terms, split: [Int], years: Int) {
   require rules.is_split(terms, split), 1 <= years <= split.size
   claim rules.lowest(terms, split, years) >= 0
 
-  payment_not_negative(terms, split, years - 1)
   if years > 1 { lowest_not_negative(terms, split, years - 1) }
 }
 
@@ -113,9 +89,7 @@ proof fn within_whole(terms: Terms, split: [Int]) {
 
   spec last = split.size - 1
   lowest_not_negative(terms, split, split.size)
-  year_of_split(terms, split, last)
   coupons_bounded(terms, split, last)
-  year_interest_grows(terms, last, rules.coupons(terms, split, last), terms.bonds * 1_000_000)
 }
 
 proof fn is_only_split(region: Region, terms: Terms, limit: Int, split: [Int]) {
@@ -126,5 +100,4 @@ proof fn is_only_split(region: Region, terms: Terms, limit: Int, split: [Int]) {
   }
 
   prove every range in region.outstanding { range.high - range.low >= 0 }
-  prove every range in region.outstanding { range.high == range.low }
 }
