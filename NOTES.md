@@ -9,6 +9,9 @@
   whose fiscal year separates a maturity from the interest payment before it would get other totals.
 - **May principal be deferred?** We take "each year" to rule that out, so the first maturity has to
   fall on the first or the second interest date.
+- **What if the best split can't be confirmed in reasonable time?** The spec asks for the smallest
+  gap, always. For rare, extreme terms the search would run too long, so it stops at `--max-steps`,
+  prints its best schedule with a warning, and exits with 3.
 
 ## Rules that must always hold
 1. Every maturity is a multiple of $5,000, and none is negative.
@@ -17,3 +20,10 @@
 4. I pay interest on each bond, at its own rate, until it matures and never after.
 5. The first period costs what its 30/360 days cost, and the sizing counts that.
 6. The payments that I'm shown add up, to the cent, and are the ones that were leveled.
+7. If a more even split might exist, I'm told so.
+
+## Other rules
+- An amount may have a dollar sign, commas and zero cents. One whose commas are misplaced is
+  refused, since a digit is probably missing.
+- A rate may have a percent sign. It's a percentage either way, so 0.04 is 0.04% and not 4%.
+- An option that's given twice is refused.
