@@ -1,6 +1,7 @@
 // The payment dates, and the 30/360 day count.
 import time { Date }
 import ./debt
+import ./rules
 
 pub table Problem       | message: LogLine {
   interest_before_issue | "--first-interest has to be after --issue-date"
@@ -11,17 +12,22 @@ pub table Problem       | message: LogLine {
 
 pub type Calendar {
   pub readonly issue_date: Date,
+  pub readonly first_interest: Date,
+  pub readonly first_principal: Date,
   pub readonly first_days: debt.FirstDays,
   // Each year's payment dates. Its bonds mature on the last of them.
   pub readonly years: List<List<Date>>,
 }
-  claim every year, dates in @years { dates.size == 2 or (year == 0 and dates.size == 1) }
-
-// Whether the calendar has a date for each payment that the terms count, and no others.
-pub spec fn Calendar.fits(self, terms: debt.Terms) -> Bool {
-  @years.size == terms.rates.size and every year, dates in @years {
-    dates.size == if year > 0 or terms.pays_twice_in_first_year { 2 } else { 1 }
+  claim @first_days == rules.days_between(@issue_date, @first_interest)
+  claim every year, dates in @years {
+    dates.size == if year == 0 and @first_principal == @first_interest { 1 } else { 2 }
   }
+
+// Whether the terms count the years, the days and the payments that these dates give.
+pub spec fn Calendar.fits(self, terms: debt.Terms) -> Bool {
+  terms.rates.size == @years.size
+    and terms.first_days == rules.days_between(@issue_date, @first_interest)
+    and terms.pays_twice_in_first_year == (@first_principal != @first_interest)
 }
 
 pub fn Calendar.new(
@@ -30,6 +36,14 @@ pub fn Calendar.new(
   first_principal: Date,
   year_count: Int,
 ) -> Calendar {
+  require 1 <= year_count <= debt.max_years
+  claim if succeeds {
+    result.issue_date == issue_date
+      and result.first_interest == first_interest
+      and result.first_principal == first_principal
+      and result.years.size == year_count
+  }
+
   if first_interest <= issue_date { fail Problem.interest_before_issue }
   first_days = debt.FirstDays.of(days_30_360(issue_date, first_interest))
     else fail Problem.first_period_too_long
@@ -50,13 +64,13 @@ pub fn Calendar.new(
     ])
   }
 
-  Calendar { issue_date, first_days, years }
+  Calendar { issue_date, first_interest, first_principal, first_days, years }
 }
 
 pub fn Calendar.terms(self, bonds: debt.BondCount, rates: debt.Rates) -> debt.Terms {
   require rates.size == @years.size
   claim @fits(result)
-  claim result.bonds == bonds and result.rates == rates and result.first_days == @first_days
+  claim result.bonds == bonds and result.rates == rates
 
   debt.Terms {
     bonds,
@@ -69,6 +83,12 @@ pub fn Calendar.terms(self, bonds: debt.BondCount, rates: debt.Rates) -> debt.Te
 // Counts days by the municipal bond rule (MSRB G-33). A 31st at the start counts as the 30th, and
 // so does one at the end if the start is a 30th or a 31st. February's last day counts as it is.
 fn days_30_360(start: Date, end: Date) -> Int {
+  claim result == rules.days_between(start, end)
+
+  // No period earns negative interest, and a whole number of months costs just those months.
+  claim if start <= end { result >= 0 }
+  claim if start.day == end.day { result == 30 * rules.months_between(start, end) }
+
   start_day = min(start.day, 30)
   end_day = if start_day == 30 { min(end.day, 30) } else { end.day }
   360 * (end.year - start.year) + 30 * (end.month - start.month) + end_day - start_day

@@ -13,7 +13,7 @@ fn heading(calendar: Calendar, years: [Year]) -> Text {
   amount = dollars(years.sum(year => year.principal()))
   days = calendar.first_days.with_noun("day", "days")
   "${amount} of serial bonds, issued {calendar.issue_date}\n"
-    + "First interest period: {days} (30/360), to {calendar.years[0][0]}\n"
+    + "First interest period: {days} (30/360), to {calendar.first_interest}\n"
 }
 
 fn by_year(years: [Year]) -> Text {

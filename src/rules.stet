@@ -1,4 +1,5 @@
 // The spec's terms, as the claims use them. None of this is built into the program.
+import time { Date }
 import ./debt { Terms }
 
 // Each year has a whole number of $5,000 bonds, and together they are the amount borrowed.
@@ -55,4 +56,16 @@ pub spec fn gap(terms: Terms, split: [Int]) -> Int {
   claim result >= 0
 
   highest(terms, split, terms.rates.size) - lowest(terms, split, terms.rates.size)
+}
+
+pub spec fn months_between(start: Date, end: Date) -> Int {
+  (12 * end.year + end.month) - (12 * start.year + start.month)
+}
+
+// Every month has 30 days. A 31st at the start counts as the 30th, and so does one at the end if
+// the start is a 30th or a 31st.
+pub spec fn days_between(start: Date, end: Date) -> Int {
+  start_day = if start.day == 31 { 30 } else { start.day }
+  end_day = if end.day == 31 and start.day >= 30 { 30 } else { end.day }
+  30 * months_between(start, end) + end_day - start_day
 }
