@@ -23,6 +23,20 @@ pub type Calendar {
     dates.size == if year == 0 and @first_principal == @first_interest { 1 } else { 2 }
   }
 
+  // Payments start on the dates that were given, and after the money is borrowed.
+  claim @issue_date < @first_interest <= @first_principal
+  claim @years.size > 0
+    and @years[0].first() == @first_interest
+    and @years[0].last() == @first_principal
+
+  // Each year ends twelve months after the one before, and its other payment is six months earlier.
+  claim every year, dates in @years {
+    every at, date in dates {
+      rules.months_between(@first_principal, date) == 12 * year - 6 * (dates.size - 1 - at)
+        and rules.is_on_payment_day(date, @first_interest, @first_principal)
+    }
+  }
+
 // Whether the terms count the years, the days and the payments that these dates give.
 pub spec fn Calendar.fits(self, terms: debt.Terms) -> Bool {
   terms.rates.size == @years.size
@@ -44,6 +58,17 @@ pub fn Calendar.new(
       and result.years.size == year_count
   }
 
+  // Dates are refused for these reasons alone, and the reason that's given is true.
+  spec is_too_early = first_interest <= issue_date
+  spec is_too_long = rules.days_between(issue_date, first_interest) > 5 * 360
+  spec is_off_cycle = not rules.is_on_cycle(first_interest, first_principal)
+  spec ends_too_late = first_principal.year + year_count - 1 > 9999
+  claim fails == (is_too_early or is_too_long or is_off_cycle or ends_too_late)
+  claim if fails Problem.interest_before_issue { is_too_early }
+  claim if fails Problem.first_period_too_long { is_too_long }
+  claim if fails Problem.principal_off_cycle { is_off_cycle }
+  claim if fails Problem.past_last_year { ends_too_late }
+
   if first_interest <= issue_date { fail Problem.interest_before_issue }
   first_days = debt.FirstDays.of(days_30_360(issue_date, first_interest))
     else fail Problem.first_period_too_long
@@ -52,7 +77,8 @@ pub fn Calendar.new(
   if first_interest.with_day(day) != first_interest { fail Problem.principal_off_cycle }
   var first_year: List<Date> = [first_interest]
   if first_principal != first_interest {
-    if months_later(first_interest, 6, day) != first_principal { fail Problem.principal_off_cycle }
+    second_interest = first_interest.plus_months(6)?.with_day(day)
+    if second_interest != first_principal { fail Problem.principal_off_cycle }
     first_year.push(first_principal)
   }
 

@@ -1,3 +1,5 @@
+import ./model
+
 fn date(text: Str) -> Date { Date.read(text) else panic("not a date") }
 
 fn days(start: Str, end: Str) -> Int { days_30_360(date(start), date(end)) }
@@ -62,4 +64,36 @@ test "dates that don't fit together are refused" {
 test "the first maturity is on the first or the second interest date" {
   principal = each("2026-12-15", "2027-06-16", "2027-12-14", "2027-12-16", "2028-06-15")
   expect two_years("2027-01-06", "2027-06-15", principal) fails :principal_off_cycle
+}
+
+test "a first maturity that's off the cycle is called that, even late in the year 9999" {
+  expect two_years("9995-01-01", "9999-07-01", "0000-01-01") fails :principal_off_cycle
+}
+
+fn expect_models_dates(first_interest: Date, first_principal: Date, year_count: Int) {
+  calendar = Calendar(date("2026-12-31"), first_interest, first_principal, year_count)
+  expect calendar.years == model.payment_dates(first_interest, first_principal, year_count)
+}
+
+test "the dates are the model's, from each day of a common year and a leap year" {
+  for first_interest in date("2027-01-01").through(date("2028-12-31")) {
+    for months in [0, 6] {
+      first_principal = first_interest.plus_months(months) else panic("it's before 2030")
+      expect_models_dates(first_interest, first_principal, 6)
+    }
+  }
+}
+
+test "the dates don't drift in a century, which takes in 2100, not a leap year" {
+  (first_interest, first_principal) = each(
+    ("2027-12-01", "2028-06-01"),
+    ("2027-02-28", "2027-08-28"),
+    ("2027-02-28", "2027-08-29"),
+    ("2027-02-28", "2027-08-31"),
+    ("2027-08-30", "2028-02-29"),
+    ("2028-02-29", "2028-02-29"),
+    ("2027-06-30", "2027-12-31"),
+  )
+
+  expect_models_dates(date(first_interest), date(first_principal), 100)
 }

@@ -1,4 +1,5 @@
 // A slow, plain model, written from the spec's words. It calls nothing that the program uses.
+import time { Date }
 import ./debt { Terms }
 
 // Returns the interest in cents that's paid on one date in `year`, for a period of `days`.
@@ -40,4 +41,25 @@ fn all_splits(bonds: Int, years: Int) -> List<List<Int>> {
 pub fn smallest_gap(terms: Terms) -> Int {
   gaps = all_splits(terms.bonds, terms.rates.size).map(split => gap(terms, split))
   gaps.min() else panic("there's always a split")
+}
+
+fn next_day(date: Date) -> Date { date.plus_days(1) else panic("past the year 9999") }
+
+fn ends_month(date: Date) -> Bool { next_day(date).day == 1 }
+
+// Returns each year's payment dates, by turning six pages of a calendar and counting off the days.
+pub fn payment_dates(first_interest: Date, first_principal: Date, count: Int) -> List<List<Date>> {
+  keeps_day = not ends_month(first_interest) or not ends_month(first_principal)
+  day = if ends_month(first_interest) { first_principal.day } else { first_interest.day }
+  var years = List<List<Date>>(), dates = List<Date>(), date = first_interest
+  while years.size < count {
+    dates.push(date)
+    if date.month == first_principal.month { years.push(replace(edit dates, [])) }
+
+    year = if date.month > 6 { date.year + 1 } else { date.year }
+    date = Date.of(year, (date.month + 5) % 12 + 1, 1) else panic("past the year 9999")
+    while not ends_month(date) and not (keeps_day and date.day == day) { date = next_day(date) }
+  }
+
+  years
 }

@@ -69,3 +69,24 @@ pub spec fn days_between(start: Date, end: Date) -> Int {
   end_day = if end.day == 31 and start.day >= 30 { 30 } else { end.day }
   30 * months_between(start, end) + end_day - start_day
 }
+
+spec fn last_day(date: Date) -> Int { time.days_in_month(date.year, date.month) }
+
+// If both given dates end their months, every payment does. Otherwise payments keep their day, or
+// take the last day of a month that's too short.
+pub spec fn is_on_payment_day(date: Date, first_interest: Date, first_principal: Date) -> Bool {
+  if first_interest.day == last_day(first_interest)
+      and first_principal.day == last_day(first_principal) {
+    date.day == last_day(date)
+  } else {
+    date.day == min(max(first_interest.day, first_principal.day), last_day(date))
+  }
+}
+
+// The first maturity is on the first or the second interest date.
+pub spec fn is_on_cycle(first_interest: Date, first_principal: Date) -> Bool {
+  first_principal == first_interest
+    or (months_between(first_interest, first_principal) == 6
+      and is_on_payment_day(first_interest, first_interest, first_principal)
+      and is_on_payment_day(first_principal, first_interest, first_principal))
+}
