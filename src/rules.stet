@@ -17,6 +17,26 @@ pub spec fn coupons(terms: Terms, split: [Int], year: Int) -> Int {
   split[year] * terms.rates[year] + coupons(terms, split, year + 1)
 }
 
+// One more bond adds its own rate to each year until it matures, and nothing to any year after.
+pub proof fn bond_earns_until_maturity(
+  terms: Terms,
+  split: [Int],
+  more: [Int],
+  due: Int,
+  year: Int,
+) {
+  require split.size == more.size == terms.rates.size, 0 <= due < split.size, 0 <= year
+  require every at, bonds in more {
+    bonds == split[at] + if at == due { 1 } else { 0 }
+  }
+
+  claim coupons(terms, more, year) - coupons(terms, split, year)
+    == if year <= due { terms.rates[due] } else { 0 }
+  decreases max(split.size - year, 0)
+
+  if year < split.size { bond_earns_until_maturity(terms, split, more, due, year + 1) }
+}
+
 // $5,000 times each rate in millionths, times days / 360, to the nearest cent.
 pub spec fn period_interest(rate_sum: Int, days: Int) -> Int {
   divisor = 1_000_000 * 360

@@ -15,6 +15,25 @@ test "principal is paid on the year's last date, and interest on both" {
   ]
 }
 
+test "a first year with one payment, and rates that step down" {
+  dates = Calendar(date("2027-03-31"), date("2027-06-30"), date("2027-06-30"), 2)
+  expect lay_out(dates, dates.terms(3, [50_000, 40_000]), [1, 2]) == [
+    Year {
+      end: date("2027-06-30"),
+      rate: 50_000,
+      payments: [Payment { date: date("2027-06-30"), principal: 5_000_00, interest: 162_50 }],
+    },
+    Year {
+      end: date("2028-06-30"),
+      rate: 40_000,
+      payments: [
+        Payment { date: date("2027-12-31"), principal: 0, interest: 200_00 },
+        Payment { date: date("2028-06-30"), principal: 10_000_00, interest: 200_00 },
+      ],
+    },
+  ]
+}
+
 test "each year's payments add up to the model's" (maturities: List<(Few, debt.Rate)>) {
   split: List<Int> = maturities.map(maturity => Int(maturity.0))
   bonds = debt.BondCount.of(split.sum()) else return
