@@ -27,3 +27,4 @@
   refused, since a digit is probably missing.
 - A rate may have a percent sign. It's a percentage either way, so 0.04 is 0.04% and not 4%.
 - An option that's given twice is refused.
+- If several years tie for highest or lowest, the earliest is named.

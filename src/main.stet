@@ -4,6 +4,7 @@ import io
 import time { Date }
 import ./calendar { Calendar }
 import ./debt
+import ./evenness { Evenness }
 import ./figures { Amount, InterestRate }
 import ./report
 import ./schedule
@@ -45,10 +46,11 @@ fn main() -> u8 {
   terms = dates.terms(options.amount.bonds, options.rates.map(rate => rate.millionths))
   answer = search.level(terms, options.max_steps * 1_000_000)
   years = schedule.lay_out(dates, terms, answer.split)
-  io.write_stdout(report.text(dates, years, answer.floor)) catch e {
+  evenness = Evenness(years, terms, answer)
+  io.write_stdout(report.text(dates, years, evenness)) catch e {
     return io.report(1, "sizer: the schedule is incomplete: {e}")
   }
 
-  if answer.is_confirmed(terms) { return 0 }
+  if evenness.verdict is :confirmed { return 0 }
   io.report(3, "sizer: a more even split may exist; raise --max-steps to search longer")
 }

@@ -1,12 +1,12 @@
 // The printed schedule.
 import unicode
 import ./calendar { Calendar }
+import ./evenness { Evenness }
 import ./figures { dollars, percent }
 import ./schedule { Year }
 
-// `floor` is the gap that no split can go below.
-pub fn text(calendar: Calendar, years: [Year], floor: Int) -> Text {
-  [heading(calendar, years), by_year(years), evenness(years, floor), by_date(years)].join("\n")
+pub fn text(calendar: Calendar, years: [Year], evenness: Evenness) -> Text {
+  [heading(calendar, years), by_year(years), summary(years, evenness), by_date(years)].join("\n")
 }
 
 fn heading(calendar: Calendar, years: [Year]) -> Text {
@@ -42,27 +42,23 @@ fn row(take labels: List<Text>, principal: Int, interest: Int) -> List<Text> {
   labels + [dollars(principal), dollars(interest), dollars(principal + interest)]
 }
 
-fn evenness(years: [Year], floor: Int) -> Text {
-  highest = years.max_by(year => year.total()) else panic("there's at least one year")
-  lowest = years.min_by(year => year.total()) else panic("there's at least one year")
-  gap = highest.total() - lowest.total()
-  verdict: Text = if gap <= floor {
-    "no other split has a smaller one"
-  } else {
-    "NOT CONFIRMED: the smallest may be as low as {dollars(floor)}"
+fn summary(years: [Year], evenness: Evenness) -> Text {
+  verdict: Text = match evenness.verdict {
+    :confirmed => "no other split has a smaller one"
+    :unconfirmed(floor) => "NOT CONFIRMED: the smallest may be as low as {dollars(floor)}"
   }
 
   rows: List<List<Text>> = [
-    ["Highest year", dollars(highest.total()), "ending {highest.end}"],
-    ["Lowest year", dollars(lowest.total()), "ending {lowest.end}"],
-    ["Gap", dollars(gap), verdict],
+    ["Highest year", dollars(evenness.highest.total()), "ending {evenness.highest.end}"],
+    ["Lowest year", dollars(evenness.lowest.total()), "ending {evenness.lowest.end}"],
+    ["Gap", dollars(evenness.gap), verdict],
   ]
 
-  var summary = unicode.format_table(rows, [:left, :right, :left])
+  var lines = unicode.format_table(rows, [:left, :right, :left])
   empty_years = years.count(year => year.principal() == 0)
   if empty_years > 0 {
-    summary.add("Note: no bonds mature in {empty_years.with_noun("year", "years")}.\n")
+    lines.add("Note: no bonds mature in {empty_years.with_noun("year", "years")}.\n")
   }
 
-  summary
+  lines
 }

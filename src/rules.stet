@@ -78,6 +78,12 @@ pub spec fn gap(terms: Terms, split: [Int]) -> Int {
   highest(terms, split, terms.rates.size) - lowest(terms, split, terms.rates.size)
 }
 
+pub spec fn no_gap_below(terms: Terms, floor: Int) -> Bool {
+  every split: List<Int> {
+    if is_split(terms, split) { gap(terms, split) >= floor }
+  }
+}
+
 pub spec fn months_between(start: Date, end: Date) -> Int {
   (12 * end.year + end.month) - (12 * start.year + start.month)
 }

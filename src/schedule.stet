@@ -9,12 +9,27 @@ pub data Payment { date: Date, principal: Int, interest: Int }
 // The payments of the twelve months that end with a maturity, and the rate of the maturing bonds.
 pub data Year { end: Date, rate: debt.Rate, payments: List<Payment> }
 
-pub fn Year.principal(self) -> Int { @payments.sum(payment => payment.principal) }
-pub fn Year.interest(self) -> Int { @payments.sum(payment => payment.interest) }
-pub fn Year.total(self) -> Int { @principal() + @interest() }
+pub fn Year.principal(self) -> Int {
+  claim result == principal_paid(self)
 
-spec fn principal_paid(year: Year) -> Int { year.payments.sum(payment => payment.principal) }
-spec fn interest_paid(year: Year) -> Int { year.payments.sum(payment => payment.interest) }
+  @payments.sum(payment => payment.principal)
+}
+
+pub fn Year.interest(self) -> Int {
+  claim result == interest_paid(self)
+
+  @payments.sum(payment => payment.interest)
+}
+
+pub fn Year.total(self) -> Int {
+  claim result == total_paid(self)
+
+  @principal() + @interest()
+}
+
+pub spec fn principal_paid(year: Year) -> Int { year.payments.sum(payment => payment.principal) }
+pub spec fn interest_paid(year: Year) -> Int { year.payments.sum(payment => payment.interest) }
+pub spec fn total_paid(year: Year) -> Int { principal_paid(year) + interest_paid(year) }
 
 // The first payment covers the days since the issue, and each later one covers half a year.
 spec fn days_paid_for(calendar: Calendar, date: Date) -> Int {
@@ -51,7 +66,7 @@ pub fn lay_out(calendar: Calendar, terms: Terms, split: [Int]) -> List<Year> {
   // The payments are the ones that were leveled.
   claim every at, year in result {
     principal_paid(year) == 5_000_00 * split[at]
-      and principal_paid(year) + interest_paid(year) == rules.payment(terms, split, at)
+      and total_paid(year) == rules.payment(terms, split, at)
   }
 
   // The borrower repays what was borrowed, no more and no less.
@@ -82,7 +97,7 @@ fn lay_out_year(calendar: Calendar, terms: Terms, split: [Int], year: Int) -> Ye
   proved require 0 <= year < split.size
   claim is_year_of(result, calendar, terms, split, year)
   claim principal_paid(result) == 5_000_00 * split[year]
-  claim principal_paid(result) + interest_paid(result) == rules.payment(terms, split, year)
+  claim total_paid(result) == rules.payment(terms, split, year)
 
   dates = calendar.years[year]
   coupons = terms.coupons(split, year)

@@ -13,10 +13,8 @@ pub data Answer {
   floor: Int,  // No split has a gap below this.
 }
 
-spec fn Answer.is_sound(self, terms: Terms) -> Bool {
-  rules.is_split(terms, @split) and every other: List<Int> {
-    if rules.is_split(terms, other) { rules.gap(terms, other) >= @floor }
-  }
+pub spec fn Answer.is_sound(self, terms: Terms) -> Bool {
+  rules.is_split(terms, @split) and rules.no_gap_below(terms, @floor)
 }
 
 // This is only false if the search ran out of steps.

@@ -1,0 +1,54 @@
+// How even a schedule is, and whether another could be more so. The report and the exit code both
+// come from this, so that they can't disagree.
+import ./debt { Terms }
+import ./rules
+import ./schedule { Year, total_paid }
+import ./search { Answer }
+
+pub type Verdict =
+  | confirmed
+  | unconfirmed(floor: Int)  // No split has a gap below the floor.
+
+pub data Evenness { highest: Year, lowest: Year, gap: Int, verdict: Verdict }
+
+// Whether it names the highest and the lowest of these years, and the gap between them.
+pub spec fn Evenness.describes(self, years: [Year]) -> Bool {
+  years.has(@highest)
+    and years.has(@lowest)
+    and @gap == total_paid(@highest) - total_paid(@lowest)
+    and every year in years {
+      total_paid(@lowest) <= total_paid(year) <= total_paid(@highest)
+    }
+}
+
+// Whether what the verdict says about all the other splits is true.
+pub spec fn Evenness.is_true_of(self, terms: Terms) -> Bool {
+  match @verdict {
+    :confirmed => rules.no_gap_below(terms, @gap)
+    :unconfirmed(floor) => floor < @gap and rules.no_gap_below(terms, floor)
+  }
+}
+
+pub fn Evenness.new(years: [Year], terms: Terms, answer: Answer) -> Evenness {
+  proved require answer.is_sound(terms) and years.size == answer.split.size
+  proved require every at, year in years {
+    total_paid(year) == rules.payment(terms, answer.split, at)
+  }
+
+  claim result.describes(years)
+  claim result.gap == rules.gap(terms, answer.split)
+  claim result.is_true_of(terms)
+
+  // It's never more doubtful than the search was.
+  claim if result.verdict is :unconfirmed(floor) { floor == answer.floor }
+
+  highest = years.max_by(year => year.total()) else panic("there's at least one year")
+  lowest = years.min_by(year => year.total()) else panic("there's at least one year")
+  verdict: Verdict = if answer.is_confirmed(terms) {
+    :confirmed
+  } else {
+    :unconfirmed(answer.floor)
+  }
+
+  Evenness { highest, lowest, gap: terms.gap(answer.split), verdict }
+}
