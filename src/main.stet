@@ -7,6 +7,7 @@ import ./debt
 import ./evenness { Evenness }
 import ./figures { Amount, InterestRate }
 import ./report
+import ./rules
 import ./schedule
 import ./search
 
@@ -35,7 +36,40 @@ Options is cli.Cli {
   rates as "RATE"
 }
 
+// Whether these are the dates, the amount and the rates that the user gave.
+spec fn Options.asks_for(self, dates: Calendar, terms: debt.Terms) -> Bool {
+  dates.issue_date == @issue_date
+    and dates.first_interest == @first_interest
+    and dates.first_principal == @first_principal
+    and dates.fits(terms)
+    and terms.bonds == @amount.bonds
+    and terms.rates.size == @rates.size
+    and every year, rate in @rates { terms.rates[year] == rate.millionths }
+}
+
+// The report is given the payments of a split of the user's issue, their gap and a true verdict.
+claim before report.text(dates, years, evenness) {
+  any cli.read<Options>(_, _, _, _, _) returned options {
+    any search.level(terms, _) returned answer {
+      options.asks_for(dates, terms)
+        and rules.is_split(terms, answer.split)
+        and schedule.is_schedule_of(years, dates, terms, answer.split)
+        and evenness.describes(years)
+        and evenness.is_true_of(terms)
+    }
+  }
+}
+
+// That report is what's written.
+claim before io.write_stdout(output) { last report.text returned text and output == text.bytes }
+
 fn main() -> u8 {
+  // The exit code agrees with the verdict that was printed.
+  claim every report.text(_, _, evenness) returned _ {
+    verdict_code = if evenness.verdict is :confirmed { 0 } else { 3 }
+    result == if io.write_stdout returned _ { verdict_code } else { 1 }
+  }
+
   options = cli.read<Options>("sizer", reject_repeats: true) catch e { return cli.report(e) }
   dates = Calendar(
     options.issue_date, options.first_interest, options.first_principal, options.rates.size,

@@ -43,6 +43,17 @@ fn row(take labels: List<Text>, principal: Int, interest: Int) -> List<Text> {
 }
 
 fn summary(years: [Year], evenness: Evenness) -> Text {
+  // The last line shows the gap, and calls it the smallest just when that's confirmed.
+  claim before unicode.format_table(rows, _) {
+    rows.last() is some([_, gap, remark])
+      and gap == dollars(evenness.gap)
+      and match evenness.verdict {
+        :confirmed => remark == "no other split has a smaller one"
+        :unconfirmed(floor) =>
+          remark.starts_with("NOT CONFIRMED") and remark.ends_with(dollars(floor))
+      }
+  }
+
   verdict: Text = match evenness.verdict {
     :confirmed => "no other split has a smaller one"
     :unconfirmed(floor) => "NOT CONFIRMED: the smallest may be as low as {dollars(floor)}"
