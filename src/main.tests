@@ -1,5 +1,8 @@
 // These tests run the real main on a simulated machine.
 import server/scenarios { CommandResult, run_command }
+import ./model
+import ./model_report
+import ./samples { Issue }
 
 const dates = "--issue-date 2027-03-15 --first-interest 2027-12-01 --first-principal 2028-06-01"
 const school_schedule: [u8] = embed "../test/school.out"
@@ -42,6 +45,52 @@ test "a search that's cut short says so" with scenarios {
     expect outcome.stderr
       == "sizer: a more even split may exist; raise --max-steps to search longer\n"
   })
+}
+
+fn arguments(issue: Issue) -> Text {
+  "--amount {issue.bonds * 5000} --issue-date {issue.issue_date} "
+    + "--first-interest {issue.first_interest} --first-principal {issue.first_principal} "
+    + issue.rates.map(rate => model_report.percent(rate)).join(" ")
+}
+
+// Reads the Principal column. Splits can tie, so the model has to be told which one was chosen.
+fn printed_split(printed: Str, issue: Issue) -> List<Int> {
+  split = printed.lines()[4..4 + issue.rates.size].map(line => {
+    digits = line.words().list()[2].replace(",", "").replace(".", "")
+    (digits.to_int() else panic("not an amount")) / 5_000_00
+  })
+
+  expect split.sum() == issue.bonds and split.all(bonds => bonds >= 0)
+  split
+}
+
+test "a small issue prints the model's whole schedule, with the smallest gap" with scenarios {
+  (years, most_bonds) = each((1, debt.max_bonds), (2, 1000), (3, 50), (6, 8))
+  with_tool(
+    () => for seed in 0..20 {
+      issue = samples.erratic(seed, most_bonds, years)
+      outcome = run_command(arguments(issue))
+      split = printed_split(outcome.stdout, issue)
+      smallest_gap = model.smallest_gap(model.terms_of(issue))
+      expect model.gap(model.terms_of(issue), split) == smallest_gap
+      expect outcome == CommandResult { stdout: model_report.text(issue, split, smallest_gap) }
+    }
+  )
+}
+
+test "with no search, it prints the model's whole schedule and the warning" with scenarios {
+  years = each(2, 30, debt.max_years)
+  with_tool(
+    () => for seed in 0..5 {
+      issue = samples.erratic(seed, debt.max_bonds, years)
+      outcome = run_command("--max-steps 0 {arguments(issue)}")
+      expect outcome == CommandResult {
+        exit_code: 3,
+        stdout: model_report.text(issue, printed_split(outcome.stdout, issue), 0),
+        stderr: "sizer: a more even split may exist; raise --max-steps to search longer\n",
+      }
+    }
+  )
 }
 
 test "mistakes are refused with the option's name" with scenarios {

@@ -1,6 +1,7 @@
 // A slow, plain model, written from the spec's words. It calls nothing that the program uses.
 import time { Date }
 import ./debt { Terms }
+import ./samples { Issue }
 
 // Returns the interest in cents that's paid on one date in `year`, for a period of `days`.
 fn interest_paid(terms: Terms, split: [Int], year: Int, days: Int) -> Int {
@@ -15,11 +16,15 @@ fn interest_paid(terms: Terms, split: [Int], year: Int, days: Int) -> Int {
   Int(exact / divisor) + if 2 * (exact % divisor) >= divisor { 1 } else { 0 }
 }
 
+pub fn interest_payments(terms: Terms, split: [Int], year: Int) -> List<Int> {
+  var periods: List<Int> = if year == 0 { [terms.first_days] } else { [180] }
+  if year > 0 or terms.pays_twice_in_first_year { periods.push(180) }
+  periods.map(days => interest_paid(terms, split, year, days))
+}
+
 pub fn annual_payments(terms: Terms, split: [Int]) -> List<Int> {
   List.filled_by(split.size, year => {
-    var periods: List<Int> = if year == 0 { [terms.first_days] } else { [180] }
-    if year > 0 or terms.pays_twice_in_first_year { periods.push(180) }
-    split[year] * 5_000_00 + periods.sum(days => interest_paid(terms, split, year, days))
+    split[year] * 5_000_00 + interest_payments(terms, split, year).sum()
   })
 }
 
@@ -62,4 +67,17 @@ pub fn payment_dates(first_interest: Date, first_principal: Date, count: Int) ->
   }
 
   years
+}
+
+pub fn terms_of(issue: Issue) -> Terms {
+  (start, end) = (issue.issue_date, issue.first_interest)
+  var days = (end.year - start.year) * 360 + (end.month - start.month) * 30 + end.day - start.day
+  if start.day == 31 { days += 1 }
+  if start.day >= 30 and end.day == 31 { days -= 1 }
+  Terms {
+    bonds: issue.bonds,
+    rates: issue.rates,
+    first_days: days,
+    pays_twice_in_first_year: issue.first_interest < issue.first_principal,
+  }
 }

@@ -1,0 +1,34 @@
+// Bond issues for the tests, as a user would give them.
+import random { Rng }
+import time { Date }
+import ./debt
+
+pub data Issue {
+  bonds: debt.BondCount,
+  issue_date: Date,
+  first_interest: Date,
+  first_principal: Date,
+  rates: debt.Rates,
+}
+
+fn between(edit rng: Rng, low: Int, high: Int) -> Int { low + rng.below(high - low + 1) }
+
+// Picks dates whose first period is `days` calendar days. Half of them pay near the end of a month.
+fn with_dates(edit rng: Rng, bonds: debt.BondCount, rates: debt.Rates, days: Int) -> Issue {
+  month = Date { year: between(edit rng, 2027, 2032), month: between(edit rng, 1, 12), day: 1 }
+  earliest_day = if rng.below(2) == 0 { 1 } else { 28 }
+  day = between(edit rng, earliest_day, 31)
+  first_interest = month.with_day(day)
+  issue_date = first_interest.plus_days(-days) else panic("it's in this century")
+  maturity_month = month.plus_months(6 * rng.below(2)) else panic("it's in this century")
+  Issue { bonds, issue_date, first_interest, first_principal: maturity_month.with_day(day), rates }
+}
+
+// Rates jump about between 0 and 12%, and the first period is up to five years.
+pub fn erratic(seed: Int, most_bonds: Int, years: Int) -> Issue {
+  var rng = random.new(seed)
+  bonds = between(edit rng, 1, most_bonds)
+  rates: List<debt.Rate> = List.filled_by(years, _ => between(edit rng, 0, 120_000))
+  days = between(edit rng, 1, 1820)
+  with_dates(edit rng, bonds, rates, days)
+}
