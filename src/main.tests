@@ -78,6 +78,18 @@ test "a small issue prints the model's whole schedule, with the smallest gap" wi
   )
 }
 
+test "an ordinary issue is confirmed, and prints the model's whole schedule" with scenarios {
+  with_tool(() => {
+    for seed in 0..60 {
+      issue = samples.ordinary(seed)
+      outcome = run_command(arguments(issue))
+      split = printed_split(outcome.stdout, issue)
+      gap = model.gap(model.terms_of(issue), split)
+      expect outcome == CommandResult { stdout: model_report.text(issue, split, gap) }
+    }
+  })
+}
+
 test "with no search, it prints the model's whole schedule and the warning" with scenarios {
   years = each(2, 30, debt.max_years)
   with_tool(

@@ -32,3 +32,32 @@ pub fn erratic(seed: Int, most_bonds: Int, years: Int) -> Issue {
   days = between(edit rng, 1, 1820)
   with_dates(edit rng, bonds, rates, days)
 }
+
+// $1 million to $150 million over 10 to 30 years, with a first period of 1 to 18 months.
+pub fn ordinary(seed: Int) -> Issue {
+  var rng = random.new(seed)
+  most_bonds = if rng.below(2) == 0 { 3000 } else { 30_000 }  // Small issues are the commonest.
+  bonds = between(edit rng, 200, most_bonds)
+  rates = ordinary_rates(edit rng)
+  days = between(edit rng, 28, 550)
+  with_dates(edit rng, bonds, rates, days)
+}
+
+// The rates rise gently, or step down from 5% to 4% and then rise. They rise by the same amount
+// each year, or by an eighth of a percent now and then.
+fn ordinary_rates(edit rng: Rng) -> List<debt.Rate> {
+  years = between(edit rng, 10, 30)
+  steps_down = rng.below(2) == 0
+  years_at_five = if steps_down { between(edit rng, 1, years - 2) } else { 0 }
+  rises_evenly = rng.below(2) == 0
+  even_rise = 50 * between(edit rng, 1, 25)
+
+  var rates: List<debt.Rate> = List.filled(years_at_five, 50_000)
+  var rate = if steps_down { 40_000 } else { 100 * between(edit rng, 150, 450) }
+  while rates.size < years {
+    rates.push(rate)
+    rate += if rises_evenly { even_rise } else { 1250 * rng.below(2) }
+  }
+
+  rates
+}

@@ -1,6 +1,7 @@
 import random
 import ./debt
 import ./model
+import ./samples
 
 type SmallCount = Int where 1 <= it <= 14
 type FewRates = List<debt.Rate> where 1 <= it.size <= 5
@@ -76,4 +77,12 @@ test "forty years with a first period of fourteen months" {
   rates: List<debt.Rate> = List.filled_by(40, year => 42_400 + 80 * (year - 8).abs() / 100 * 100)
   terms = Terms { ..regular(1568, rates), first_days: 420 }
   expect confirmed_split(terms)[0] == 0  // Its interest alone is over a level payment.
+}
+
+// The command allows 300 million steps, so this fails well before a slower search reaches a user.
+test "ordinary issues are confirmed in ten million steps, and 98 in 100 need only 20,000" {
+  issues = List.filled_by(2000, seed => model.terms_of(samples.ordinary(seed)))
+  slow_issues = issues.filter(terms => not level(terms, 20_000).is_confirmed(terms))
+  expect slow_issues.size <= 40
+  for terms in slow_issues { _ = confirmed_split(terms) }
 }

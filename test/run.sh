@@ -29,6 +29,15 @@ expect_text err 'multiple of $5,000'
 expect_exit 0 "$PROGRAM" --help
 expect_text out usage
 
+# Ordinary issues that are unusually slow still have to be confirmed within the default limit.
+expect_exit 0 "$PROGRAM" --amount 127,510,000 --issue-date 2028-09-02 \
+  --first-interest 2029-07-15 --first-principal 2030-01-15 5 5 5 5 5 $(seq 400 5 520 | sed 's/./&./')
+expect_text out ' 31,112.87  no other split has a smaller one'
+
+expect_exit 0 "$PROGRAM" --amount 28,970,000 --issue-date 2028-02-28 \
+  --first-interest 2029-07-15 --first-principal 2029-07-15 5 5 5 $(seq 400 5 530 | sed 's/./&./')
+expect_text out ' 28,382.36  no other split has a smaller one'
+
 # The largest amount over a century of rising rates.
 expect_exit 0 "$PROGRAM" --amount 100,000,000,000 --issue-date 2027-06-01 \
   --first-interest 2027-12-01 --first-principal 2028-06-01 $(seq 200 299 | sed 's/./&./')
