@@ -155,6 +155,58 @@ pub fn Region.narrow(edit self, terms: Terms, limit: Int) -> Bool {
     if not @narrow_end(terms, limit, year, extras[year]) { return false }
   }
 
+  @has_enough_bonds(terms, limit)
+}
+
+// The first year's payment limits the coupons. That limits each later year's interest, so each
+// needs enough principal to reach the lowest payment. Returns false if that takes more bonds or
+// coupons than there are. The ranges alone are slow to show this when a long first year is the
+// highest.
+fn Region.has_enough_bonds(self, terms: Terms, limit: Int) -> Bool {
+  claim every split: List<Int> {
+    if @has(terms, limit, split) { result }
+  }
+
+  days = terms.first_days + if terms.pays_twice_in_first_year { 180 } else { 0 }
+  if days <= 360 { return true }
+
+  // Rounding takes less than a cent off the first year's interest.
+  var most_coupons = (@lowest.high + limit + 1) * 720 / days, most_bonds: Int = terms.bonds
+  prove every split: List<Int> {
+    if @has(terms, limit, split) { rules.coupons(terms, split, 0) <= most_coupons }
+  } by {
+    year_of_split(terms, split, 0)
+    interest_limits_coupons(terms, days, rules.coupons(terms, split, 0), @lowest.high + limit)
+  }
+
+  for year in 0..terms.years() {
+    invariant every split: List<Int> {
+      if @has(terms, limit, split) {
+        rules.coupons(terms, split, year) <= most_coupons
+          and outstanding_in(split, year) <= most_bonds
+      }
+    }
+
+    end = @outstanding[year + 1]
+    shortfall = max(0, @lowest.low - terms.interest_in(year, most_coupons))
+    fewest_due = max(shortfall.ceil_div(bond_cents), @outstanding[year].low - end.high)
+    prove every split: List<Int> {
+      if @has(terms, limit, split) {
+        outstanding_in(split, year + 1) <= most_bonds - fewest_due
+          and 0 <= rules.coupons(terms, split, year + 1)
+          and rules.coupons(terms, split, year + 1) <= most_coupons - fewest_due * terms.rates[year]
+      }
+    } by {
+      year_of_split(terms, split, year)
+      needs_principal(terms, split, year, most_coupons, @lowest.low)
+      coupons_fall(terms, split, year, fewest_due)
+    }
+
+    most_bonds = min(most_bonds - fewest_due, end.high)
+    most_coupons -= fewest_due * terms.rates[year]
+    if most_bonds < end.low or most_coupons < 0 { return false }
+  }
+
   true
 }
 

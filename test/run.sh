@@ -18,6 +18,9 @@ expect_text() {
   grep -qF -- "$2" "$1" || { echo "expected '$2' in $1, but got: $(cat "$1")"; exit 1; }
 }
 
+# Like seq, with a decimal point after the first digit, so 400 5 410 gives 4.00, 4.05 and 4.10.
+rising() { seq "$@" | sed 's/./&./'; }
+
 dates='--issue-date 2027-03-15 --first-interest 2027-12-01 --first-principal 2028-06-01'
 
 expect_exit 0 "$PROGRAM" --amount '$1,000,000' $dates 3 3.1 3.25 3.4 3.5
@@ -31,22 +34,34 @@ expect_text out usage
 
 # Ordinary issues that are unusually slow still have to be confirmed within the default limit.
 expect_exit 0 "$PROGRAM" --amount 127,510,000 --issue-date 2028-09-02 \
-  --first-interest 2029-07-15 --first-principal 2030-01-15 5 5 5 5 5 $(seq 400 5 520 | sed 's/./&./')
+  --first-interest 2029-07-15 --first-principal 2030-01-15 5 5 5 5 5 $(rising 400 5 520)
 expect_text out ' 31,112.87  no other split has a smaller one'
 
 expect_exit 0 "$PROGRAM" --amount 28,970,000 --issue-date 2028-02-28 \
-  --first-interest 2029-07-15 --first-principal 2029-07-15 5 5 5 $(seq 400 5 530 | sed 's/./&./')
+  --first-interest 2029-07-15 --first-principal 2029-07-15 5 5 5 $(rising 400 5 530)
 expect_text out ' 28,382.36  no other split has a smaller one'
+
+# These two need over 300 million steps without Region.has_enough_bonds.
+expect_exit 0 "$PROGRAM" --amount 113,220,000 --issue-date 2028-09-05 --max-steps 10 \
+  --first-interest 2029-07-15 --first-principal 2030-01-15 5 5 5 5 $(rising 4000 75 5875)
+expect_text out ' 197,340.56  no other split has a smaller one'
+
+expect_exit 0 "$PROGRAM" --amount 69,900,000 --issue-date 2028-08-15 --max-steps 10 \
+  --first-interest 2029-07-15 --first-principal 2030-01-15 5 5 5 5 $(rising 4000 45 5125)
+expect_text out ' 151,354.79  no other split has a smaller one'
 
 # The largest amount over a century of rising rates.
 expect_exit 0 "$PROGRAM" --amount 100,000,000,000 --issue-date 2027-06-01 \
-  --first-interest 2027-12-01 --first-principal 2028-06-01 $(seq 200 299 | sed 's/./&./')
+  --first-interest 2027-12-01 --first-principal 2028-06-01 $(rising 200 299)
 expect_text out '2127-06-01'
 expect_text out 'no other split has a smaller one'
 
-# With a long first period this is too hard to confirm, and the search has to stop and say so.
-expect_exit 3 "$PROGRAM" --amount 100,000,000,000 $dates --max-steps 10 \
-  $(seq 200 299 | sed 's/./&./')
+# The same, with a long first period.
+expect_exit 0 "$PROGRAM" --amount 100,000,000,000 $dates --max-steps 10 $(rising 200 299)
+expect_text out ' 312,064,628.46  no other split has a smaller one'
+
+# With steeper rates this is too hard to confirm, and the search has to stop and say so.
+expect_exit 3 "$PROGRAM" --amount 100,000,000,000 $dates --max-steps 10 $(rising 200 5 695)
 expect_text out 'NOT CONFIRMED'
 
 # The largest amount, the most years, the highest rates and the longest first period.
