@@ -11,6 +11,7 @@ test "an amount that can't be issued, or that looks mistyped, is refused" {
 test "a rate is a percentage" {
   expect InterestRate.read(each("4.125", "4.125%", "4.12500"))
     == InterestRate { millionths: 41_250 }
+  expect InterestRate.read(each("0.04", "0.04%")) == InterestRate { millionths: 400 }
   expect InterestRate.read("0") == InterestRate { millionths: 0 }
 }
 

@@ -108,6 +108,8 @@ test "with no search, it prints the model's whole schedule and the warning" with
 test "mistakes are refused with the option's name" with scenarios {
   with_tool(() => {
     expect run_command("{dates} 4") == refusal("--amount is needed")
+    expect run_command("--amount 5000 --amount 10000 {dates} 4")
+      == refusal("--amount was given twice")
     expect run_command("--amount 12000 {dates} 4")
       == refusal("--amount must be a multiple of $5,000, from $5,000 to $100 billion")
     expect run_command("--amount 5000 {dates} 4 -1")

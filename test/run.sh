@@ -68,3 +68,14 @@ expect_text out 'NOT CONFIRMED'
 expect_exit 0 "$PROGRAM" --amount 100,000,000,000 --issue-date 2022-12-01 \
   --first-interest 2027-12-01 --first-principal 2028-06-01 $(yes 100 | head -n 100)
 expect_text out 'no other split has a smaller one'
+
+# Rates that swing between 0 and 100% make the search's figures largest. An overflow would exit 101.
+expect_exit 3 "$PROGRAM" --amount 100,000,000,000 --issue-date 2022-12-01 --max-steps 1 \
+  --first-interest 2027-12-01 --first-principal 2028-06-01 $(yes '100 0' | head -n 50)
+expect_text out 'NOT CONFIRMED'
+
+# A schedule that couldn't be written isn't a success. Not every system has /dev/full.
+if [ -c /dev/full ]; then
+  expect_exit 1 sh -c '"$@" > /dev/full' sh "$PROGRAM" --amount 5000 $dates 4
+  expect_text err 'the schedule is incomplete'
+fi
