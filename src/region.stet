@@ -57,7 +57,9 @@ pub fn Region.width(self) -> Int { @outstanding.sum(range => range.width()) }
 // Returns the split of a region whose width is 0.
 pub fn Region.only_split(self) -> List<Int> {
   claim every terms: Terms, limit: Int, split: List<Int> {
-    if @width() == 0 and @has(terms, limit, split) { result == split }
+    if @outstanding.sum(range => range.high - range.low) == 0 and @has(terms, limit, split) {
+      result == split
+    }
   } by {
     is_only_split(self, terms, limit, split)
   }
