@@ -73,8 +73,10 @@ pub fn Terms.gap(self, split: [Int]) -> Int {
 
   var lowest = @payment(split, 0), highest = lowest
   for year in 1..@years() {
-    // Both cover the years before this one.
+    // This is the lowest of the years before this one,
     invariant lowest == rules.lowest(self, split, year)
+
+    // and this is the highest.
     invariant highest == rules.highest(self, split, year)
 
     payment = @payment(split, year)

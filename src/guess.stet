@@ -30,6 +30,7 @@ fn fill(terms: Terms, target: Int) -> List<Int>? {
 
   var filled = List.filled(terms.years(), 0), left: Int = terms.bonds, coupons = 0
   for year in reverse 0..terms.years() {
+    // Every bond is either placed or still left.
     invariant filled.size == terms.years() and left >= 0 and filled.sum() + left == terms.bonds
 
     rate = terms.rates[year]

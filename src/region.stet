@@ -178,7 +178,6 @@ fn Region.has_enough_bonds(self, terms: Terms, limit: Int) -> Bool {
     if @has(terms, limit, split) { rules.coupons(terms, split, 0) <= most_coupons }
   } by {
     year_of_split(terms, split, 0)
-    interest_limits_coupons(terms, days, rules.coupons(terms, split, 0), @lowest.high + limit)
   }
 
   for year in 0..terms.years() {
@@ -192,6 +191,8 @@ fn Region.has_enough_bonds(self, terms: Terms, limit: Int) -> Bool {
     end = @outstanding[year + 1]
     shortfall = max(0, @lowest.low - terms.interest_in(year, most_coupons))
     fewest_due = max(shortfall.ceil_div(bond_cents), @outstanding[year].low - end.high)
+
+    // Every split retires at least that many bonds this year, and their coupons with them.
     prove every split: List<Int> {
       if @has(terms, limit, split) {
         outstanding_in(split, year + 1) <= most_bonds - fewest_due

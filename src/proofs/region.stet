@@ -72,12 +72,6 @@ proof fn coupons_bounded(terms: Terms, split: [Int], year: Int) {
   if year < split.size { coupons_bounded(terms, split, year + 1) }
 }
 
-proof fn interest_limits_coupons(terms: Terms, days: Int, coupons: Int, most_interest: Int) {
-  require days == terms.first_days + if terms.pays_twice_in_first_year { 180 } else { 0 }
-  require days > 0, rules.year_interest(terms, 0, coupons) <= most_interest, most_interest >= 0
-  claim coupons <= (most_interest + 1) * 720 / days
-}
-
 proof fn needs_principal(terms: Terms, split: [Int], year: Int, most_coupons: Int, least: Int) {
   require rules.is_split(terms, split), 0 <= year < split.size
   require rules.coupons(terms, split, year) <= most_coupons
@@ -90,8 +84,6 @@ proof fn coupons_fall(terms: Terms, split: [Int], year: Int, fewest_due: Int) {
   claim 0 <= rules.coupons(terms, split, year + 1)
   claim rules.coupons(terms, split, year + 1)
     <= rules.coupons(terms, split, year) - fewest_due * terms.rates[year]
-
-  coupons_bounded(terms, split, year + 1)
 }
 
 proof fn lowest_not_negative(terms: Terms, split: [Int], years: Int) {
