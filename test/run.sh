@@ -31,6 +31,7 @@ expect_text err 'multiple of $5,000'
 
 expect_exit 0 "$PROGRAM" --help
 expect_text out usage
+expect_text out '(300 by default)'
 
 # Ordinary issues that are unusually slow still have to be confirmed within the default limit.
 expect_exit 0 "$PROGRAM" --amount 127,510,000 --issue-date 2028-09-02 \
