@@ -61,19 +61,39 @@ prints its best schedule, marks the gap `NOT CONFIRMED`, says how low the smalle
 exits with 3. `--max-steps 3000` searches ten times as long.
 
 ## What's proved
-For every amount, list of rates and length of first period, whenever the search returns:
-- Each maturity is a multiple of $5,000, none is negative, and together they're the amount borrowed.
-- If the search confirms its split, no other split has a smaller gap. If it doesn't, none has a gap
-  below the figure that it gives.
-- Each year's payments add up to its principal plus the interest described above, on just the bonds
-  still outstanding. Those are the totals whose gap was made smallest.
+These hold for every run that prints a schedule. The proofs start from the options once they've been
+read, and stop at the figures that are handed to the report.
+- **Maturities.** Each is a multiple of $5,000, none is negative, and together they're the amount
+  that you gave.
+- **Dates.** Payments fall on the dates described above, in every year. The first period's 30/360
+  days, and whether the first year has one payment or two, come from the dates that you gave, and
+  the sizing uses them.
+- **Payments.** Each date has the interest for its own period, on just the bonds still outstanding,
+  each at its own rate. A year's principal is all paid on its maturity date, and its rate is the one
+  that you gave for that year. Each year's payments add up to the total that was leveled.
+- **The gap.** It's the highest year's total less the lowest year's, and the years that are named
+  are those two. If it's confirmed, no other split has a smaller gap. If it isn't, none has a gap
+  below the figure that's given.
 
-src/rules.stet defines what those claims mean.
+These are proved too:
+- The gap's line says "no other split has a smaller one" if it's confirmed, and `NOT CONFIRMED` if
+  it isn't. The exit code is 0 or 3 to match, or 1 if the report couldn't be written.
+- Dates are refused exactly when the first interest date isn't after the issue, the first period is
+  over 1,800 days, the first maturity isn't on the first or the second interest date, or the last
+  is after the year 9999.
+
+src/rules.stet defines the terms that the claims use, and the claims in src/main.stet tie them to
+the command.
 
 ## What's only tested
-- That the search finishes, and confirms its split. Small issues are also compared with trying every
-  split.
-- Reading the command line, counting the first period's days, working out the dates, and printing
-  the tables, with their totals and the line about the gap.
-- That the arithmetic fits in 64 bits, up to the limits. That's also checked as the program runs, so
-  an overflow would stop it and not give a wrong figure.
+- **That the search finishes, and confirms its split.** The tests size 2,000 ordinary issues: $1
+  million to $150 million over 10 to 30 years, with a first period of 1 to 18 months, and rates that
+  rise gently or step down from 5% to 4% and then rise. Each has to be confirmed in a thirtieth of
+  the default steps, and 98% of them in 20,000 steps. Four unusually slow ones are tested too. Small
+  issues are also compared with trying every split.
+- **Reading the command line,** and the wording of its refusals.
+- **Turning the figures into text:** which row and column each goes in, the tables' totals, the
+  heading, the note on years with no maturity, and how numbers are written. The whole output is
+  compared with a separate model's for about 160 issues, of 1 to 100 years, confirmed and not.
+- **That the arithmetic fits in 64 bits,** up to the limits. That's also checked as the program
+  runs, so an overflow would stop it and not give a wrong figure.
