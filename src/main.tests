@@ -37,6 +37,16 @@ test "a year with no maturity is pointed out" with scenarios {
   })
 }
 
+test "no year is left without a maturity when a split that ties has one in each" with scenarios {
+  with_tool(() => {
+    long = "--issue-date 2027-06-01 --first-interest 2028-03-01 --first-principal 2028-09-01"
+    outcome = run_command("--amount 750,000 {long}{" 5".repeat(30)}")
+    expect outcome.exit_code == 0
+    expect outcome.stdout.contains(" 5,125.00  no other split has a smaller one\n")
+    expect not outcome.stdout.contains("no bonds mature")
+  })
+}
+
 test "a search that's cut short says so" with scenarios {
   with_tool(() => {
     outcome = run_command("--amount 1,000,000 {dates} --max-steps 0 3 3.1 3.25 3.4 3.5")
