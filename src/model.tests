@@ -48,6 +48,13 @@ pub fn smallest_gap(terms: Terms) -> Int {
   gaps.min() else panic("there's always a split")
 }
 
+// Whether some split has bonds in every year, and a gap within the limit.
+pub fn can_fill_every_year(terms: Terms, limit: Int) -> Bool {
+  spare = terms.bonds - terms.rates.size
+  spare >= 0 and all_splits(spare, terms.rates.size)
+    .any(split => { gap(terms, split.map(bonds => bonds + 1)) <= limit })
+}
+
 fn next_day(date: Date) -> Date { date.plus_days(1) else panic("past the year 9999") }
 
 fn ends_month(date: Date) -> Bool { next_day(date).day == 1 }

@@ -84,6 +84,17 @@ pub spec fn no_gap_below(terms: Terms, floor: Int) -> Bool {
   }
 }
 
+pub spec fn matures_every_year(split: [Int]) -> Bool {
+  every bonds in split { bonds >= 1 }
+}
+
+// Whether a gap as small as this can only be had by leaving some year without a maturity.
+pub spec fn needs_empty_year(terms: Terms, limit: Int) -> Bool {
+  every split: List<Int> {
+    if is_split(terms, split) and matures_every_year(split) { gap(terms, split) > limit }
+  }
+}
+
 pub spec fn months_between(start: Date, end: Date) -> Int {
   (12 * end.year + end.month) - (12 * start.year + start.month)
 }

@@ -35,6 +35,11 @@ pub fn level(terms: Terms, max_steps: Int) -> Answer {
     }
   }
 
+  // Some principal comes due each year, unless that would widen the gap.
+  claim if result.is_confirmed(terms) and not rules.matures_every_year(result.split) {
+    rules.needs_empty_year(terms, rules.gap(terms, result.split))
+  }
+
   var answer = Answer { split: guess.split(terms), floor: 0 }
   var steps_left = max_steps, allowance = first_allowance, round = 0
   while steps_left > 0 and not answer.is_confirmed(terms) {

@@ -21,6 +21,13 @@ fn expect_most_even(terms: Terms) {
   expect split.size == terms.rates.size and split.sum() == terms.bonds
   expect split.all(bonds => bonds >= 0)
   expect model.gap(terms, split) == model.smallest_gap(terms)
+  expect_no_needless_empty_year(terms, split)
+}
+
+fn expect_no_needless_empty_year(terms: Terms, split: [Int]) {
+  if split.has(0) {
+    expect not model.can_fill_every_year(terms, model.gap(terms, split))
+  }
 }
 
 test "splits that can be worked out by hand" {
@@ -54,6 +61,21 @@ test "no split is more even, at market rates" {
     first_days: rng.below(540),
     pays_twice_in_first_year: rng.below(2) == 0,
   })
+}
+
+// Splits tie most often with few bonds, one round rate and a first period of whole months.
+test "a year is left without a maturity only if that makes the gap smaller" {
+  rate: debt.Rate = each(0, 50_000, 80_000, 100_000, 250_000)
+  pays_twice_in_first_year = each(false, true)
+  for years in 2..=15 {
+    for bonds in years - 1..=years + 3 {
+      for months in 1..=24 {
+        rates: List<debt.Rate> = List.filled(years, rate)
+        terms = Terms { bonds, rates, first_days: 30 * months, pays_twice_in_first_year }
+        expect_no_needless_empty_year(terms, confirmed_split(terms))
+      }
+    }
+  }
 }
 
 test "every tactic finds the same gap" {
