@@ -3,8 +3,9 @@
 ## Open questions about the spec
 - **May a year have no maturity?** The spec says that some principal comes due each year, but also
   that no split in multiples of $5,000 may be more even, and $0 is such a multiple. We let a year
-  have $0 when that is the most even, and say so under the schedule. It happens when there are very
-  few bonds, or when a long first period's interest is already more than a level payment.
+  have $0 only when that makes the gap smaller, or there are fewer bonds than years, and say so
+  under the schedule. It happens in small issues, and when a long first period's interest is already
+  about a level payment, as for $20 million over 30 years at 5% with a first period of a year.
 - **Which twelve months are a year?** We use bond years, which end on each maturity date. A town
   whose fiscal year separates a maturity from the interest payment before it would get other totals.
 - **May principal be deferred?** We take "each year" to rule that out, so the first maturity has to
@@ -21,6 +22,7 @@
 5. The first period costs what its 30/360 days cost, and the sizing counts that.
 6. The payments that I'm shown add up, to the cent, and are the ones that were leveled.
 7. If a more even split might exist, I'm told so.
+8. Some principal comes due every year, unless that would widen the gap.
 
 ## Other rules
 - An amount may have a dollar sign, commas and zero cents. One whose commas are misplaced is

@@ -28,7 +28,7 @@ It prints this, followed by what's due on each payment date:
     Gap             4,975.11  no other split has a smaller one
 
 It exits with 0 on success, 1 if the output couldn't be written, 2 for a mistake in the command, and
-3 if it printed a schedule that it couldn't confirm is the most even (see Search).
+3 if it printed a schedule that it couldn't confirm is the best (see Search).
 
 ## How it counts
 - **Payment dates.** Interest is paid on `--first-interest` and every six months after it. Bonds
@@ -51,14 +51,16 @@ It exits with 0 on success, 1 if the output couldn't be written, 2 for a mistake
 ## Search
 It starts from a split that's sized from the last year back, as it would be by hand. Then it asks,
 by branch and bound, whether any split has a gap within some limit, and moves the limit until it has
-a split and has ruled out a gap of one cent less. If several splits tie, it prints the first that it
-finds, which is the same on every run.
+a split and has ruled out a gap of one cent less. If that split leaves a year without a maturity, it
+looks for one with the same gap that has bonds in every year. Of other ties, it prints the first
+that it finds, which is the same on every run.
 
 That usually takes a few milliseconds. It can take very long if the first year's interest alone is
 more than a level payment, or the issue runs for many decades, and the rates also jump up and down
 or rise steeply. So the search stops after 300 million steps, which is about half a minute. It then
 prints its best schedule, marks the gap `NOT CONFIRMED`, says how low the smallest gap could be, and
-exits with 3. `--max-steps 3000` searches ten times as long.
+exits with 3. It does the same if it has the smallest gap, but hasn't yet shown that an empty year
+is needed. `--max-steps 3000` searches ten times as long.
 
 ## What's proved
 These hold for every run that prints a schedule. The proofs start from the options once they've been
@@ -74,6 +76,8 @@ read, and stop at the figures that are handed to the report.
 - **The gap.** It's the highest year's total less the lowest year's, and the years that are named
   are those two. If it's confirmed, no other split has a smaller gap. If it isn't, none has a gap
   below the figure that's given.
+- **Empty years.** If a confirmed schedule has a year with no maturity, every split that has bonds
+  in all the years has a larger gap.
 
 These are proved too:
 - The gap's line says "no other split has a smaller one" if it's confirmed, and `NOT CONFIRMED` if

@@ -8,6 +8,7 @@ import ./search { Answer }
 pub type Verdict =
   | confirmed
   | unconfirmed(floor: Int)  // No split has a gap below the floor.
+  | unsettled_tie            // The gap is the smallest, but a year is empty and may not need to be.
 
 pub data Evenness { highest: Year, lowest: Year, gap: Int, verdict: Verdict }
 
@@ -21,11 +22,13 @@ pub spec fn Evenness.describes(self, years: [Year]) -> Bool {
     }
 }
 
-// Whether what the verdict says about all the other splits is true.
-pub spec fn Evenness.is_true_of(self, terms: Terms) -> Bool {
+// Whether what the verdict says about this split and all the others is true.
+pub spec fn Evenness.is_true_of(self, terms: Terms, split: [Int]) -> Bool {
   match @verdict {
     :confirmed => rules.no_gap_below(terms, @gap)
+      and (rules.matures_every_year(split) or rules.needs_empty_year(terms, @gap))
     :unconfirmed(floor) => floor < @gap and rules.no_gap_below(terms, floor)
+    :unsettled_tie => rules.no_gap_below(terms, @gap) and not rules.matures_every_year(split)
   }
 }
 
@@ -37,15 +40,18 @@ pub fn Evenness.new(years: [Year], terms: Terms, answer: Answer) -> Evenness {
 
   claim result.describes(years)
   claim result.gap == rules.gap(terms, answer.split)
-  claim result.is_true_of(terms)
+  claim result.is_true_of(terms, answer.split)
 
   // It's never more doubtful than the search was.
   claim if result.verdict is :unconfirmed(floor) { floor == answer.floor }
+  claim if result.verdict is :unsettled_tie { answer.full_floor <= result.gap }
 
   highest = years.max_by(year => year.total()) else panic("there's at least one year")
   lowest = years.min_by(year => year.total()) else panic("there's at least one year")
   verdict: Verdict = if answer.is_confirmed(terms) {
     :confirmed
+  } else if answer.has_smallest_gap(terms) {
+    :unsettled_tie
   } else {
     :unconfirmed(answer.floor)
   }

@@ -55,7 +55,7 @@ claim before report.text(dates, years, evenness) {
         and rules.is_split(terms, answer.split)
         and schedule.is_schedule_of(years, dates, terms, answer.split)
         and evenness.describes(years)
-        and evenness.is_true_of(terms)
+        and evenness.is_true_of(terms, answer.split)
     }
   }
 }
@@ -85,6 +85,11 @@ fn main() -> u8 {
     return io.report(1, "sizer: the schedule is incomplete: {e}")
   }
 
-  if evenness.verdict is :confirmed { return 0 }
-  io.report(3, "sizer: a more even split may exist; raise --max-steps to search longer")
+  match evenness.verdict {
+    :confirmed => 0
+    :unconfirmed(_) =>
+      io.report(3, "sizer: a more even split may exist; raise --max-steps to search longer")
+    :unsettled_tie =>
+      io.report(3, "sizer: an empty year may be needless; raise --max-steps to search longer")
+  }
 }

@@ -45,8 +45,9 @@ fn heading(issue: Issue) -> Text {
     + "First interest period: {days} (30/360), to {issue.first_interest}\n"
 }
 
-// `floor` is the gap that the search has shown no split can go below.
-pub fn text(issue: Issue, split: [Int], floor: Int) -> Text {
+// `floor` is the gap that the search has shown no split can go below. `is_tie_open` is true if
+// a year is empty, and the search hasn't shown that it has to be.
+pub fn text(issue: Issue, split: [Int], floor: Int, is_tie_open: Bool = false) -> Text {
   terms = model.terms_of(issue)
   dates = model.payment_dates(issue.first_interest, issue.first_principal, split.size)
   ends = dates.map(year => "{year[year.size - 1]}")
@@ -63,11 +64,11 @@ pub fn text(issue: Issue, split: [Int], floor: Int) -> Text {
   totals = model.annual_payments(terms, split)
   borrowed = issue.bonds * 5_000_00
   by_year.push("Total||{amounts(borrowed, totals.sum() - borrowed)}")
-  middle = summary(totals, ends, floor) + note(split)
+  middle = summary(totals, ends, floor, is_tie_open) + note(split)
   [heading(issue), columns("LRRRR", by_year), middle, columns("LRRR", by_date)].join("\n")
 }
 
-fn summary(totals: [Int], ends: [Text], floor: Int) -> Text {
+fn summary(totals: [Int], ends: [Text], floor: Int, is_tie_open: Bool) -> Text {
   var highest = 0, lowest = 0
   for year, total in totals {
     if total > totals[highest] { highest = year }
@@ -75,11 +76,18 @@ fn summary(totals: [Int], ends: [Text], floor: Int) -> Text {
   }
 
   gap = totals[highest] - totals[lowest]
-  warning = "NOT CONFIRMED: the smallest may be as low as {money(floor)}"
+  remark: Text = if gap != floor {
+    "NOT CONFIRMED: the smallest may be as low as {money(floor)}"
+  } else if is_tie_open {
+    "NOT CONFIRMED: a split with bonds in every year may tie it"
+  } else {
+    "no other split has a smaller one"
+  }
+
   columns("LRL", [
     "Highest year|{money(totals[highest])}|ending {ends[highest]}",
     "Lowest year|{money(totals[lowest])}|ending {ends[lowest]}",
-    "Gap|{money(gap)}|{if gap == floor { "no other split has a smaller one" } else { warning }}",
+    "Gap|{money(gap)}|{remark}",
   ])
 }
 

@@ -1,6 +1,6 @@
-// A region is a set of splits, given by a range for the number of bonds outstanding in each year
-// and a range for the lowest year's payment. Narrowing it cuts away splits whose gap is over a
-// limit, and never one that's within the limit.
+// A region is a set of splits, given by a range for the number of bonds outstanding in each year, a
+// range for the lowest year's payment, and a smallest maturity. Narrowing it cuts away splits whose
+// gap is over a limit, and never one that's within the limit.
 import ./debt { Terms, bond_cents }
 import ./rules
 
@@ -16,12 +16,14 @@ pub spec fn Range.has(self, number: Int) -> Bool { @low <= number <= @high }
 pub data Region {
   outstanding: List<Range>,  // At the start of each year, and then after the last one.
   lowest: Range,
+  fewest_due: Int,  // At least this many bonds mature in every year.
 }
 
 // Whether the region has this split, and its gap is within the limit.
 pub spec fn Region.has(self, terms: Terms, limit: Int, split: [Int]) -> Bool {
   rules.is_split(terms, split)
     and rules.gap(terms, split) <= limit
+    and rules.matures_at_least(split, @fewest_due)
     and @outstanding.size == split.size + 1
     and @lowest.has(rules.lowest(terms, split, split.size))
     and every year in 0..=split.size { @outstanding[year].has(outstanding_in(split, year)) }
@@ -31,10 +33,12 @@ pub spec fn outstanding_in(split: [Int], year: Int) -> Int {
   if 0 <= year <= split.size { split[year..].sum() } else { 0 }
 }
 
-// Returns the region that holds every split.
-pub fn Region.whole(terms: Terms) -> Region {
+// Returns the region that holds every split with at least `fewest_due` bonds in each year.
+pub fn Region.whole(terms: Terms, fewest_due: Int = 0) -> Region {
   claim every split: List<Int>, limit: Int {
-    if rules.is_split(terms, split) and rules.gap(terms, split) <= limit {
+    if rules.is_split(terms, split)
+        and rules.gap(terms, split) <= limit
+        and rules.matures_at_least(split, fewest_due) {
       result.has(terms, limit, split)
     }
   } by {
@@ -48,7 +52,7 @@ pub fn Region.whole(terms: Terms) -> Region {
   // No rate is over 100%, so the last year can't cost more than twice what's borrowed, plus the
   // first period's interest if it's the only year.
   dearest = terms.bonds * bond_cents + terms.interest_in(terms.years() - 1, terms.bonds * 1_000_000)
-  Region { outstanding, lowest: Range { low: 0, high: dearest } }
+  Region { outstanding, lowest: Range { low: 0, high: dearest }, fewest_due }
 }
 
 // This is 0 when only one split is left.
@@ -189,7 +193,7 @@ fn Region.has_enough_bonds(self, terms: Terms, limit: Int) -> Bool {
     }
 
     end = @outstanding[year + 1]
-    shortfall = max(0, @lowest.low - terms.interest_in(year, most_coupons))
+    shortfall = max(@fewest_due * bond_cents, @lowest.low - terms.interest_in(year, most_coupons))
     fewest_due = max(shortfall.ceil_div(bond_cents), @outstanding[year].low - end.high)
 
     // Every split retires at least that many bonds this year, and their coupons with them.
@@ -248,7 +252,7 @@ fn Region.narrow_start(edit self, terms: Terms, limit: Int, year: Int, extra: Ra
   end = @outstanding[year + 1]
   too_much = @lowest.high + limit + 1
   enough = first_to_cost(terms, year, start, end.low, extra.high, @lowest.low)
-  low = max(end.low, enough)
+  low = max(end.low + @fewest_due, enough)
   high = first_to_cost(terms, year, start, end.high, extra.low, too_much) - 1
   prove every split: List<Int> {
     if @has(terms, limit, split) and extra.has(extra_in(terms, split, year)) {
@@ -334,7 +338,7 @@ fn Region.narrow_end(edit self, terms: Terms, limit: Int, year: Int, extra: Rang
   start = @outstanding[year]
   least_interest = interest_on(terms, year, start.low, extra.low)
   most_interest = interest_on(terms, year, start.high, extra.high)
-  fewest_due = max(0, (@lowest.low - most_interest).ceil_div(bond_cents))
+  fewest_due = max(@fewest_due, (@lowest.low - most_interest).ceil_div(bond_cents))
   most_due = (@lowest.high + limit - least_interest).floor_div(bond_cents)
   end = Range {
     low: max(@outstanding[year + 1].low, start.low - most_due),
@@ -344,7 +348,7 @@ fn Region.narrow_end(edit self, terms: Terms, limit: Int, year: Int, extra: Rang
   if end.low > end.high { return false }
   @outstanding[year + 1] = end
 
-  least_payment = max(0, start.low - end.high) * bond_cents + least_interest
+  least_payment = max(@fewest_due, start.low - end.high) * bond_cents + least_interest
   most_payment = (start.high - end.low) * bond_cents + most_interest
   @lowest = Range {
     low: max(@lowest.low, least_payment - limit),

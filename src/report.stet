@@ -51,12 +51,14 @@ fn summary(years: [Year], evenness: Evenness) -> Text {
         :confirmed => remark == "no other split has a smaller one"
         :unconfirmed(floor) =>
           remark.starts_with("NOT CONFIRMED") and remark.ends_with(dollars(floor))
+        :unsettled_tie => remark.starts_with("NOT CONFIRMED")
       }
   }
 
   verdict: Text = match evenness.verdict {
     :confirmed => "no other split has a smaller one"
     :unconfirmed(floor) => "NOT CONFIRMED: the smallest may be as low as {dollars(floor)}"
+    :unsettled_tie => "NOT CONFIRMED: a split with bonds in every year may tie it"
   }
 
   rows: List<List<Text>> = [

@@ -1,7 +1,10 @@
+import time { Date }
 import ./model
 import ./model_report
 import ./samples
 import ./search
+
+fn date(text: Str) -> Date { Date.read(text) else panic("not a date") }
 
 // The command counts steps in millions, which is too coarse to stop a small search partway.
 test "wherever the search stops, the report is the model's and its floor is true" {
@@ -13,11 +16,36 @@ test "wherever the search stops, the report is the model's and its floor is true
   for steps in 0..400 by 4 {
     answer = search.level(terms, steps)
     years = schedule.lay_out(dates, terms, answer.split)
+    is_tie_open = answer.split.has(0) and answer.full_floor <= smallest_gap
     expect text(dates, years, Evenness(years, terms, answer))
-      == model_report.text(issue, answer.split, answer.floor)
+      == model_report.text(issue, answer.split, answer.floor, is_tie_open)
+    expect not model.can_fill_every_year(model.terms_of(issue), answer.full_floor - 1)
     expect answer.floor <= smallest_gap
     if 0 < answer.floor < smallest_gap { stopped_partway = true }
   }
 
   expect stopped_partway
+}
+
+// At 8%, 12 bonds can be in every year with no wider a gap. At 9% they can't.
+test "a search that stops before it has tried to fill an empty year says so" {
+  (rate, ends_full) = each((80_000, true), (90_000, false))
+  dates = Calendar(date("2027-09-01"), date("2029-03-01"), date("2029-09-01"), 7)
+  terms = dates.terms(12, List.filled(7, rate))
+  var remarks = List<Text>(), is_full = false
+  for steps in 0..3000 by 7 {
+    answer = search.level(terms, steps)
+    years = schedule.lay_out(dates, terms, answer.split)
+    printed = text(dates, years, Evenness(years, terms, answer))
+    gap_line = printed.lines().first_where(line => line.starts_with("Gap")) else panic("no gap")
+    remarks.push(gap_line.words().list()[2..].join(" "))
+    is_full = not answer.split.has(0)
+  }
+
+  remarks.dedup()
+  expect remarks.last_items(2) == [
+    "NOT CONFIRMED: a split with bonds in every year may tie it",
+    "no other split has a smaller one",
+  ]
+  expect is_full == ends_full
 }

@@ -84,9 +84,11 @@ pub spec fn no_gap_below(terms: Terms, floor: Int) -> Bool {
   }
 }
 
-pub spec fn matures_every_year(split: [Int]) -> Bool {
-  every bonds in split { bonds >= 1 }
+pub spec fn matures_at_least(split: [Int], fewest: Int) -> Bool {
+  every bonds in split { bonds >= fewest }
 }
+
+pub spec fn matures_every_year(split: [Int]) -> Bool { matures_at_least(split, 1) }
 
 // Whether a gap as small as this can only be had by leaving some year without a maturity.
 pub spec fn needs_empty_year(terms: Terms, limit: Int) -> Bool {

@@ -1,5 +1,6 @@
 // Finds the split with the smallest gap, by branch and bound. It asks whether any split is within a
-// limit, and moves the limit until the answer is yes for one gap and no for a cent less.
+// limit, and moves the limit until the answer is yes for one gap and no for a cent less. If that
+// leaves a year without a maturity, it then asks for a split that ties and has bonds in every year.
 import ./debt { Terms }
 import ./guess
 import ./region { Region, Tactic }
@@ -10,19 +11,27 @@ const first_allowance = 20_000
 
 pub data Answer {
   split: List<Int>,
-  floor: Int,  // No split has a gap below this.
+  floor: Int,           // No split has a gap below this.
+  full_floor: Int = 0,  // No split that has bonds in every year has a gap below this.
 }
 
 pub spec fn Answer.is_sound(self, terms: Terms) -> Bool {
-  rules.is_split(terms, @split) and rules.no_gap_below(terms, @floor)
+  rules.is_split(terms, @split)
+    and rules.no_gap_below(terms, @floor)
+    and rules.needs_empty_year(terms, @full_floor - 1)
 }
 
+pub fn Answer.has_smallest_gap(self, terms: Terms) -> Bool { terms.gap(@split) <= @floor }
+
 // This is only false if the search ran out of steps.
-pub fn Answer.is_confirmed(self, terms: Terms) -> Bool { terms.gap(@split) <= @floor }
+pub fn Answer.is_confirmed(self, terms: Terms) -> Bool {
+  @has_smallest_gap(terms) and (@split.all(bonds => bonds >= 1) or terms.gap(@split) < @full_floor)
+}
 
 // Nearly every issue is settled in the first round. A question that's slow for one tactic is often
 // quick for another, so later rounds take turns with them, and allow each question more steps.
 pub fn level(terms: Terms, max_steps: Int) -> Answer {
+  claim result.is_sound(terms)
   claim rules.is_split(terms, result.split)
   claim every other: List<Int> {
     if rules.is_split(terms, other) { rules.gap(terms, other) >= result.floor }
@@ -43,7 +52,12 @@ pub fn level(terms: Terms, max_steps: Int) -> Answer {
   var answer = Answer { split: guess.split(terms), floor: 0 }
   var steps_left = max_steps, allowance = first_allowance, round = 0
   while steps_left > 0 and not answer.is_confirmed(terms) {
-    answer.improve(terms, Tactic.all[round % Tactic.all.size], allowance, edit steps_left)
+    tactic = Tactic.all[round % Tactic.all.size]
+    answer.improve(terms, tactic, allowance, edit steps_left)
+    if answer.has_smallest_gap(terms) and not answer.is_confirmed(terms) {
+      answer.fill_empty_years(terms, tactic, allowance, edit steps_left)
+    }
+
     allowance += allowance / 2
     round += 1
   }
@@ -78,6 +92,29 @@ fn Answer.improve(edit self, terms: Terms, tactic: Tactic, allowance: Int, edit 
   }
 }
 
+// Looks for a split that's as even as this one, and has bonds in every year.
+fn Answer.fill_empty_years(
+  edit self,
+  terms: Terms,
+  tactic: Tactic,
+  allowance: Int,
+  edit steps_left: Int,
+) {
+  proved require @is_sound(terms)
+  claim @is_sound(terms)
+
+  gap = terms.gap(@split)
+  granted = min(allowance, steps_left)
+  var unused = granted
+  match find(terms, gap, Region.whole(terms, fewest_due: 1), tactic, edit unused) {
+    :found(split) => @split = split
+    :impossible => @full_floor = gap + 1
+    :undecided => {}
+  }
+
+  steps_left -= granted - unused
+}
+
 type Outcome = found(List<Int>) | impossible | undecided
 
 // Looks in the region for a split whose gap is within the limit.
@@ -104,11 +141,8 @@ fn find(terms: Terms, limit: Int, take region: Region, tactic: Tactic, edit step
 
   if region.width() == 0 {
     split = region.only_split()
-    return if terms.is_split(split) and terms.gap(split) <= limit {
-      :found(split)
-    } else {
-      :impossible
-    }
+    is_inside = terms.is_split(split) and split.all(bonds => bonds >= region.fewest_due)
+    return if is_inside and terms.gap(split) <= limit { :found(split) } else { :impossible }
   }
 
   (first, second) = region.halves(terms, tactic)
