@@ -130,3 +130,11 @@ test "mistakes are refused with the option's name" with scenarios {
       == refusal("--first-principal has to be on --first-interest, or six months after it")
   })
 }
+
+// A shell turns an unquoted $10,500,000 into this, because it takes $1 for a variable.
+test "an amount that has lost its first digit is refused" with scenarios {
+  with_tool(() => {
+    outcome = run_command("--amount 0,500,000 {dates} 4")
+    expect outcome.exit_code == 2 and outcome.stdout == ""
+  })
+}
