@@ -8,6 +8,33 @@ test "an amount that can't be issued, or that looks mistyped, is refused" {
   expect Amount.read(text) is none
 }
 
+// Every way to write an amount: with or without a dollar sign, commas and zero cents.
+fn spellings(amount: Amount) -> List<Text> {
+  whole = amount.bonds * 5000
+  var texts = List<Text>()
+  for number in ["{whole}", whole.with_commas()] {
+    for cents in ["", ".", ".0", ".00"] { texts.extend(["{number}{cents}", "${number}{cents}"]) }
+  }
+
+  texts
+}
+
+test "each spelling of an amount is read" (amount: Amount) {
+  for text in spellings(amount) { expect Amount.read(text) == amount }
+}
+
+test "a mistyped amount is refused, unless it's just how some amount is written" (amount: Amount) {
+  for text in spellings(amount) {
+    for at in 0..text.size {
+      // One character is dropped, or replaced by another.
+      for typo in ["", "0", "1", ",", ".", "e", "+", " "] {
+        mistyped = "{text[..at]}{typo}{text[at + 1..]}"
+        if Amount.read(mistyped) is some(taken) { expect spellings(taken).has(mistyped) }
+      }
+    }
+  }
+}
+
 test "a rate is a percentage" {
   expect InterestRate.read(each("4.125", "4.125%", "4.12500"))
     == InterestRate { millionths: 41_250 }
