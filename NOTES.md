@@ -25,8 +25,8 @@
 8. Some principal comes due every year, unless that would widen the gap.
 
 ## Other rules
-- An amount may have a dollar sign, commas and zero cents. One whose commas are misplaced is
-  refused, since a digit is probably missing.
+- An amount may have a dollar sign, commas and zero cents. Any other spelling is refused, since a
+  digit is probably missing: a misplaced comma, a leading zero, three decimal places or an exponent.
 - A rate may have a percent sign. It's a percentage either way, so 0.04 is 0.04% and not 4%.
 - An option that's given twice is refused.
 - If several years tie for highest or lowest, the earliest is named.

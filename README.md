@@ -27,6 +27,9 @@ It prints this, followed by what's due on each payment date:
     Lowest year   219,495.00  ending 2031-06-01
     Gap             4,975.11  no other split has a smaller one
 
+Leave the dollar sign off the amount, or put it in single quotes. A shell turns an unquoted
+`$25,000,000` into `5,000,000` before `sizer` sees it.
+
 It exits with 0 on success, 1 if the output couldn't be written, 2 for a mistake in the command, and
 3 if it printed a schedule that it couldn't confirm is the best (see Search).
 

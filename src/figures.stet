@@ -1,6 +1,8 @@
 // Amounts and rates as people write them.
 import ./debt
 
+const bond_dollars = debt.bond_cents / 100
+
 type Dollars = Decimal(2)
 type Percent = Decimal(4)
 
@@ -16,17 +18,17 @@ Amount is Shown {
 }
 
 pub Amount is FromText {
-  misfit = "must be a multiple of $5,000, from $5,000 to $100 billion"
+  misfit = "must be a multiple of $5,000, from $5,000 to $100 billion, written as 1,250,000"
 
   fn read(text: Str) -> Amount? {
-    number = text.trim_prefix("$")
-    plain = number.replace(",", "")
+    (whole, cents) = text.trim_prefix("$").cut('.')
+    if cents is some(digits) and digits is not "" | "0" | "00" { return none }
+    number = try whole.replace(",", "").to_int()
 
-    // A misplaced comma often means a missing digit.
-    if number != plain and number != plain.with_commas() { return none }
-    cents = (try Dollars.read(plain)).units
-    if cents % debt.bond_cents != 0 { return none }
-    Amount { bonds: try debt.BondCount.of(cents / debt.bond_cents) }
+    // Any other spelling, such as a misplaced comma or a leading zero, often means a lost digit.
+    if whole != "{number}" and whole != number.with_commas() { return none }
+    if number % bond_dollars != 0 { return none }
+    Amount { bonds: try debt.BondCount.of(number / bond_dollars) }
   }
 }
 

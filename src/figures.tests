@@ -35,6 +35,10 @@ test "a mistyped amount is refused, unless it's just how some amount is written"
   }
 }
 
+test "a leading zero, a point for a comma and a spreadsheet's rounded figure are refused" {
+  expect Amount.read(each("05,000,000", "0500000", "5,000.000", "1.25E+07", "1e6")) is none
+}
+
 test "a rate is a percentage" {
   expect InterestRate.read(each("4.125", "4.125%", "4.12500"))
     == InterestRate { millionths: 41_250 }

@@ -120,8 +120,9 @@ test "mistakes are refused with the option's name" with scenarios {
     expect run_command("{dates} 4") == refusal("--amount is needed")
     expect run_command("--amount 5000 --amount 10000 {dates} 4")
       == refusal("--amount was given twice")
-    expect run_command("--amount 12000 {dates} 4")
-      == refusal("--amount must be a multiple of $5,000, from $5,000 to $100 billion")
+    expect run_command("--amount 12000 {dates} 4") == refusal(
+      "--amount must be a multiple of $5,000, from $5,000 to $100 billion, written as 1,250,000"
+    )
     expect run_command("--amount 5000 {dates} 4 -1")
       == refusal("RATE must be a percentage from 0 to 100, with at most four decimal places")
     expect run_command("--amount 5000 {dates}{" 4".repeat(each(0, 101))}")
