@@ -6,6 +6,10 @@ import ./figures { dollars, percent }
 import ./schedule { Year }
 
 pub fn text(calendar: Calendar, years: [Year], evenness: Evenness) -> Text {
+  // The summary is of the gap and the verdict that were handed in.
+  claim summary(evenness: evenness) called
+  claim before summary(_, shown) { shown == evenness }
+
   [heading(calendar, years), by_year(years), summary(years, evenness), by_date(years)].join("\n")
 }
 
