@@ -9,7 +9,14 @@
 - **Which twelve months are a year?** We use bond years, which end on each maturity date. A town
   whose fiscal year separates a maturity from the interest payment before it would get other totals.
 - **May principal be deferred?** We take "each year" to rule that out, so the first maturity has to
-  fall on the first or the second interest date.
+  fall on the first or the second interest date. That also refuses bonds issued on May 1 that first
+  pay interest on June 1 and first mature on the next June 1, just 13 months after the issue.
+- **Should the other years be leveled too, when the first year's interest sets the gap?** Only the
+  highest and the lowest year count, so the others may lie anywhere between. With a long first
+  period and rates that step down, they can differ by tens of thousands of dollars.
+- **Should a dollar sign be allowed in the amount?** It's natural to type one, but a shell drops it
+  and the first digit unless it's quoted. We refuse what's left if it starts with a comma or a zero,
+  and can't tell otherwise.
 - **What if the best split can't be confirmed in reasonable time?** The spec asks for the smallest
   gap, always. For rare, extreme terms the search would run too long, so it stops at `--max-steps`,
   prints its best schedule with a warning, and exits with 3.
@@ -27,6 +34,7 @@
 ## Other rules
 - An amount may have a dollar sign, commas and zero cents. Any other spelling is refused, since a
   digit is probably missing: a misplaced comma, a leading zero, three decimal places or an exponent.
-- A rate may have a percent sign. It's a percentage either way, so 0.04 is 0.04% and not 4%.
+- A rate may have a percent sign. It's a percentage either way, so 0.04 is 0.04% and not 4%. It may
+  have an exponent, so 4e-2 is 0.04% too.
 - An option that's given twice is refused.
 - If several years tie for highest or lowest, the earliest is named.

@@ -59,11 +59,11 @@ looks for one with the same gap that has bonds in every year. Of other ties, it 
 that it finds, which is the same on every run.
 
 That usually takes a few milliseconds. It can take very long if the first year's interest alone is
-more than a level payment, or the issue runs for many decades, and the rates also jump up and down
-or rise steeply. So the search stops after 300 million steps, which is about half a minute. It then
-prints its best schedule, marks the gap `NOT CONFIRMED`, says how low the smallest gap could be, and
-exits with 3. It does the same if it has the smallest gap, but hasn't yet shown that an empty year
-is needed. `--max-steps 3000` searches ten times as long.
+more than a level payment, or the issue runs for many decades, and the rates also fall, jump up and
+down or rise steeply. So the search stops after 300 million steps, which is about half a minute. It
+then prints its best schedule, marks the gap `NOT CONFIRMED`, says how low the smallest gap could
+be, and exits with 3. If it has the smallest gap but hasn't yet shown that an empty year is needed,
+it says that instead, and also exits with 3. `--max-steps 3000` searches ten times as long.
 
 ## What's proved
 These hold for every run that prints a schedule. The proofs start from the options once they've been
@@ -100,7 +100,8 @@ the command.
   issues are also compared with trying every split.
 - **Reading the command line,** and the wording of its refusals.
 - **Turning the figures into text:** which row and column each goes in, the tables' totals, the
-  heading, the note on years with no maturity, and how numbers are written. The whole output is
-  compared with a separate model's for about 160 issues, of 1 to 100 years, confirmed and not.
+  heading, the note on years with no maturity, how numbers are written, and that every part is
+  printed. The whole output is compared with a separate model's for about 160 issues, of 1 to 100
+  years, confirmed and not.
 - **That the arithmetic fits in 64 bits,** up to the limits. That's also checked as the program
   runs, so an overflow would stop it and not give a wrong figure.
