@@ -1,35 +1,26 @@
 # Notes
 
 ## Open questions about the spec
-- **May a year have no maturity?** The spec says that some principal comes due each year, but also
-  that no split in multiples of $5,000 may be more even, and $0 is such a multiple. We let a year
-  have $0 only when that makes the gap smaller, or there are fewer bonds than years, and say so
-  under the schedule. It happens in small issues, and when a long first period's interest is already
-  about a level payment, as for $20 million over 30 years at 5% with a first period of a year.
-- **Which twelve months are a year?** We use bond years, which end on each maturity date. A town
-  whose fiscal year separates a maturity from the interest payment before it would get other totals.
-- **May principal be deferred?** We take "each year" to rule that out, so the first maturity has to
-  fall on the first or the second interest date. That also refuses bonds issued on May 1 that first
-  pay interest on June 1 and first mature on the next June 1, just 13 months after the issue.
-- **Should the other years be leveled too, when the first year's interest sets the gap?** Only the
-  highest and the lowest year count, so the others may lie anywhere between. With a long first
-  period and rates that step down, they can differ by tens of thousands of dollars.
-- **Should a dollar sign be allowed in the amount?** It's natural to type one, but a shell drops it
-  and the first digit unless it's quoted. We refuse what's left if it starts with a comma or a zero,
-  and can't tell otherwise.
-- **What if the best split can't be confirmed in reasonable time?** The spec asks for the smallest
-  gap, always. For rare, extreme terms the search would run too long, so it stops at `--max-steps`,
-  prints its best schedule with a warning, and exits with 3.
+- **What if the last fiscal year would end after 9999?** Its last day can't be written as a date, so
+  we refuse the issue, as we do when the last maturity is after 9999.
+- **Which days are interest dates, when the first is a month's last?** As before, both given dates
+  decide. So after a first interest date of June 30, `--first-principal` may be a December 30 or a
+  December 31, and the other December payments follow it.
 
 ## Rules that must always hold
 1. Every maturity is a multiple of $5,000, and none is negative.
-2. The maturities add up to exactly what I borrow.
-3. No other split has a smaller gap between my highest and my lowest year.
+2. The maturities add up to exactly what I borrow, and none comes before my first principal date.
+3. No other split has a smaller gap between my highest and my lowest leveled year, existing debt
+   included.
 4. I pay interest on each bond, at its own rate, until it matures and never after.
-5. The first period costs what its 30/360 days cost, and the sizing counts that.
+5. The first period costs what its 30/360 days cost, in whichever year pays it. If that year is
+   leveled, the sizing counts it.
 6. The payments that I'm shown add up, to the cent, and are the ones that were leveled.
 7. If a more even split might exist, I'm told so.
-8. Some principal comes due every year, unless that would widen the gap.
+8. Some principal comes due in every leveled year, unless that would widen the gap or there are too
+   few bonds.
+9. Every payment counts in exactly one year, the one that holds its date, so each row is exactly
+   what I must budget.
 
 ## Other rules
 - An amount may have a dollar sign, commas and zero cents. Any other spelling is refused, since a
@@ -38,3 +29,13 @@
   have an exponent, so 4e-2 is 0.04% too.
 - An option that's given twice is refused.
 - If several years tie for highest or lowest, the earliest is named.
+- Only the gap decides between splits, apart from rule 8. So when one year's interest or existing
+  debt sets the gap, the other years may lie anywhere between the highest and the lowest.
+- With `--fiscal-year-end`, a year ends on that month's last day, and the first maturity may be on
+  any interest date up to ten years after the first. Years before its own are listed, not leveled.
+- `--existing` needs `--fiscal-year-end`. Each line of its file is a four-digit year and an amount.
+  One year's lines add up, to $100 billion at most. What's leveled is then the Combined column.
+- In that file, the first bad line is the one that's named. For a year that's over $100 billion,
+  it's the line that takes it over. A UTF-8 byte-order mark at the start is ignored.
+- Notes follow the gap's line: where leveling starts, each earlier year that costs more than every
+  leveled one, and how many leveled years have no bonds.
