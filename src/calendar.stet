@@ -42,6 +42,7 @@ pub spec fn Calendar.fits(self, terms: debt.Terms) -> Bool {
   terms.rates.size == @years.size
     and terms.first_days == rules.days_between(@issue_date, @first_interest)
     and terms.pays_twice_in_first_year == (@first_principal != @first_interest)
+    and not terms.pays_after_maturity
 }
 
 pub fn Calendar.new(

@@ -1,5 +1,6 @@
 // What a bond issue costs each year. Money is in cents, principal is counted in $5,000 bonds, and
-// years are numbered from 0. A split is a list of how many bonds mature in each year.
+// years are numbered from 0, which has the first maturity. A split is a list of how many bonds
+// mature in each year.
 import ./rules
 
 pub const bond_cents = 500_000
@@ -16,9 +17,10 @@ pub type FirstDays = Int where 0 <= it <= max_first_days
 
 pub data Terms {
   bonds: BondCount,
-  rates: Rates,                    // The rate of the bonds that mature in each year.
-  first_days: FirstDays,           // The 30/360 days from the issue to the first interest payment.
-  pays_twice_in_first_year: Bool,  // False if the first bonds mature with that payment.
+  rates: Rates,  // The rate of the bonds that mature in each year.
+  first_days: FirstDays,  // The 30/360 days that year 0's first interest payment covers.
+  pays_twice_in_first_year: Bool,  // False if that's the year's only payment.
+  pays_after_maturity: Bool = false,  // Whether a year's maturity is on the first of its two dates.
 }
 
 pub fn Terms.years(self) -> Int { @rates.size }
@@ -38,16 +40,17 @@ pub fn interest(coupons: Int, days: Int) -> Int {
   (coupons * days + 360).floor_div(720)
 }
 
-// Returns the total of a year's interest payments.
-pub fn Terms.interest_in(self, year: Int, coupons: Int) -> Int {
-  claim result == rules.year_interest(self, year, coupons)
+// Returns the total of a year's interest payments, given the coupons before and after its maturity.
+pub fn Terms.interest_in(self, year: Int, coupons: Int, coupons_left: Int) -> Int {
+  claim result == rules.year_interest(self, year, coupons, coupons_left)
 
   half_year = interest(coupons, 180)
-  if year > 0 { return 2 * half_year }
-  interest(coupons, @first_days) + if @pays_twice_in_first_year { half_year } else { 0 }
+  opening = if year > 0 { half_year } else { interest(coupons, @first_days) }
+  if @pays_after_maturity { return opening + interest(coupons_left, 180) }
+  opening + if year > 0 or @pays_twice_in_first_year { half_year } else { 0 }
 }
 
-// Returns the sum of the rates of the bonds that are outstanding during a year.
+// Returns the sum of the rates of the bonds that are outstanding at the start of a year.
 pub fn Terms.coupons(self, split: [Int], year: Int) -> Int {
   require split.size == @years() and 0 <= year <= @years()
   claim result == rules.coupons(self, split, year)
@@ -63,7 +66,8 @@ pub fn Terms.payment(self, split: [Int], year: Int) -> Int {
   require split.size == @years() and 0 <= year < @years()
   claim result == rules.payment(self, split, year)
 
-  split[year] * bond_cents + @interest_in(year, @coupons(split, year))
+  coupons = @coupons(split, year)
+  split[year] * bond_cents + @interest_in(year, coupons, coupons - split[year] * @rates[year])
 }
 
 // Returns the highest year's payment less the lowest year's.

@@ -18,9 +18,16 @@ test "the first period costs what its days cost, and only changes the first year
   expect three_years(90, false).payment([1, 2, 3], 1) == 11_150_00
 }
 
+test "interest that's paid after a year's maturity is only on the bonds that are left" {
+  terms = Terms { ..three_years(90, false), pays_after_maturity: true }
+  expect terms.payment([1, 2, 3], 0) == 5_000_00 + 325_00 + 575_00
+  expect terms.payment([1, 2, 3], 1) == 10_000_00 + 575_00 + 375_00
+  expect terms.payment([1, 2, 3], 2) == 15_000_00 + 375_00
+}
+
 test "each payment is rounded to the nearest cent, and half a cent goes up" {
   expect interest(41_250, 180) == 103_13  // $103.125
   expect interest(40_000, 1) == 56        // $0.5556
   expect interest(40_000, 2) == 1_11      // $1.1111
-  expect three_years(180, true).interest_in(1, 41_250) == 206_26
+  expect three_years(180, true).interest_in(1, 41_250, 0) == 206_26
 }

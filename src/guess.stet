@@ -34,8 +34,8 @@ fn fill(terms: Terms, target: Int) -> List<Int>? {
     invariant filled.size == terms.years() and left >= 0 and filled.sum() + left == terms.bonds
 
     rate = terms.rates[year]
-    shortfall = max(0, target - terms.interest_in(year, coupons))
-    due = shortfall.ceil_div(bond_cents + terms.interest_in(year, rate))
+    shortfall = max(0, target - terms.interest_in(year, coupons, coupons))
+    due = shortfall.ceil_div(bond_cents + terms.interest_in(year, rate, 0))
     if due > left { return none }
     filled[year] = due
     left -= due

@@ -3,7 +3,7 @@ import time { Date }
 import ./debt { Terms }
 import ./samples { Issue }
 
-// Returns the interest in cents that's paid on one date in `year`, for a period of `days`.
+// Returns the interest in cents that's paid for `days`, on the bonds of `year` and later.
 fn interest_paid(terms: Terms, split: [Int], year: Int, days: Int) -> Int {
   var exact: i128 = 0
   for maturity, bonds in split {
@@ -17,9 +17,10 @@ fn interest_paid(terms: Terms, split: [Int], year: Int, days: Int) -> Int {
 }
 
 pub fn interest_payments(terms: Terms, split: [Int], year: Int) -> List<Int> {
-  var periods: List<Int> = if year == 0 { [terms.first_days] } else { [180] }
-  if year > 0 or terms.pays_twice_in_first_year { periods.push(180) }
-  periods.map(days => interest_paid(terms, split, year, days))
+  opening = interest_paid(terms, split, year, if year == 0 { terms.first_days } else { 180 })
+  if terms.pays_after_maturity { return [opening, interest_paid(terms, split, year + 1, 180)] }
+  if year == 0 and not terms.pays_twice_in_first_year { return [opening] }
+  [opening, interest_paid(terms, split, year, 180)]
 }
 
 pub fn annual_payments(terms: Terms, split: [Int]) -> List<Int> {

@@ -51,7 +51,8 @@ pub fn Region.whole(terms: Terms, fewest_due: Int = 0) -> Region {
 
   // No rate is over 100%, so the last year can't cost more than twice what's borrowed, plus the
   // first period's interest if it's the only year.
-  dearest = terms.bonds * bond_cents + terms.interest_in(terms.years() - 1, terms.bonds * 1_000_000)
+  most_interest = terms.interest_in(terms.years() - 1, terms.bonds * 1_000_000, 0)
+  dearest = terms.bonds * bond_cents + most_interest
   Region { outstanding, lowest: Range { low: 0, high: dearest }, fewest_due }
 }
 
@@ -173,7 +174,8 @@ fn Region.has_enough_bonds(self, terms: Terms, limit: Int) -> Bool {
     if @has(terms, limit, split) { result }
   }
 
-  days = terms.first_days + if terms.pays_twice_in_first_year { 180 } else { 0 }
+  pays_twice = terms.pays_twice_in_first_year or terms.pays_after_maturity
+  days = terms.first_days + if pays_twice { 180 } else { 0 }
   if days <= 360 { return true }
 
   // Rounding takes less than a cent off the first year's interest.
@@ -193,8 +195,10 @@ fn Region.has_enough_bonds(self, terms: Terms, limit: Int) -> Bool {
     }
 
     end = @outstanding[year + 1]
-    shortfall = max(@fewest_due * bond_cents, @lowest.low - terms.interest_in(year, most_coupons))
-    fewest_due = max(shortfall.ceil_div(bond_cents), @outstanding[year].low - end.high)
+    known_due = max(@fewest_due, @outstanding[year].low - end.high)
+    most_left = most_coupons - known_due * terms.rates[year]
+    shortfall = @lowest.low - terms.interest_in(year, most_coupons, most_left)
+    fewest_due = max(known_due, shortfall.ceil_div(bond_cents))
 
     // Every split retires at least that many bonds this year, and their coupons with them.
     prove every split: List<Int> {
@@ -205,7 +209,8 @@ fn Region.has_enough_bonds(self, terms: Terms, limit: Int) -> Bool {
       }
     } by {
       year_of_split(terms, split, year)
-      needs_principal(terms, split, year, most_coupons, @lowest.low)
+      coupons_fall(terms, split, year, known_due)
+      needs_principal(terms, split, year, most_coupons, most_left, @lowest.low)
       coupons_fall(terms, split, year, fewest_due)
     }
 
@@ -229,14 +234,14 @@ fn Range.plus_multiple(self, factor: Int, other: Range) -> Range {
   }
 }
 
-// Returns a year's interest, as if all its outstanding bonds had that year's rate, with `extra`
-// coupons for the later bonds' different rates. Rates change little from year to year, so a range
-// for `extra` loses far less than a range for all the coupons would.
-fn interest_on(terms: Terms, year: Int, outstanding: Int, extra: Int) -> Int {
+// Returns a year's interest, as if the bonds outstanding at its start and its end all had that
+// year's rate, with `extra` coupons for the later bonds' different rates. Rates change little from
+// year to year, so a range for `extra` loses far less than a range for all the coupons would.
+fn interest_on(terms: Terms, year: Int, start: Int, end: Int, extra: Int) -> Int {
   require 0 <= year < terms.years()
-  claim result == interest_with(terms, year, outstanding, extra)
+  claim result == interest_with(terms, year, start, end, extra)
 
-  terms.interest_in(year, terms.rates[year] * outstanding + extra)
+  terms.interest_in(year, terms.rates[year] * start + extra, terms.rates[year] * end + extra)
 }
 
 // Narrows the bonds outstanding at the start of a year, given those at its end.
@@ -261,22 +266,8 @@ fn Region.narrow_start(edit self, terms: Terms, limit: Int, year: Int, extra: Ra
   } by {
     // The year's payment lies between the bounds that were used, and grows with its bonds.
     year_of_split(terms, split, year)
-    interest_grows(
-      terms,
-      year,
-      outstanding_in(split, year),
-      enough - 1,
-      extra_in(terms, split, year),
-      extra.high,
-    )
-    interest_grows(
-      terms,
-      year,
-      high + 1,
-      outstanding_in(split, year),
-      extra.low,
-      extra_in(terms, split, year),
-    )
+    costs_at_most(terms, split, year, enough - 1, end.low, extra.high)
+    costs_at_least(terms, split, year, high + 1, end.high, extra.low)
   }
 
   @outstanding[year] = Range { low, high }
@@ -297,7 +288,7 @@ fn first_to_cost(terms: Terms, year: Int, start: Range, end: Int, extra: Int, am
     invariant high > start.high or cost_with(terms, year, high, end, extra) >= amount
 
     middle = low + (high - low) / 2
-    if (middle - end) * bond_cents + interest_on(terms, year, middle, extra) >= amount {
+    if (middle - end) * bond_cents + interest_on(terms, year, middle, end, extra) >= amount {
       high = middle
     } else {
       low = middle + 1
@@ -317,27 +308,13 @@ fn Region.narrow_end(edit self, terms: Terms, limit: Int, year: Int, extra: Rang
     }
   } by {
     year_of_split(terms, split, year)
-    interest_grows(
-      terms,
-      year,
-      (old self).outstanding[year].low,
-      outstanding_in(split, year),
-      extra.low,
-      extra_in(terms, split, year),
-    )
-    interest_grows(
-      terms,
-      year,
-      outstanding_in(split, year),
-      (old self).outstanding[year].high,
-      extra_in(terms, split, year),
-      extra.high,
-    )
+    spec ranges = (old self).outstanding
+    interest_within(terms, split, year, ranges[year], ranges[year + 1], extra)
   }
 
   start = @outstanding[year]
-  least_interest = interest_on(terms, year, start.low, extra.low)
-  most_interest = interest_on(terms, year, start.high, extra.high)
+  least_interest = interest_on(terms, year, start.low, @outstanding[year + 1].low, extra.low)
+  most_interest = interest_on(terms, year, start.high, @outstanding[year + 1].high, extra.high)
   fewest_due = max(@fewest_due, (@lowest.low - most_interest).ceil_div(bond_cents))
   most_due = (@lowest.high + limit - least_interest).floor_div(bond_cents)
   end = Range {

@@ -27,11 +27,12 @@ test "narrowing keeps a split whose gap is just within the limit" (
   years: List<(Few, debt.Rate)>,
   first_days: debt.FirstDays,
   pays_twice_in_first_year: Bool,
+  pays_after_maturity: Bool,
 ) {
   split: List<Int> = years.map(year => Int(year.0))
   bonds = debt.BondCount.of(split.sum()) else return
   rates = debt.Rates.of(years.map(year => year.1)) else return
-  terms = Terms { bonds, rates, first_days, pays_twice_in_first_year }
+  terms = Terms { bonds, rates, first_days, pays_twice_in_first_year, pays_after_maturity }
 
   var region = Region.whole(terms)
   for _ in 0..10 {

@@ -43,9 +43,12 @@ pub spec fn period_interest(rate_sum: Int, days: Int) -> Int {
   (5_000_00 * (rate_sum * days) + divisor / 2).floor_div(divisor)
 }
 
-pub spec fn year_interest(terms: Terms, year: Int, rate_sum: Int) -> Int {
+// A payment after the year's maturity is only on the bonds that are left.
+pub spec fn year_interest(terms: Terms, year: Int, rate_sum: Int, rate_sum_left: Int) -> Int {
   opening = period_interest(rate_sum, if year > 0 { 180 } else { terms.first_days })
-  if year > 0 or terms.pays_twice_in_first_year {
+  if terms.pays_after_maturity {
+    opening + period_interest(rate_sum_left, 180)
+  } else if year > 0 or terms.pays_twice_in_first_year {
     opening + period_interest(rate_sum, 180)
   } else {
     opening
@@ -53,7 +56,8 @@ pub spec fn year_interest(terms: Terms, year: Int, rate_sum: Int) -> Int {
 }
 
 pub spec fn payment(terms: Terms, split: [Int], year: Int) -> Int {
-  5_000_00 * (split.get(year) else 0) + year_interest(terms, year, coupons(terms, split, year))
+  5_000_00 * (split.get(year) else 0)
+    + year_interest(terms, year, coupons(terms, split, year), coupons(terms, split, year + 1))
 }
 
 // The lowest payment in the first `years` years.

@@ -48,8 +48,15 @@ test "no split is more even, at any rates" (
   rates: FewRates,
   first_days: debt.FirstDays,
   pays_twice_in_first_year: Bool,
+  pays_after_maturity: Bool,
 ) {
-  expect_most_even(Terms { bonds, rates, first_days, pays_twice_in_first_year })
+  expect_most_even(Terms {
+    bonds,
+    rates,
+    first_days,
+    pays_twice_in_first_year,
+    pays_after_maturity,
+  })
 }
 
 test "no split is more even, at market rates" {
@@ -60,6 +67,7 @@ test "no split is more even, at market rates" {
     rates: List.filled_by(years, _ => 20_000 + 1250 * rng.below(32)),
     first_days: rng.below(540),
     pays_twice_in_first_year: rng.below(2) == 0,
+    pays_after_maturity: each(false, true),
   })
 }
 

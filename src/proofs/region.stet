@@ -18,24 +18,20 @@ spec fn has_extras(extras: [Range], terms: Terms, split: [Int], from: Int) -> Bo
   }
 }
 
-spec fn interest_with(terms: Terms, year: Int, outstanding: Int, extra: Int) -> Int {
-  rules.year_interest(terms, year, rate_in(terms, year) * outstanding + extra)
+spec fn interest_with(terms: Terms, year: Int, start: Int, end: Int, extra: Int) -> Int {
+  rate = rate_in(terms, year)
+  rules.year_interest(terms, year, rate * start + extra, rate * end + extra)
 }
 
 spec fn cost_with(terms: Terms, year: Int, start: Int, end: Int, extra: Int) -> Int {
-  (start - end) * bond_cents + interest_with(terms, year, start, extra)
+  (start - end) * bond_cents + interest_with(terms, year, start, end, extra)
 }
 
-proof fn interest_grows(
-  terms: Terms,
-  year: Int,
-  fewer: Int,
-  more: Int,
-  less_extra: Int,
-  more_extra: Int,
-) {
-  claim if fewer <= more and less_extra <= more_extra {
-    interest_with(terms, year, fewer, less_extra) <= interest_with(terms, year, more, more_extra)
+// A year costs more if it starts with more bonds or coupons. It also costs more if it ends with
+// fewer bonds, since a bond's principal is more than the half year of interest that it saves.
+proof fn cost_grows(terms: Terms, year: Int, less: (Int, Int, Int), more: (Int, Int, Int)) {
+  claim if less.0 <= more.0 and less.1 >= more.1 and less.2 <= more.2 {
+    cost_with(terms, year, less.0, less.1, less.2) <= cost_with(terms, year, more.0, more.1, more.2)
   }
 }
 
@@ -51,6 +47,51 @@ proof fn year_of_split(terms: Terms, split: [Int], year: Int) {
   claim rules.lowest(terms, split, split.size) <= rules.payment(terms, split, year)
   claim rules.payment(terms, split, year)
     <= rules.lowest(terms, split, split.size) + rules.gap(terms, split)
+}
+
+proof fn costs_at_most(terms: Terms, split: [Int], year: Int, start: Int, end: Int, extra: Int) {
+  require rules.is_split(terms, split), 0 <= year < split.size
+  require end <= outstanding_in(split, year + 1), extra_in(terms, split, year) <= extra
+  claim if outstanding_in(split, year) <= start {
+    rules.payment(terms, split, year) <= cost_with(terms, year, start, end, extra)
+  }
+
+  year_of_split(terms, split, year)
+  cost_grows(terms, year, figures_in(terms, split, year), (start, end, extra))
+}
+
+proof fn costs_at_least(terms: Terms, split: [Int], year: Int, start: Int, end: Int, extra: Int) {
+  require rules.is_split(terms, split), 0 <= year < split.size
+  require outstanding_in(split, year + 1) <= end, extra <= extra_in(terms, split, year)
+  claim if start <= outstanding_in(split, year) {
+    cost_with(terms, year, start, end, extra) <= rules.payment(terms, split, year)
+  }
+
+  year_of_split(terms, split, year)
+  cost_grows(terms, year, (start, end, extra), figures_in(terms, split, year))
+}
+
+spec fn figures_in(terms: Terms, split: [Int], year: Int) -> (Int, Int, Int) {
+  (outstanding_in(split, year), outstanding_in(split, year + 1), extra_in(terms, split, year))
+}
+
+proof fn interest_within(
+  terms: Terms,
+  split: [Int],
+  year: Int,
+  start: Range,
+  end: Range,
+  extra: Range,
+) {
+  require rules.is_split(terms, split), 0 <= year < split.size
+
+  spec own = figures_in(terms, split, year)
+
+  require start.has(own.0), end.has(own.1), extra.has(own.2)
+
+  claim interest_with(terms, year, start.low, end.low, extra.low)
+    <= interest_with(terms, year, own.0, own.1, own.2)
+    <= interest_with(terms, year, start.high, end.high, extra.high)
 }
 
 proof fn extra_step(terms: Terms, split: [Int], year: Int) {
@@ -72,11 +113,20 @@ proof fn coupons_bounded(terms: Terms, split: [Int], year: Int) {
   if year < split.size { coupons_bounded(terms, split, year + 1) }
 }
 
-proof fn needs_principal(terms: Terms, split: [Int], year: Int, most_coupons: Int, least: Int) {
+proof fn needs_principal(
+  terms: Terms,
+  split: [Int],
+  year: Int,
+  most_coupons: Int,
+  most_left: Int,
+  least: Int,
+) {
   require rules.is_split(terms, split), 0 <= year < split.size
   require rules.coupons(terms, split, year) <= most_coupons
+  require rules.coupons(terms, split, year + 1) <= most_left
   require rules.payment(terms, split, year) >= least
-  claim split[year] * bond_cents >= least - rules.year_interest(terms, year, most_coupons)
+  claim split[year] * bond_cents
+    >= least - rules.year_interest(terms, year, most_coupons, most_left)
 }
 
 proof fn coupons_fall(terms: Terms, split: [Int], year: Int, fewest_due: Int) {
@@ -99,7 +149,7 @@ proof fn within_whole(terms: Terms, split: [Int]) {
   claim 0 <= rules.lowest(terms, split, split.size)
   claim rules.lowest(terms, split, split.size)
     <= terms.bonds * bond_cents
-      + rules.year_interest(terms, split.size - 1, terms.bonds * 1_000_000)
+      + rules.year_interest(terms, split.size - 1, terms.bonds * 1_000_000, 0)
 
   spec last = split.size - 1
   lowest_not_negative(terms, split, split.size)
