@@ -1,5 +1,5 @@
-// The payment dates, and the 30/360 day count.
-import time { Date }
+// The payment dates, the years that hold them, and the 30/360 day count.
+import time { Date, Month }
 import ./debt
 import ./rules
 
@@ -8,41 +8,89 @@ pub table Problem       | message: LogLine {
   first_period_too_long | "--first-interest has to be within five years of --issue-date"
   principal_off_cycle   | "--first-principal has to be on --first-interest, or six months after it"
   past_last_year        | "the last maturity would be after the year 9999"
+  past_last_budget      | "the last fiscal year would end after the year 9999"
 }
+
+// A year's last day, and the payment dates that it holds.
+pub data YearDates { end: Date, dates: List<Date> }
 
 pub type Calendar {
   pub readonly issue_date: Date,
   pub readonly first_interest: Date,
   pub readonly first_principal: Date,
+  pub readonly fiscal_year_end: Month?,  // Without one, a year ends on each maturity date.
   pub readonly first_days: debt.FirstDays,
-  // Each year's payment dates. Its bonds mature on the last of them.
-  pub readonly years: List<List<Date>>,
+  pub readonly years: List<YearDates>,  // From the first payment's to the last maturity's.
+  pub readonly earlier_years: Int,      // How many of those come before the first maturity's.
 }
   claim @first_days == rules.days_between(@issue_date, @first_interest)
-  claim every year, dates in @years {
-    dates.size == if year == 0 and @first_principal == @first_interest { 1 } else { 2 }
-  }
+  claim rules.is_on_cycle(@first_interest, @first_principal, 6)
 
   // Payments start on the dates that were given, and after the money is borrowed.
   claim @issue_date < @first_interest <= @first_principal
-  claim @years.size > 0
-    and @years[0].first() == @first_interest
-    and @years[0].last() == @first_principal
+  claim 0 <= @earlier_years < @years.size
+    and @years[0].dates.first() == @first_interest
+    and @years[@earlier_years].dates.has(@first_principal)
 
-  // Each year ends twelve months after the one before, and its other payment is six months earlier.
-  claim every year, dates in @years {
-    every at, date in dates {
-      rules.months_between(@first_principal, date) == 12 * year - 6 * (dates.size - 1 - at)
-        and rules.is_on_payment_day(date, @first_interest, @first_principal)
-    }
+  // Each year ends twelve months after the one before, on a maturity date or as the month does.
+  claim every at, year in @years {
+    rules.months_between(@first_principal, year.end)
+        == 12 * (at - @earlier_years) + rules.months_to_year_end(@first_principal, @fiscal_year_end)
+      and match @fiscal_year_end {
+        some(month) => year.end.month == month and year.end.day == rules.last_day(year.end)
+        none => year.end == year.dates.last()
+      }
   }
+
+  claim every year in @years {
+    year.lists_its_dates(@first_interest, @first_principal, @years.size - @earlier_years)
+  }
+
+// Whether these are payment dates in this year, in order, with no room for one before or after.
+spec fn YearDates.lists_its_dates(
+  self,
+  first_interest: Date,
+  first_principal: Date,
+  maturities: Int,
+) -> Bool {
+  first = @dates.first() else return false
+  last = @dates.last() else return false
+  @dates.size <= 2
+    and (first == first_interest or rules.months_between(first, @end) >= 6)
+    and (rules.months_between(first_principal, last) == 12 * (maturities - 1)
+      or rules.months_between(last, @end) < 6)
+    and every at, date in @dates {
+      rules.is_payment_date(date, first_interest, first_principal, maturities)
+        and rules.is_in_year(date, @end)
+        and rules.months_between(first, date) == 6 * at
+    }
+}
+
+// Every payment counts in exactly one year, the one that holds its date.
+pub proof fn counts_each_payment_once(calendar: Calendar, date: Date) {
+  require rules.is_payment_date(
+    date,
+    calendar.first_interest,
+    calendar.first_principal,
+    calendar.leveled_years(),
+  )
+
+  spec home = (rules.months_between(calendar.years[0].end, date) + 11).floor_div(12)
+  claim 0 <= home < calendar.years.size
+  claim every at, year in calendar.years {
+    rules.is_in_year(date, year.end) == (at == home)
+      and year.dates.count(listed => listed == date) == if at == home { 1 } else { 0 }
+  }
+}
 
 // Whether the terms count the years, the days and the payments that these dates give.
 pub spec fn Calendar.fits(self, terms: debt.Terms) -> Bool {
-  terms.rates.size == @years.size
-    and terms.first_days == rules.days_between(@issue_date, @first_interest)
-    and terms.pays_twice_in_first_year == (@first_principal != @first_interest)
-    and not terms.pays_after_maturity
+  first_year = @years[@earlier_years]
+  first_days = rules.days_between(@issue_date, @first_interest)
+  terms.rates.size == @years.size - @earlier_years
+    and terms.first_days == (if first_year.dates.has(@first_interest) { first_days } else { 180 })
+    and terms.pays_twice_in_first_year == (first_year.dates.size == 2)
+    and terms.pays_after_maturity == (rules.months_between(@first_principal, first_year.end) >= 6)
 }
 
 pub fn Calendar.new(
@@ -50,61 +98,120 @@ pub fn Calendar.new(
   first_interest: Date,
   first_principal: Date,
   year_count: Int,
+  fiscal_year_end: Month? = none,
 ) -> Calendar {
   require 1 <= year_count <= debt.max_years
   claim if succeeds {
     result.issue_date == issue_date
       and result.first_interest == first_interest
       and result.first_principal == first_principal
-      and result.years.size == year_count
+      and result.fiscal_year_end == fiscal_year_end
+      and result.years.size - result.earlier_years == year_count
   }
 
   // Dates are refused for these reasons alone, and the reason that's given is true.
   spec is_too_early = first_interest <= issue_date
   spec is_too_long = rules.days_between(issue_date, first_interest) > 5 * 360
-  spec is_off_cycle = not rules.is_on_cycle(first_interest, first_principal)
-  spec ends_too_late = first_principal.year + year_count - 1 > 9999
-  claim fails == (is_too_early or is_too_long or is_off_cycle or ends_too_late)
+  spec is_off_cycle = not rules.is_on_cycle(first_interest, first_principal, 6)
+  spec last_year = first_principal.year + year_count - 1
+  spec closes_next_year = fiscal_year_end is some(month) and month < first_principal.month
+  spec ends_too_late = last_year > 9999
+  spec closes_too_late = last_year == 9999 and closes_next_year
+  claim fails == (is_too_early or is_too_long or is_off_cycle or ends_too_late or closes_too_late)
   claim if fails Problem.interest_before_issue { is_too_early }
   claim if fails Problem.first_period_too_long { is_too_long }
   claim if fails Problem.principal_off_cycle { is_off_cycle }
   claim if fails Problem.past_last_year { ends_too_late }
+  claim if fails Problem.past_last_budget { closes_too_late }
 
   if first_interest <= issue_date { fail Problem.interest_before_issue }
   first_days = debt.FirstDays.of(days_30_360(issue_date, first_interest))
     else fail Problem.first_period_too_long
 
+  if not is_on_cycle(first_interest, first_principal, 6) { fail Problem.principal_off_cycle }
+
+  year_end_month = fiscal_year_end else first_principal.month
+  months_to_end = (year_end_month - first_principal.month).floor_mod(12)
+  if first_principal.year + year_count - 1 > 9999 { fail Problem.past_last_year }
+  if first_principal.plus_months(12 * (year_count - 1) + months_to_end) is none {
+    fail Problem.past_last_budget
+  }
+
+  earlier_years = (months_between(first_interest, first_principal) + months_to_end) / 12
   day = payment_day(first_interest, first_principal)
-  if first_interest.with_day(day) != first_interest { fail Problem.principal_off_cycle }
-  var first_year: List<Date> = [first_interest]
-  if first_principal != first_interest {
-    second_interest = first_interest.plus_months(6)?.with_day(day)
-    if second_interest != first_principal { fail Problem.principal_off_cycle }
-    first_year.push(first_principal)
+  end_day = if fiscal_year_end is none { day } else { 31 }
+  var years = List<YearDates>()
+  for year in -earlier_years..year_count {
+    end = months_later(first_principal, 12 * year + months_to_end, end_day)
+    years.push(YearDates {
+      end,
+      dates: dates_in_year(end, first_interest, first_principal, year_count),
+    })
   }
 
-  var years: List<List<Date>> = [first_year]
-  for year in 1..year_count {
-    years.push([
-      months_later(first_principal, 12 * year - 6, day),
-      months_later(first_principal, 12 * year, day),
-    ])
+  Calendar {
+    issue_date,
+    first_interest,
+    first_principal,
+    fiscal_year_end,
+    first_days,
+    years,
+    earlier_years,
   }
-
-  Calendar { issue_date, first_interest, first_principal, first_days, years }
 }
 
+// Twelve months hold two payment dates, unless one would be before the first or after the last.
+fn dates_in_year(
+  end: Date,
+  first_interest: Date,
+  first_principal: Date,
+  maturities: Int,
+) -> List<Date> {
+  day = payment_day(first_interest, first_principal)
+  closing = months_between(first_principal, end).floor_div(6) * 6
+  var dates = List<Date>()
+  if closing - 6 >= months_between(first_principal, first_interest) {
+    dates.push(months_later(first_principal, closing - 6, day))
+  }
+
+  if closing <= 12 * (maturities - 1) { dates.push(months_later(first_principal, closing, day)) }
+  dates
+}
+
+// The years from the first maturity's to the last's.
+pub fn Calendar.leveled_years(self) -> Int { @years.size - @earlier_years }
+
 pub fn Calendar.terms(self, bonds: debt.BondCount, rates: debt.Rates) -> debt.Terms {
-  require rates.size == @years.size
+  require rates.size == @leveled_years()
   claim @fits(result)
   claim result.bonds == bonds and result.rates == rates
 
+  first_year = @years[@earlier_years]
   debt.Terms {
     bonds,
     rates,
-    first_days: @first_days,
-    pays_twice_in_first_year: @years[0].size == 2,
+    first_days: if @earlier_years == 0 { @first_days } else { 180 },
+    pays_twice_in_first_year: first_year.dates.size == 2,
+    pays_after_maturity: months_between(@first_principal, first_year.end) >= 6,
   }
+}
+
+// Counts pages of the calendar, whatever the days are.
+pub fn months_between(start: Date, end: Date) -> Int {
+  claim result == rules.months_between(start, end)
+
+  12 * (end.year - start.year) + end.month - start.month
+}
+
+fn is_on_cycle(first_interest: Date, first_principal: Date, most_months: Int) -> Bool {
+  claim result == rules.is_on_cycle(first_interest, first_principal, most_months)
+
+  months = months_between(first_interest, first_principal)
+  day = payment_day(first_interest, first_principal)
+  0 <= months <= most_months
+    and months % 6 == 0
+    and first_interest.with_day(day) == first_interest
+    and first_principal.with_day(day) == first_principal
 }
 
 // Counts days by the municipal bond rule (MSRB G-33). A 31st at the start counts as the 30th, and
@@ -130,6 +237,6 @@ fn payment_day(first_interest: Date, first_principal: Date) -> Int {
 fn is_month_end(date: Date) -> Bool { date == date.with_day(31) }
 
 fn months_later(date: Date, months: Int, day: Int) -> Date {
-  later = date.plus_months(months) else fail Problem.past_last_year
+  later = date.plus_months(months) else panic("the first and the last dates were checked")
   later.with_day(day)
 }

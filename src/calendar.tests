@@ -7,7 +7,7 @@ fn days(start: Str, end: Str) -> Int { days_30_360(date(start), date(end)) }
 // Returns two years of payment dates, with a bar between the years.
 fn two_years(issue_date: Str, first_interest: Str, first_principal: Str) -> Text {
   calendar = Calendar(date(issue_date), date(first_interest), date(first_principal), 2)
-  calendar.years.map(dates => dates.map(each => "{each}").join(" ")).join(" | ")
+  calendar.years.map(year => year.dates.map(each => "{each}").join(" ")).join(" | ")
 }
 
 test "months have thirty days" {
@@ -72,7 +72,8 @@ test "a first maturity that's off the cycle is called that, even late in the yea
 
 fn expect_models_dates(first_interest: Date, first_principal: Date, year_count: Int) {
   calendar = Calendar(date("2026-12-31"), first_interest, first_principal, year_count)
-  expect calendar.years == model.payment_dates(first_interest, first_principal, year_count)
+  expect calendar.years.map(year => year.dates)
+    == model.payment_dates(first_interest, first_principal, year_count)
 }
 
 test "the dates are the model's, from each day of a common year and a leap year" {
@@ -96,4 +97,29 @@ test "the dates don't drift in a century, which takes in 2100, not a leap year" 
   )
 
   expect_models_dates(date(first_interest), date(first_principal), 100)
+}
+
+// Returns the fiscal years of two maturities, each as its last day and then its payment dates.
+fn budgets(first_interest: Str, first_principal: Str, month: Month) -> List<Text> {
+  issue_date = date(first_interest).plus_days(-90) else panic("it's after the year 0")
+  calendar = Calendar(issue_date, date(first_interest), date(first_principal), 2, month)
+  calendar.years.map(year => "{year.end}: {year.dates.map(each => "{each}").join(" ")}")
+}
+
+test "a payment on a fiscal year's last day is in it, and one on the next day isn't" {
+  expect budgets("2027-12-31", "2028-06-30", 6)
+    == ["2028-06-30: 2027-12-31 2028-06-30", "2029-06-30: 2028-12-31 2029-06-30"]
+  expect budgets("2028-01-01", "2028-07-01", 6)
+    == ["2028-06-30: 2028-01-01", "2029-06-30: 2028-07-01 2029-01-01", "2030-06-30: 2029-07-01"]
+}
+
+test "a fiscal year that ends in February takes in a leap day" {
+  expect budgets("2028-02-28", "2028-02-28", 2)
+    == ["2028-02-29: 2028-02-28", "2029-02-28: 2028-08-28 2029-02-28"]
+}
+
+test "the last fiscal year has to end by 9999" {
+  expect budgets("9998-08-01", "9998-08-01", 12)[1] == "9999-12-31: 9999-02-01 9999-08-01"
+  expect budgets("9998-08-01", "9998-08-01", 7) fails :past_last_budget
+  expect budgets("9999-08-01", "9999-08-01", 7) fails :past_last_year
 }

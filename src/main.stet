@@ -1,7 +1,7 @@
 // Reads the terms of a bond issue from the command line, and prints its level schedule.
 import cli
 import io
-import time { Date }
+import time { Date, Month }
 import ./calendar { Calendar }
 import ./debt
 import ./evenness { Evenness }
@@ -18,6 +18,7 @@ data Options {
   issue_date: Date,  // when interest starts, as 2027-03-15
   first_interest: Date,  // the first interest payment; the rest follow every six months
   first_principal: Date,  // the first maturity, on that date or six months later; the rest yearly
+  fiscal_year_end: Month?,  // level by fiscal years that end with this month, from 1 to 12
   max_steps: Millions = 300,  // when to stop searching, in millions of steps
   rates: YearlyRates,  // each year's rate in percent, as 3.125, from the first maturity on
 }
@@ -32,6 +33,7 @@ Options is cli.Cli {
   issue_date as "--issue-date DATE",
   first_interest as "--first-interest DATE",
   first_principal as "--first-principal DATE",
+  fiscal_year_end as "--fiscal-year-end MONTH",
   max_steps as "--max-steps MILLIONS",
   rates as "RATE"
 }
@@ -41,6 +43,7 @@ spec fn Options.asks_for(self, dates: Calendar, terms: debt.Terms) -> Bool {
   dates.issue_date == @issue_date
     and dates.first_interest == @first_interest
     and dates.first_principal == @first_principal
+    and dates.fiscal_year_end == @fiscal_year_end
     and dates.fits(terms)
     and terms.bonds == @amount.bonds
     and terms.rates.size == @rates.size
@@ -54,7 +57,7 @@ claim before report.text(dates, years, evenness) {
       options.asks_for(dates, terms)
         and rules.is_split(terms, answer.split)
         and schedule.is_schedule_of(years, dates, terms, answer.split)
-        and evenness.describes(years)
+        and evenness.describes(years[dates.earlier_years..])
         and evenness.is_true_of(terms, answer.split)
     }
   }
@@ -73,6 +76,7 @@ fn main() -> u8 {
   options = cli.read<Options>("sizer", reject_repeats: true) catch e { return cli.report(e) }
   dates = Calendar(
     options.issue_date, options.first_interest, options.first_principal, options.rates.size,
+    options.fiscal_year_end,
   ) catch problem {
     return cli.report(cli.invalid("sizer", problem.message))
   }
@@ -80,7 +84,7 @@ fn main() -> u8 {
   terms = dates.terms(options.amount.bonds, options.rates.map(rate => rate.millionths))
   answer = search.level(terms, options.max_steps * 1_000_000)
   years = schedule.lay_out(dates, terms, answer.split)
-  evenness = Evenness(years, terms, answer)
+  evenness = Evenness(years[dates.earlier_years..], terms, answer)
   io.write_stdout(report.text(dates, years, evenness)) catch e {
     return io.report(1, "sizer: the schedule is incomplete: {e}")
   }

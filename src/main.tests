@@ -6,6 +6,8 @@ import ./samples { Issue }
 
 const dates = "--issue-date 2027-03-15 --first-interest 2027-12-01 --first-principal 2028-06-01"
 const school_schedule: [u8] = embed "../test/school.out"
+const february_schedule: [u8] = embed "../test/february.out"
+const december_schedule: [u8] = embed "../test/december.out"
 
 fn with_tool(scene: fn()) { scenarios.run(main, autostart: false, scene) }
 
@@ -60,25 +62,38 @@ test "a search that's cut short says so" with scenarios {
 fn arguments(issue: Issue) -> Text {
   "--amount {issue.bonds * 5000} --issue-date {issue.issue_date} "
     + "--first-interest {issue.first_interest} --first-principal {issue.first_principal} "
+    + (issue.fiscal_year_end.map(month => "--fiscal-year-end {month} ") else "")
     + issue.rates.map(rate => model_report.percent(rate)).join(" ")
 }
 
 // Reads the Principal column. Splits can tie, so the model has to be told which one was chosen.
 fn printed_split(printed: Str, issue: Issue) -> List<Int> {
-  split = printed.lines()[4..4 + issue.rates.size].map(line => {
+  split = printed.lines().filter(line => line.contains("%")).map(line => {
     digits = line.words().list()[2].replace(",", "").replace(".", "")
     (digits.to_int() else panic("not an amount")) / 5_000_00
   })
 
+  expect split.size == issue.rates.size
   expect split.sum() == issue.bonds and split.all(bonds => bonds >= 0)
   split
 }
 
+// Each model test is run by bond years, and again by fiscal years.
+type Budget = bond_years | fiscal_years
+
+fn Budget.for_issue(self, issue: Issue, seed: Int) -> Issue {
+  match self {
+    :bond_years => issue
+    :fiscal_years => samples.budgeted(issue, seed)
+  }
+}
+
 test "a small issue prints the model's whole schedule, with the smallest gap" with scenarios {
   (years, most_bonds) = each((1, debt.max_bonds), (2, 1000), (3, 50), (6, 8))
+  budget = each(Budget.all)
   with_tool(
     () => for seed in 0..20 {
-      issue = samples.erratic(seed, most_bonds, years)
+      issue = budget.for_issue(samples.erratic(seed, most_bonds, years), seed)
       outcome = run_command(arguments(issue))
       split = printed_split(outcome.stdout, issue)
       smallest_gap = model.smallest_gap(model.terms_of(issue))
@@ -89,9 +104,10 @@ test "a small issue prints the model's whole schedule, with the smallest gap" wi
 }
 
 test "an ordinary issue is confirmed, and prints the model's whole schedule" with scenarios {
+  budget = each(Budget.all)
   with_tool(() => {
     for seed in 0..60 {
-      issue = samples.ordinary(seed)
+      issue = budget.for_issue(samples.ordinary(seed), seed)
       outcome = run_command(arguments(issue))
       split = printed_split(outcome.stdout, issue)
       gap = model.gap(model.terms_of(issue), split)
@@ -102,9 +118,10 @@ test "an ordinary issue is confirmed, and prints the model's whole schedule" wit
 
 test "with no search, it prints the model's whole schedule and the warning" with scenarios {
   years = each(2, 30, debt.max_years)
+  budget = each(Budget.all)
   with_tool(
     () => for seed in 0..5 {
-      issue = samples.erratic(seed, debt.max_bonds, years)
+      issue = budget.for_issue(samples.erratic(seed, debt.max_bonds, years), seed)
       outcome = run_command("--max-steps 0 {arguments(issue)}")
       expect outcome == CommandResult {
         exit_code: 3,
@@ -137,5 +154,29 @@ test "an amount that has lost its first digit is refused" with scenarios {
   with_tool(() => {
     outcome = run_command("--amount 0,500,000 {dates} 4")
     expect outcome.exit_code == 2 and outcome.stdout == ""
+  })
+}
+
+test "a fiscal year ends in a month from 1 to 12" with scenarios {
+  with_tool(() => {
+    outcome = run_command("--amount 5000 {dates} --fiscal-year-end {each("0", "13", "June")} 4")
+    expect outcome.exit_code == 2 and outcome.stdout == ""
+    expect outcome.stderr.contains("--fiscal-year-end")
+  })
+}
+
+test "fiscal years that end on February's last day" with scenarios {
+  with_tool(() => {
+    leap = "--issue-date 2027-01-20 --first-interest 2028-02-29 --first-principal 2028-02-29"
+    expect run_command("--amount 600,000 {leap} --fiscal-year-end 2 4 4.125 4.25 4.5")
+      == CommandResult { stdout: february_schedule.utf8_lossy() }
+  })
+}
+
+test "fiscal years that hold the interest after their maturity" with scenarios {
+  with_tool(() => {
+    january = "--issue-date 2027-04-10 --first-interest 2028-01-15 --first-principal 2028-01-15"
+    expect run_command("--amount 750,000 {january} --fiscal-year-end 12 5 5 4 4.25")
+      == CommandResult { stdout: december_schedule.utf8_lossy() }
   })
 }

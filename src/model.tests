@@ -16,7 +16,7 @@ fn interest_paid(terms: Terms, split: [Int], year: Int, days: Int) -> Int {
   Int(exact / divisor) + if 2 * (exact % divisor) >= divisor { 1 } else { 0 }
 }
 
-pub fn interest_payments(terms: Terms, split: [Int], year: Int) -> List<Int> {
+fn interest_payments(terms: Terms, split: [Int], year: Int) -> List<Int> {
   opening = interest_paid(terms, split, year, if year == 0 { terms.first_days } else { 180 })
   if terms.pays_after_maturity { return [opening, interest_paid(terms, split, year + 1, 180)] }
   if year == 0 and not terms.pays_twice_in_first_year { return [opening] }
@@ -60,32 +60,93 @@ fn next_day(date: Date) -> Date { date.plus_days(1) else panic("past the year 99
 
 fn ends_month(date: Date) -> Bool { next_day(date).day == 1 }
 
-// Returns each year's payment dates, by turning six pages of a calendar and counting off the days.
+fn payment_day(first_interest: Date, first_principal: Date) -> Int {
+  if not ends_month(first_interest) { return first_interest.day }
+  if ends_month(first_principal) { 31 } else { first_principal.day }
+}
+
+// Counts off the days of a month, and stops early if it's too short.
+fn day_in(year: Int, month: Int, day: Int) -> Date {
+  var date = Date.of(year, month, 1) else panic("past the year 9999")
+  while not ends_month(date) and date.day != day { date = next_day(date) }
+  date
+}
+
+// Returns the payment dates up to each maturity, by turning six pages of a calendar at a time.
 pub fn payment_dates(first_interest: Date, first_principal: Date, count: Int) -> List<List<Date>> {
-  keeps_day = not ends_month(first_interest) or not ends_month(first_principal)
-  day = if ends_month(first_interest) { first_principal.day } else { first_interest.day }
+  day = payment_day(first_interest, first_principal)
   var years = List<List<Date>>(), dates = List<Date>(), date = first_interest
   while years.size < count {
     dates.push(date)
     if date.month == first_principal.month { years.push(replace(edit dates, [])) }
 
     year = if date.month > 6 { date.year + 1 } else { date.year }
-    date = Date.of(year, (date.month + 5) % 12 + 1, 1) else panic("past the year 9999")
-    while not ends_month(date) and not (keeps_day and date.day == day) { date = next_day(date) }
+    date = day_in(year, (date.month + 5) % 12 + 1, day)
   }
 
   years
 }
 
-pub fn terms_of(issue: Issue) -> Terms {
+pub fn first_days(issue: Issue) -> Int {
   (start, end) = (issue.issue_date, issue.first_interest)
   var days = (end.year - start.year) * 360 + (end.month - start.month) * 30 + end.day - start.day
   if start.day == 31 { days += 1 }
   if start.day >= 30 and end.day == 31 { days -= 1 }
+  days
+}
+
+// Returns the last day of the year that holds a payment.
+fn year_end(issue: Issue, date: Date) -> Date {
+  month = issue.fiscal_year_end else issue.first_principal.month
+  year = if date.month <= month { date.year } else { date.year + 1 }
+  is_fiscal = issue.fiscal_year_end is not none
+  day_in(
+    year,
+    month,
+    if is_fiscal { 31 } else { payment_day(issue.first_interest, issue.first_principal) },
+  )
+}
+
+pub fn terms_of(issue: Issue) -> Terms {
+  dates = payment_dates(issue.first_interest, issue.first_principal, 2).flat_map(each => each)
+  first_end = year_end(issue, issue.first_principal)
+  first_year = dates.filter(date => year_end(issue, date) == first_end)
   Terms {
     bonds: issue.bonds,
     rates: issue.rates,
-    first_days: days,
-    pays_twice_in_first_year: issue.first_interest < issue.first_principal,
+    first_days: if first_year[0] == issue.first_interest { first_days(issue) } else { 180 },
+    pays_twice_in_first_year: first_year.size == 2,
+    pays_after_maturity: first_year.any(date => date > issue.first_principal),
   }
+}
+
+// What's paid on a date, or in the year that ends on it.
+pub data Row { date: Date, principal: Int = 0, interest: Int = 0 }
+
+pub fn by_date(issue: Issue, split: [Int]) -> List<Row> {
+  terms = terms_of(issue)
+  var rows = List<Row>()
+  for maturity, dates in payment_dates(issue.first_interest, issue.first_principal, split.size) {
+    for date in dates {
+      days = if date == issue.first_interest { first_days(issue) } else { 180 }
+      principal = if date == dates.last() { split[maturity] * 5_000_00 } else { 0 }
+      rows.push(Row { date, principal, interest: interest_paid(terms, split, maturity, days) })
+    }
+  }
+
+  rows
+}
+
+// Adds each dated payment to the year that holds it. This doesn't use `annual_payments`, so the two
+// check each other.
+pub fn by_year(issue: Issue, split: [Int]) -> List<Row> {
+  var rows = Map<Date, Row>()
+  for payment in by_date(issue, split) {
+    end = year_end(issue, payment.date)
+    edit row = rows.get_or_insert(end, Row { date: end })
+    row.principal += payment.principal
+    row.interest += payment.interest
+  }
+
+  rows.values()
 }

@@ -40,7 +40,7 @@ fn columns(sides: Str, lines: [Text]) -> Text {
 }
 
 fn heading(issue: Issue) -> Text {
-  days = counted(model.terms_of(issue).first_days, "day")
+  days = counted(model.first_days(issue), "day")
   "${money(issue.bonds * 5_000_00)} of serial bonds, issued {issue.issue_date}\n"
     + "First interest period: {days} (30/360), to {issue.first_interest}\n"
 }
@@ -48,24 +48,42 @@ fn heading(issue: Issue) -> Text {
 // `floor` is the gap that the search has shown no split can go below. `is_tie_open` is true if
 // a year is empty, and the search hasn't shown that it has to be.
 pub fn text(issue: Issue, split: [Int], floor: Int, is_tie_open: Bool = false) -> Text {
-  terms = model.terms_of(issue)
-  dates = model.payment_dates(issue.first_interest, issue.first_principal, split.size)
-  ends = dates.map(year => "{year[year.size - 1]}")
-  var by_year: List<Text> = ["Year ending|Rate|Principal|Interest|Total"]
   var by_date: List<Text> = ["Payment date|Principal|Interest|Total"]
-  for year, bonds in split {
-    principal = bonds * 5_000_00
-    interest = model.interest_payments(terms, split, year)
-    by_year.push("{ends[year]}|{percent(issue.rates[year])}|{amounts(principal, interest.sum())}")
-    if interest.size == 2 { by_date.push("{dates[year][0]}|{amounts(0, interest[0])}") }
-    by_date.push("{ends[year]}|{amounts(principal, interest[interest.size - 1])}")
+  for row in model.by_date(issue, split) {
+    by_date.push("{row.date}|{amounts(row.principal, row.interest)}")
   }
 
-  totals = model.annual_payments(terms, split)
-  borrowed = issue.bonds * 5_000_00
-  by_year.push("Total||{amounts(borrowed, totals.sum() - borrowed)}")
-  middle = summary(totals, ends, floor, is_tie_open) + note(split)
-  [heading(issue), columns("LRRRR", by_year), middle, columns("LRRR", by_date)].join("\n")
+  years = model.by_year(issue, split)
+  ends = years.map(year => "{year.date}")
+  totals = years.map(year => year.principal + year.interest)
+  earlier = years.count(year => year.date < issue.first_principal)
+  middle = summary(totals[earlier..], ends[earlier..], floor, is_tie_open)
+    + notes_on_earlier_years(totals, ends, earlier)
+    + note(split)
+  [heading(issue), by_year(issue, years, earlier), middle, columns("LRRR", by_date)].join("\n")
+}
+
+fn by_year(issue: Issue, years: [model.Row], earlier: Int) -> Text {
+  var lines: List<Text> = ["Year ending|Rate|Principal|Interest|Total"]
+  for at, year in years {
+    rate: Text = if at < earlier { "" } else { percent(issue.rates[at - earlier]) }
+    lines.push("{year.date}|{rate}|{amounts(year.principal, year.interest)}")
+  }
+
+  lines.push("Total||{amounts(issue.bonds * 5_000_00, years.sum(year => year.interest))}")
+  columns("LRRRR", lines)
+}
+
+fn notes_on_earlier_years(totals: [Int], ends: [Text], earlier: Int) -> Text {
+  if earlier == 0 { return "" }
+  var notes = "Note: leveling starts with the year ending {ends[earlier]}.\n"
+  for at in 0..earlier {
+    if totals[earlier..].all(total => totals[at] > total) {
+      notes.add("Note: the year ending {ends[at]} costs more than any leveled year.\n")
+    }
+  }
+
+  notes
 }
 
 fn summary(totals: [Int], ends: [Text], floor: Int, is_tie_open: Bool) -> Text {

@@ -8,9 +8,11 @@ import ./schedule { Year }
 pub fn text(calendar: Calendar, years: [Year], evenness: Evenness) -> Text {
   // The summary is of the gap and the verdict that were handed in.
   claim summary(evenness: evenness) called
-  claim before summary(_, shown) { shown == evenness }
+  claim before summary(shown) { shown == evenness }
 
-  [heading(calendar, years), by_year(years), summary(years, evenness), by_date(years)].join("\n")
+  findings = summary(evenness)
+    + notes(years[..calendar.earlier_years], years[calendar.earlier_years..], evenness)
+  [heading(calendar, years), by_year(years), findings, by_date(years)].join("\n")
 }
 
 fn heading(calendar: Calendar, years: [Year]) -> Text {
@@ -23,7 +25,8 @@ fn heading(calendar: Calendar, years: [Year]) -> Text {
 fn by_year(years: [Year]) -> Text {
   var rows: List<List<Text>> = [["Year ending", "Rate", "Principal", "Interest", "Total"]]
   for year in years {
-    rows.push(row(["{year.end}", percent(year.rate)], year.principal(), year.interest()))
+    rate: Text = if year.rate is some(given) { percent(given) } else { "" }
+    rows.push(row(["{year.end}", rate], year.principal(), year.interest()))
   }
 
   principal = years.sum(year => year.principal())
@@ -46,7 +49,7 @@ fn row(take labels: List<Text>, principal: Int, interest: Int) -> List<Text> {
   labels + [dollars(principal), dollars(interest), dollars(principal + interest)]
 }
 
-fn summary(years: [Year], evenness: Evenness) -> Text {
+fn summary(evenness: Evenness) -> Text {
   // The last line shows the gap, and calls it the smallest just when that's confirmed.
   claim before unicode.format_table(rows, _) {
     rows.last() is some([_, gap, remark])
@@ -71,8 +74,22 @@ fn summary(years: [Year], evenness: Evenness) -> Text {
     ["Gap", dollars(evenness.gap), verdict],
   ]
 
-  var lines = unicode.format_table(rows, [:left, :right, :left])
-  empty_years = years.count(year => year.principal() == 0)
+  unicode.format_table(rows, [:left, :right, :left])
+}
+
+fn notes(earlier: [Year], leveled: [Year], evenness: Evenness) -> Text {
+  var lines = ""
+  if not earlier.is_empty() {
+    lines.add("Note: leveling starts with the year ending {leveled[0].end}.\n")
+  }
+
+  for year in earlier {
+    if year.total() > evenness.highest.total() {
+      lines.add("Note: the year ending {year.end} costs more than any leveled year.\n")
+    }
+  }
+
+  empty_years = leveled.count(year => year.principal() == 0)
   if empty_years > 0 {
     lines.add("Note: no bonds mature in {empty_years.with_noun("year", "years")}.\n")
   }

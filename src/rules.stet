@@ -1,5 +1,5 @@
 // The spec's terms, as the claims use them. None of this is built into the program.
-import time { Date }
+import time { Date, Month }
 import ./debt { Terms }
 
 // Each year has a whole number of $5,000 bonds, and together they are the amount borrowed.
@@ -113,7 +113,7 @@ pub spec fn days_between(start: Date, end: Date) -> Int {
   30 * months_between(start, end) + end_day - start_day
 }
 
-spec fn last_day(date: Date) -> Int { time.days_in_month(date.year, date.month) }
+pub spec fn last_day(date: Date) -> Int { time.days_in_month(date.year, date.month) }
 
 // If both given dates end their months, every payment does. Otherwise payments keep their day, or
 // take the last day of a month that's too short.
@@ -126,10 +126,35 @@ pub spec fn is_on_payment_day(date: Date, first_interest: Date, first_principal:
   }
 }
 
-// The first maturity is on the first or the second interest date.
-pub spec fn is_on_cycle(first_interest: Date, first_principal: Date) -> Bool {
-  first_principal == first_interest
-    or (months_between(first_interest, first_principal) == 6
-      and is_on_payment_day(first_interest, first_interest, first_principal)
-      and is_on_payment_day(first_principal, first_interest, first_principal))
+// The first maturity is on an interest date, at most this many months after the first one.
+pub spec fn is_on_cycle(first_interest: Date, first_principal: Date, most_months: Int) -> Bool {
+  months = months_between(first_interest, first_principal)
+  0 <= months <= most_months
+    and months % 6 == 0
+    and is_on_payment_day(first_interest, first_interest, first_principal)
+    and is_on_payment_day(first_principal, first_interest, first_principal)
+}
+
+// Payments fall every six months, from the first interest date to the last maturity.
+pub spec fn is_payment_date(
+  date: Date,
+  first_interest: Date,
+  first_principal: Date,
+  maturities: Int,
+) -> Bool {
+  months_between(first_interest, date) >= 0
+    and months_between(first_interest, date) % 6 == 0
+    and months_between(first_principal, date) <= 12 * (maturities - 1)
+    and is_on_payment_day(date, first_interest, first_principal)
+}
+
+// How many months after a maturity its year ends.
+pub spec fn months_to_year_end(maturity: Date, fiscal_year_end: Month?) -> Int {
+  month = fiscal_year_end else return 0
+  if month >= maturity.month { month - maturity.month } else { month + 12 - maturity.month }
+}
+
+// Whether the date is in the twelve calendar months that finish on `end`.
+pub spec fn is_in_year(date: Date, end: Date) -> Bool {
+  date <= end and months_between(date, end) < 12
 }

@@ -1,6 +1,6 @@
 // Bond issues for the tests, as a user would give them.
 import random { Rng }
-import time { Date }
+import time { Date, Month }
 import ./debt
 
 pub data Issue {
@@ -9,6 +9,7 @@ pub data Issue {
   first_interest: Date,
   first_principal: Date,
   rates: debt.Rates,
+  fiscal_year_end: Month? = none,
 }
 
 fn between(edit rng: Rng, low: Int, high: Int) -> Int { low + rng.below(high - low + 1) }
@@ -60,4 +61,10 @@ fn ordinary_rates(edit rng: Rng) -> List<debt.Rate> {
   }
 
   rates
+}
+
+// The same issue, for a town whose fiscal year ends in some month.
+pub fn budgeted(issue: Issue, seed: Int) -> Issue {
+  var rng = random.new(-1 - seed)
+  Issue { ..issue, fiscal_year_end: Month(between(edit rng, 1, 12)) }
 }

@@ -1,13 +1,13 @@
 // Turns a split into dated payments. Money is in cents.
 import time { Date }
-import ./calendar { Calendar }
+import ./calendar { Calendar, months_between }
 import ./debt { Terms, bond_cents }
 import ./rules
 
 pub data Payment { date: Date, principal: Int, interest: Int }
 
-// The payments of the twelve months that end with a maturity, and the rate of the maturing bonds.
-pub data Year { end: Date, rate: debt.Rate, payments: List<Payment> }
+// A year's payments, and the rate of its maturity. Years before the first maturity's have no rate.
+pub data Year { end: Date, rate: debt.Rate?, payments: List<Payment> }
 
 pub fn Year.principal(self) -> Int {
   claim result == principal_paid(self)
@@ -36,26 +36,31 @@ spec fn days_paid_for(calendar: Calendar, date: Date) -> Int {
   if date == calendar.first_interest { rules.days_between(calendar.issue_date, date) } else { 180 }
 }
 
-// Whether a year has one payment for each of its dates, with the interest for that date's period,
-// and has all its principal on the maturity date.
+// Whether a payment has the interest for its period on the bonds that hadn't matured before its
+// date, and the principal of any that mature on it.
+spec fn is_payment_of(payment: Payment, calendar: Calendar, terms: Terms, split: [Int]) -> Bool {
+  months = rules.months_between(calendar.first_principal, payment.date)
+  next_maturity = if months <= 0 { 0 } else { (months + 11) / 12 }
+  bonds = split.get(next_maturity) else return false
+  coupons = rules.coupons(terms, split, next_maturity)
+  payment.principal == (if months == 12 * next_maturity { 5_000_00 * bonds } else { 0 })
+    and payment.interest == rules.period_interest(coupons, days_paid_for(calendar, payment.date))
+}
+
+// Whether a year has the payment for each of its dates, and the rate of its maturity.
 spec fn is_year_of(year: Year, calendar: Calendar, terms: Terms, split: [Int], at: Int) -> Bool {
-  dates = calendar.years.get(at) else return false
-  bonds = split.get(at) else return false
-  coupons = rules.coupons(terms, split, at)
-  year.rate == terms.rates.get(at)
-    and year.end == dates.last()
-    and year.payments.size == dates.size
+  held = calendar.years.get(at) else return false
+  year.rate == terms.rates.get(at - calendar.earlier_years)
+    and year.end == held.end
+    and year.payments.size == held.dates.size
     and every position, payment in year.payments {
-      payment.date == dates[position]
-        and payment.principal == (if payment.date == year.end { 5_000_00 * bonds } else { 0 })
-        and payment.interest
-          == rules.period_interest(coupons, days_paid_for(calendar, payment.date))
+      payment.date == held.dates[position] and is_payment_of(payment, calendar, terms, split)
     }
 }
 
 // Whether these are the payments of the split. This fixes every field of every year.
 pub spec fn is_schedule_of(years: [Year], calendar: Calendar, terms: Terms, split: [Int]) -> Bool {
-  years.size == split.size
+  years.size == calendar.earlier_years + split.size
     and every at, year in years { is_year_of(year, calendar, terms, split, at) }
 }
 
@@ -64,7 +69,7 @@ pub fn lay_out(calendar: Calendar, terms: Terms, split: [Int]) -> List<Year> {
   claim is_schedule_of(result, calendar, terms, split)
 
   // The payments are the ones that were leveled.
-  claim every at, year in result {
+  claim every at, year in result[calendar.earlier_years..] {
     principal_paid(year) == 5_000_00 * split[at]
       and total_paid(year) == rules.payment(terms, split, at)
   }
@@ -72,13 +77,16 @@ pub fn lay_out(calendar: Calendar, terms: Terms, split: [Int]) -> List<Year> {
   // The borrower repays what was borrowed, no more and no less.
   claim result.sum(year => principal_paid(year)) == 5_000_00 * terms.bonds
 
-  // Nothing is due before the money is borrowed, and bonds are repaid only on an anniversary of the
-  // first maturity.
+  // Nothing is due before the money is borrowed, or is counted in a year that doesn't hold it.
+  // Bonds are repaid only on the first principal date, or on an anniversary of it.
   claim every at, year in result {
     every payment in year.payments {
-      calendar.issue_date < payment.date <= year.end
+      months = rules.months_between(calendar.first_principal, payment.date)
+      calendar.issue_date < payment.date
+        and rules.is_in_year(payment.date, year.end)
         and (payment.principal == 0
-          or rules.months_between(calendar.first_principal, payment.date) == 12 * at)
+          or (calendar.first_principal <= payment.date
+            and months == 12 * (at - calendar.earlier_years)))
     }
   }
 
@@ -92,25 +100,29 @@ pub fn lay_out(calendar: Calendar, terms: Terms, split: [Int]) -> List<Year> {
   years
 }
 
-fn lay_out_year(calendar: Calendar, terms: Terms, split: [Int], year: Int) -> Year {
+fn lay_out_year(calendar: Calendar, terms: Terms, split: [Int], at: Int) -> Year {
   proved require rules.is_split(terms, split) and calendar.fits(terms)
-  proved require 0 <= year < split.size
-  claim is_year_of(result, calendar, terms, split, year)
-  claim principal_paid(result) == 5_000_00 * split[year]
-  claim total_paid(result) == rules.payment(terms, split, year)
+  proved require 0 <= at < calendar.years.size
+  claim is_year_of(result, calendar, terms, split, at)
 
-  dates = calendar.years[year]
-  coupons = terms.coupons(split, year)
-  opening_interest = debt.interest(coupons, if year == 0 { terms.first_days } else { 180 })
-  principal = split[year] * bond_cents
-  payments: List<Payment> = if dates.size == 1 {
-    [Payment { date: dates[0], principal, interest: opening_interest }]
-  } else {
-    [
-      Payment { date: dates[0], principal: 0, interest: opening_interest },
-      Payment { date: dates[1], principal, interest: debt.interest(coupons, 180) },
-    ]
+  spec year = at - calendar.earlier_years
+  claim principal_paid(result) == if year >= 0 { 5_000_00 * split[year] } else { 0 }
+  claim if year >= 0 { total_paid(result) == rules.payment(terms, split, year) }
+
+  Year {
+    end: calendar.years[at].end,
+    rate: terms.rates.get(at - calendar.earlier_years),
+    payments: calendar.years[at].dates.map(date => payment_on(date, calendar, terms, split)),
   }
+}
 
-  Year { end: dates[dates.size - 1], rate: terms.rates[year], payments }
+fn payment_on(date: Date, calendar: Calendar, terms: Terms, split: [Int]) -> Payment {
+  months = months_between(calendar.first_principal, date)
+  next_maturity = max(months, 0).ceil_div(12)
+  days = if date == calendar.first_interest { calendar.first_days } else { 180 }
+  Payment {
+    date,
+    principal: if months == 12 * next_maturity { split[next_maturity] * bond_cents } else { 0 },
+    interest: debt.interest(terms.coupons(split, next_maturity), days),
+  }
 }
