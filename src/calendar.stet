@@ -3,10 +3,13 @@ import time { Date, Month }
 import ./debt
 import ./rules
 
+const max_deferral_months = 120
+
 pub table Problem       | message: LogLine {
   interest_before_issue | "--first-interest has to be after --issue-date"
   first_period_too_long | "--first-interest has to be within five years of --issue-date"
   principal_off_cycle   | "--first-principal has to be on --first-interest, or six months after it"
+  deferral_off_cycle    | "--first-principal has to be an interest date within ten years of the first"
   past_last_year        | "the last maturity would be after the year 9999"
   past_last_budget      | "the last fiscal year would end after the year 9999"
 }
@@ -24,7 +27,7 @@ pub type Calendar {
   pub readonly earlier_years: Int,      // How many of those come before the first maturity's.
 }
   claim @first_days == rules.days_between(@issue_date, @first_interest)
-  claim rules.is_on_cycle(@first_interest, @first_principal, 6)
+  claim rules.is_on_cycle(@first_interest, @first_principal, @fiscal_year_end)
 
   // Payments start on the dates that were given, and after the money is borrowed.
   claim @issue_date < @first_interest <= @first_principal
@@ -112,7 +115,7 @@ pub fn Calendar.new(
   // Dates are refused for these reasons alone, and the reason that's given is true.
   spec is_too_early = first_interest <= issue_date
   spec is_too_long = rules.days_between(issue_date, first_interest) > 5 * 360
-  spec is_off_cycle = not rules.is_on_cycle(first_interest, first_principal, 6)
+  spec is_off_cycle = not rules.is_on_cycle(first_interest, first_principal, fiscal_year_end)
   spec last_year = first_principal.year + year_count - 1
   spec closes_next_year = fiscal_year_end is some(month) and month < first_principal.month
   spec ends_too_late = last_year > 9999
@@ -120,7 +123,8 @@ pub fn Calendar.new(
   claim fails == (is_too_early or is_too_long or is_off_cycle or ends_too_late or closes_too_late)
   claim if fails Problem.interest_before_issue { is_too_early }
   claim if fails Problem.first_period_too_long { is_too_long }
-  claim if fails Problem.principal_off_cycle { is_off_cycle }
+  claim if fails Problem.principal_off_cycle { is_off_cycle and fiscal_year_end is none }
+  claim if fails Problem.deferral_off_cycle { is_off_cycle and fiscal_year_end is not none }
   claim if fails Problem.past_last_year { ends_too_late }
   claim if fails Problem.past_last_budget { closes_too_late }
 
@@ -128,7 +132,11 @@ pub fn Calendar.new(
   first_days = debt.FirstDays.of(days_30_360(issue_date, first_interest))
     else fail Problem.first_period_too_long
 
-  if not is_on_cycle(first_interest, first_principal, 6) { fail Problem.principal_off_cycle }
+  if fiscal_year_end is none {
+    if not is_on_cycle(first_interest, first_principal, 6) { fail Problem.principal_off_cycle }
+  } else if not is_on_cycle(first_interest, first_principal, max_deferral_months) {
+    fail Problem.deferral_off_cycle
+  }
 
   year_end_month = fiscal_year_end else first_principal.month
   months_to_end = (year_end_month - first_principal.month).floor_mod(12)
@@ -204,8 +212,6 @@ pub fn months_between(start: Date, end: Date) -> Int {
 }
 
 fn is_on_cycle(first_interest: Date, first_principal: Date, most_months: Int) -> Bool {
-  claim result == rules.is_on_cycle(first_interest, first_principal, most_months)
-
   months = months_between(first_interest, first_principal)
   day = payment_day(first_interest, first_principal)
   0 <= months <= most_months

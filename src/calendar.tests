@@ -123,3 +123,30 @@ test "the last fiscal year has to end by 9999" {
   expect budgets("9998-08-01", "9998-08-01", 7) fails :past_last_budget
   expect budgets("9999-08-01", "9999-08-01", 7) fails :past_last_year
 }
+
+test "with fiscal years, the first maturity may be up to ten years after the first interest date" {
+  expect budgets("2027-09-01", "2028-09-01", 6).first_items(2)
+    == ["2028-06-30: 2027-09-01 2028-03-01", "2029-06-30: 2028-09-01 2029-03-01"]
+  expect budgets("2027-09-01", "2037-09-01", 6).size == 12
+  expect budgets("2026-02-28", "2036-02-29", 6)[1] == "2027-06-30: 2026-08-31 2027-02-28"
+
+  principal = each("2027-03-01", "2030-09-02", "2030-10-01", "2030-12-01", "2038-03-01")
+  expect budgets("2027-09-01", principal, 6) fails :deferral_off_cycle
+}
+
+test "every payment is in the one fiscal year that holds it" {
+  first_interest = date(each("2027-01-01", "2027-06-30", "2027-08-29", "2028-02-29"))
+  for month in 1..=12 {
+    for half_years in 0..=20 {
+      first_principal = first_interest.plus_months(6 * half_years) else panic("it's before 2040")
+      calendar = Calendar(date("2026-12-31"), first_interest, first_principal, 3, Month(month))
+      expect calendar.years.flat_map(year => year.dates)
+        == model.payment_dates(first_interest, first_principal, 3).flat_map(dates => dates)
+      for year in calendar.years {
+        expect year.end.month == month and year.end.plus_days(1)?.day == 1
+        year_before = year.end.plus_months(-12) else panic("it's after 2000")
+        expect year.dates.all(paid => year_before.with_day(31) < paid <= year.end)
+      }
+    }
+  }
+}

@@ -14,13 +14,15 @@ import ./search
 // Divides a bond issue into yearly maturities, in $5,000 steps, so that the annual payments are as
 // even as possible.
 data Options {
-  amount: Amount,  // how much to borrow, a multiple of $5,000
-  issue_date: Date,  // when interest starts, as 2027-03-15
-  first_interest: Date,  // the first interest payment; the rest follow every six months
+  amount: Amount,         // how much to borrow, a multiple of $5,000
+  issue_date: Date,       // when interest starts, as 2027-03-15
+  first_interest: Date,   // the first interest payment; the rest follow every six months
   first_principal: Date,  // the first maturity, on that date or six months later; the rest yearly
-  fiscal_year_end: Month?,  // level by fiscal years that end with this month, from 1 to 12
+  // level by fiscal years that end with this month, 1 to 12; the first maturity may then be on any
+  // interest date up to ten years after the first
+  fiscal_year_end: Month?,
   max_steps: Millions = 300,  // when to stop searching, in millions of steps
-  rates: YearlyRates,  // each year's rate in percent, as 3.125, from the first maturity on
+  rates: YearlyRates,         // each year's rate in percent, as 3.125, from the first maturity on
 }
 
 type Millions = Int where 0 <= it <= 1_000_000_000

@@ -8,6 +8,8 @@ const dates = "--issue-date 2027-03-15 --first-interest 2027-12-01 --first-princ
 const school_schedule: [u8] = embed "../test/school.out"
 const february_schedule: [u8] = embed "../test/february.out"
 const december_schedule: [u8] = embed "../test/december.out"
+const deferred_schedule: [u8] = embed "../test/deferred.out"
+const autumn = "--issue-date 2027-03-15 --first-interest 2027-09-01"
 
 fn with_tool(scene: fn()) { scenarios.run(main, autostart: false, scene) }
 
@@ -178,5 +180,23 @@ test "fiscal years that hold the interest after their maturity" with scenarios {
     january = "--issue-date 2027-04-10 --first-interest 2028-01-15 --first-principal 2028-01-15"
     expect run_command("--amount 750,000 {january} --fiscal-year-end 12 5 5 4 4.25")
       == CommandResult { stdout: december_schedule.utf8_lossy() }
+  })
+}
+
+test "an interest-only year is listed, but not leveled" with scenarios {
+  with_tool(() => {
+    later = "{autumn} --first-principal 2028-09-01"
+    expect run_command("--amount 1,000,000 {later} --fiscal-year-end 6 3 3.1 3.25 3.4 3.5")
+      == CommandResult { stdout: deferred_schedule.utf8_lossy() }
+  })
+}
+
+test "principal can be put off only with fiscal years, and only for ten years" with scenarios {
+  with_tool(() => {
+    expect run_command("--amount 1,000,000 {autumn} --first-principal 2028-09-01 3 3.1")
+      == refusal("--first-principal has to be on --first-interest, or six months after it")
+    too_late = "{autumn} --first-principal 2038-03-01"
+    expect run_command("--amount 1,000,000 {too_late} --fiscal-year-end 6 3 3.1")
+      == refusal("--first-principal has to be an interest date within ten years of the first")
   })
 }

@@ -78,7 +78,9 @@ pub fn payment_dates(first_interest: Date, first_principal: Date, count: Int) ->
   var years = List<List<Date>>(), dates = List<Date>(), date = first_interest
   while years.size < count {
     dates.push(date)
-    if date.month == first_principal.month { years.push(replace(edit dates, [])) }
+    if date >= first_principal and date.month == first_principal.month {
+      years.push(replace(edit dates, []))
+    }
 
     year = if date.month > 6 { date.year + 1 } else { date.year }
     date = day_in(year, (date.month + 5) % 12 + 1, day)

@@ -126,10 +126,15 @@ pub spec fn is_on_payment_day(date: Date, first_interest: Date, first_principal:
   }
 }
 
-// The first maturity is on an interest date, at most this many months after the first one.
-pub spec fn is_on_cycle(first_interest: Date, first_principal: Date, most_months: Int) -> Bool {
+// The first maturity is on the first or the second interest date. With fiscal years, it may be on
+// any that's up to ten years after the first.
+pub spec fn is_on_cycle(
+  first_interest: Date,
+  first_principal: Date,
+  fiscal_year_end: Month?,
+) -> Bool {
   months = months_between(first_interest, first_principal)
-  0 <= months <= most_months
+  0 <= months <= (if fiscal_year_end is none { 6 } else { 10 * 12 })
     and months % 6 == 0
     and is_on_payment_day(first_interest, first_interest, first_principal)
     and is_on_payment_day(first_principal, first_interest, first_principal)

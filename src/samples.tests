@@ -63,8 +63,14 @@ fn ordinary_rates(edit rng: Rng) -> List<debt.Rate> {
   rates
 }
 
-// The same issue, for a town whose fiscal year ends in some month.
+// The same issue, for a town whose fiscal year ends in some month. Half of them put off the first
+// maturity, by up to ten years.
 pub fn budgeted(issue: Issue, seed: Int) -> Issue {
   var rng = random.new(-1 - seed)
-  Issue { ..issue, fiscal_year_end: Month(between(edit rng, 1, 12)) }
+  fiscal_year_end = Month(between(edit rng, 1, 12))
+  if rng.below(2) == 0 { return Issue { ..issue, fiscal_year_end } }
+
+  month =
+    issue.first_interest.plus_months(6 * between(edit rng, 2, 20)) else panic("it's before 2050")
+  Issue { ..issue, fiscal_year_end, first_principal: month.with_day(issue.first_interest.day) }
 }
