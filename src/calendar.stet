@@ -94,6 +94,7 @@ pub spec fn Calendar.fits(self, terms: debt.Terms) -> Bool {
     and terms.first_days == (if first_year.dates.has(@first_interest) { first_days } else { 180 })
     and terms.pays_twice_in_first_year == (first_year.dates.size == 2)
     and terms.pays_after_maturity == (rules.months_between(@first_principal, first_year.end) >= 6)
+    and terms.existing.is_empty()
 }
 
 pub fn Calendar.new(

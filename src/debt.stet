@@ -9,11 +9,13 @@ pub const bond_cents = 500_000
 pub const max_bonds = 20_000_000
 pub const max_years = 100
 pub const max_first_days = 1800
+pub const max_owed = 100_000_000_000_00
 
 pub type BondCount = Int where 1 <= it <= max_bonds
 pub type Rate = Int where 0 <= it <= 1_000_000  // In millionths a year, so 4% is 40,000.
 pub type Rates = List<Rate> where 1 <= it.size <= max_years
 pub type FirstDays = Int where 0 <= it <= max_first_days
+pub type Owed = Int where 0 <= it <= max_owed  // What older debt costs in one year.
 
 pub data Terms {
   bonds: BondCount,
@@ -21,9 +23,16 @@ pub data Terms {
   first_days: FirstDays,  // The 30/360 days that year 0's first interest payment covers.
   pays_twice_in_first_year: Bool,  // False if that's the year's only payment.
   pays_after_maturity: Bool = false,  // Whether a year's maturity is on the first of its two dates.
+  existing: List<Owed> = [],  // By year. A year past the end of the list owes nothing.
 }
 
 pub fn Terms.years(self) -> Int { @rates.size }
+
+pub fn Terms.owed_in(self, year: Int) -> Owed {
+  claim result == rules.owed_in(self, year)
+
+  @existing.get(year) else 0
+}
 
 pub fn Terms.is_split(self, split: [Int]) -> Bool {
   claim result == rules.is_split(self, split)
@@ -61,13 +70,14 @@ pub fn Terms.coupons(self, split: [Int], year: Int) -> Int {
   total
 }
 
-// Returns a year's principal plus its interest.
+// Returns a year's principal and interest, plus its existing debt.
 pub fn Terms.payment(self, split: [Int], year: Int) -> Int {
   require split.size == @years() and 0 <= year < @years()
   claim result == rules.payment(self, split, year)
 
   coupons = @coupons(split, year)
-  split[year] * bond_cents + @interest_in(year, coupons, coupons - split[year] * @rates[year])
+  coupons_left = coupons - split[year] * @rates[year]
+  split[year] * bond_cents + @interest_in(year, coupons, coupons_left) + @owed_in(year)
 }
 
 // Returns the highest year's payment less the lowest year's.

@@ -25,6 +25,13 @@ test "interest that's paid after a year's maturity is only on the bonds that are
   expect terms.payment([1, 2, 3], 2) == 15_000_00 + 375_00
 }
 
+test "existing debt counts in its own year, and in the gap" {
+  terms = Terms { ..three_years(180, true), existing: [9_000_00, 0] }
+  expect terms.payment([1, 2, 3], 0) == 15_300_00
+  expect terms.payment([1, 2, 3], 2) == 15_750_00
+  expect terms.gap([1, 2, 3]) == 4_600_00
+}
+
 test "each payment is rounded to the nearest cent, and half a cent goes up" {
   expect interest(41_250, 180) == 103_13  // $103.125
   expect interest(40_000, 1) == 56        // $0.5556

@@ -34,7 +34,7 @@ fn fill(terms: Terms, target: Int) -> List<Int>? {
     invariant filled.size == terms.years() and left >= 0 and filled.sum() + left == terms.bonds
 
     rate = terms.rates[year]
-    shortfall = max(0, target - terms.interest_in(year, coupons, coupons))
+    shortfall = max(0, target - terms.owed_in(year) - terms.interest_in(year, coupons, coupons))
     due = shortfall.ceil_div(bond_cents + terms.interest_in(year, rate, 0))
     if due > left { return none }
     filled[year] = due

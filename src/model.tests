@@ -25,7 +25,9 @@ fn interest_payments(terms: Terms, split: [Int], year: Int) -> List<Int> {
 
 pub fn annual_payments(terms: Terms, split: [Int]) -> List<Int> {
   List.filled_by(split.size, year => {
-    split[year] * 5_000_00 + interest_payments(terms, split, year).sum()
+    split[year] * 5_000_00
+      + interest_payments(terms, split, year).sum()
+      + (terms.existing.get(year) else 0)
   })
 }
 

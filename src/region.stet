@@ -50,9 +50,9 @@ pub fn Region.whole(terms: Terms, fewest_due: Int = 0) -> Region {
   outstanding[terms.years()].high = 0
 
   // No rate is over 100%, so the last year can't cost more than twice what's borrowed, plus the
-  // first period's interest if it's the only year.
+  // first period's interest if it's the only year, plus its existing debt.
   most_interest = terms.interest_in(terms.years() - 1, terms.bonds * 1_000_000, 0)
-  dearest = terms.bonds * bond_cents + most_interest
+  dearest = terms.bonds * bond_cents + most_interest + terms.owed_in(terms.years() - 1)
   Region { outstanding, lowest: Range { low: 0, high: dearest }, fewest_due }
 }
 
@@ -197,7 +197,7 @@ fn Region.has_enough_bonds(self, terms: Terms, limit: Int) -> Bool {
     end = @outstanding[year + 1]
     known_due = max(@fewest_due, @outstanding[year].low - end.high)
     most_left = most_coupons - known_due * terms.rates[year]
-    shortfall = @lowest.low - terms.interest_in(year, most_coupons, most_left)
+    shortfall = @lowest.low - terms.owed_in(year) - terms.interest_in(year, most_coupons, most_left)
     fewest_due = max(known_due, shortfall.ceil_div(bond_cents))
 
     // Every split retires at least that many bonds this year, and their coupons with them.
@@ -255,8 +255,9 @@ fn Region.narrow_start(edit self, terms: Terms, limit: Int, year: Int, extra: Ra
 
   start = @outstanding[year]
   end = @outstanding[year + 1]
-  too_much = @lowest.high + limit + 1
-  enough = first_to_cost(terms, year, start, end.low, extra.high, @lowest.low)
+  owed = terms.owed_in(year)
+  too_much = @lowest.high + limit + 1 - owed
+  enough = first_to_cost(terms, year, start, end.low, extra.high, @lowest.low - owed)
   low = max(end.low + @fewest_due, enough)
   high = first_to_cost(terms, year, start, end.high, extra.low, too_much) - 1
   prove every split: List<Int> {
@@ -274,8 +275,8 @@ fn Region.narrow_start(edit self, terms: Terms, limit: Int, year: Int, extra: Ra
   low <= high
 }
 
-// Returns the fewest bonds in `start` that make the year cost at least `amount` when `end` bonds
-// are left after it, or one more than `start.high` if none do.
+// Returns the fewest bonds in `start` that cost the year at least `amount` when `end` bonds are
+// left after it, or one more than `start.high` if none do.
 fn first_to_cost(terms: Terms, year: Int, start: Range, end: Int, extra: Int, amount: Int) -> Int {
   require 0 <= year < terms.years()
   claim result <= start.low or cost_with(terms, year, result - 1, end, extra) < amount
@@ -313,10 +314,13 @@ fn Region.narrow_end(edit self, terms: Terms, limit: Int, year: Int, extra: Rang
   }
 
   start = @outstanding[year]
-  least_interest = interest_on(terms, year, start.low, @outstanding[year + 1].low, extra.low)
-  most_interest = interest_on(terms, year, start.high, @outstanding[year + 1].high, extra.high)
-  fewest_due = max(@fewest_due, (@lowest.low - most_interest).ceil_div(bond_cents))
-  most_due = (@lowest.high + limit - least_interest).floor_div(bond_cents)
+  owed = terms.owed_in(year)
+
+  // What the year costs, apart from its own principal.
+  least_other = owed + interest_on(terms, year, start.low, @outstanding[year + 1].low, extra.low)
+  most_other = owed + interest_on(terms, year, start.high, @outstanding[year + 1].high, extra.high)
+  fewest_due = max(@fewest_due, (@lowest.low - most_other).ceil_div(bond_cents))
+  most_due = (@lowest.high + limit - least_other).floor_div(bond_cents)
   end = Range {
     low: max(@outstanding[year + 1].low, start.low - most_due),
     high: min(@outstanding[year + 1].high, start.high - fewest_due),
@@ -325,8 +329,8 @@ fn Region.narrow_end(edit self, terms: Terms, limit: Int, year: Int, extra: Rang
   if end.low > end.high { return false }
   @outstanding[year + 1] = end
 
-  least_payment = max(@fewest_due, start.low - end.high) * bond_cents + least_interest
-  most_payment = (start.high - end.low) * bond_cents + most_interest
+  least_payment = max(@fewest_due, start.low - end.high) * bond_cents + least_other
+  most_payment = (start.high - end.low) * bond_cents + most_other
   @lowest = Range {
     low: max(@lowest.low, least_payment - limit),
     high: min(@lowest.high, most_payment),

@@ -28,11 +28,19 @@ test "narrowing keeps a split whose gap is just within the limit" (
   first_days: debt.FirstDays,
   pays_twice_in_first_year: Bool,
   pays_after_maturity: Bool,
+  existing: List<debt.Owed>,
 ) {
   split: List<Int> = years.map(year => Int(year.0))
   bonds = debt.BondCount.of(split.sum()) else return
   rates = debt.Rates.of(years.map(year => year.1)) else return
-  terms = Terms { bonds, rates, first_days, pays_twice_in_first_year, pays_after_maturity }
+  terms = Terms {
+    bonds,
+    rates,
+    first_days,
+    pays_twice_in_first_year,
+    pays_after_maturity,
+    existing,
+  }
 
   var region = Region.whole(terms)
   for _ in 0..10 {

@@ -55,9 +55,15 @@ pub spec fn year_interest(terms: Terms, year: Int, rate_sum: Int, rate_sum_left:
   }
 }
 
+pub spec fn owed_in(terms: Terms, year: Int) -> Int {
+  if 0 <= year < terms.existing.size { terms.existing[year] } else { 0 }
+}
+
+// All that the town pays in a year, on the new bonds and the old.
 pub spec fn payment(terms: Terms, split: [Int], year: Int) -> Int {
   5_000_00 * (split.get(year) else 0)
     + year_interest(terms, year, coupons(terms, split, year), coupons(terms, split, year + 1))
+    + owed_in(terms, year)
 }
 
 // The lowest payment in the first `years` years.

@@ -43,12 +43,19 @@ test "a long first period moves principal out of the first year, and a short one
   expect confirmed_split(Terms { ..terms, first_days: 36 }) == [204, 206]
 }
 
+test "principal moves out of the years that have existing debt" {
+  terms = regular(12, [0, 0, 0])
+  expect confirmed_split(Terms { ..terms, existing: [15_000_00] }) == [2, 5, 5]
+  expect confirmed_split(Terms { ..terms, existing: [0, debt.max_owed] }) == [6, 0, 6]
+}
+
 test "no split is more even, at any rates" (
   bonds: SmallCount,
   rates: FewRates,
   first_days: debt.FirstDays,
   pays_twice_in_first_year: Bool,
   pays_after_maturity: Bool,
+  existing: List<debt.Owed>,
 ) {
   expect_most_even(Terms {
     bonds,
@@ -56,6 +63,7 @@ test "no split is more even, at any rates" (
     first_days,
     pays_twice_in_first_year,
     pays_after_maturity,
+    existing,
   })
 }
 
@@ -69,6 +77,22 @@ test "no split is more even, at market rates" {
     pays_twice_in_first_year: rng.below(2) == 0,
     pays_after_maturity: each(false, true),
   })
+}
+
+test "no split is more even, around older debts of about the same size" {
+  (years, most_bonds) = each((2, 2000), (3, 100), (4, 30), (7, 9))
+  for seed in 0..100 {
+    var rng = random.new(seed)
+    bonds = 1 + rng.below(most_bonds)
+    expect_most_even(Terms {
+      bonds,
+      rates: List.filled_by(years, _ => 20_000 + 1250 * rng.below(32)),
+      first_days: rng.below(540),
+      pays_twice_in_first_year: rng.below(2) == 0,
+      pays_after_maturity: rng.below(2) == 0,
+      existing: List.filled_by(years, _ => rng.below(2) * rng.below(bonds * 15_000_00 / years)),
+    })
+  }
 }
 
 // Splits tie most often with few bonds, one round rate and a first period of whole months.

@@ -42,7 +42,7 @@ proof fn year_of_split(terms: Terms, split: [Int], year: Int) {
   spec start = outstanding_in(split, year)
   spec end = outstanding_in(split, year + 1)
   claim start - end == split[year] and split[year] >= 0
-  claim rules.payment(terms, split, year)
+  claim rules.payment(terms, split, year) - rules.owed_in(terms, year)
     == cost_with(terms, year, start, end, extra_in(terms, split, year))
   claim rules.lowest(terms, split, split.size) <= rules.payment(terms, split, year)
   claim rules.payment(terms, split, year)
@@ -53,7 +53,8 @@ proof fn costs_at_most(terms: Terms, split: [Int], year: Int, start: Int, end: I
   require rules.is_split(terms, split), 0 <= year < split.size
   require end <= outstanding_in(split, year + 1), extra_in(terms, split, year) <= extra
   claim if outstanding_in(split, year) <= start {
-    rules.payment(terms, split, year) <= cost_with(terms, year, start, end, extra)
+    rules.payment(terms, split, year) - rules.owed_in(terms, year)
+      <= cost_with(terms, year, start, end, extra)
   }
 
   year_of_split(terms, split, year)
@@ -64,7 +65,8 @@ proof fn costs_at_least(terms: Terms, split: [Int], year: Int, start: Int, end: 
   require rules.is_split(terms, split), 0 <= year < split.size
   require outstanding_in(split, year + 1) <= end, extra <= extra_in(terms, split, year)
   claim if start <= outstanding_in(split, year) {
-    cost_with(terms, year, start, end, extra) <= rules.payment(terms, split, year)
+    cost_with(terms, year, start, end, extra)
+      <= rules.payment(terms, split, year) - rules.owed_in(terms, year)
   }
 
   year_of_split(terms, split, year)
@@ -126,7 +128,9 @@ proof fn needs_principal(
   require rules.coupons(terms, split, year + 1) <= most_left
   require rules.payment(terms, split, year) >= least
   claim split[year] * bond_cents
-    >= least - rules.year_interest(terms, year, most_coupons, most_left)
+    >= least
+      - rules.owed_in(terms, year)
+      - rules.year_interest(terms, year, most_coupons, most_left)
 }
 
 proof fn coupons_fall(terms: Terms, split: [Int], year: Int, fewest_due: Int) {
@@ -150,6 +154,7 @@ proof fn within_whole(terms: Terms, split: [Int]) {
   claim rules.lowest(terms, split, split.size)
     <= terms.bonds * bond_cents
       + rules.year_interest(terms, split.size - 1, terms.bonds * 1_000_000, 0)
+      + rules.owed_in(terms, split.size - 1)
 
   spec last = split.size - 1
   lowest_not_negative(terms, split, split.size)
