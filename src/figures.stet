@@ -11,6 +11,21 @@ pub fn dollars(cents: Int) -> Text { Dollars.units(cents).text().with_commas() }
 // Shows three decimal places, as bond documents do, or four if the rate needs them.
 pub fn percent(rate: debt.Rate) -> Text { "{Percent.units(rate).text().trim_suffix("0")}%" }
 
+// Any other spelling, such as a misplaced comma or a leading zero, often means a lost digit.
+fn read_whole_dollars(text: Str) -> Int? {
+  number = try text.replace(",", "").to_int()
+  if text == "{number}" or text == number.with_commas() { number } else { none }
+}
+
+// Reads existing debt, which has two decimal places or none, and no dollar sign.
+pub fn read_owed(text: Str) -> debt.Owed? {
+  (whole, fraction) = text.cut('.')
+  digits = fraction else "00"
+  number = try read_whole_dollars(whole)
+  if digits.size != 2 or number < 0 or number > debt.max_owed / 100 { return none }
+  debt.Owed.of(100 * number + Int(try digits.parse_digits(10)))
+}
+
 pub data Amount { bonds: debt.BondCount }
 
 Amount is Shown {
@@ -23,10 +38,7 @@ pub Amount is FromText {
   fn read(text: Str) -> Amount? {
     (whole, cents) = text.trim_prefix("$").cut('.')
     if cents is some(digits) and digits is not "" | "0" | "00" { return none }
-    number = try whole.replace(",", "").to_int()
-
-    // Any other spelling, such as a misplaced comma or a leading zero, often means a lost digit.
-    if whole != "{number}" and whole != number.with_commas() { return none }
+    number = try read_whole_dollars(whole)
     if number % bond_dollars != 0 { return none }
     Amount { bonds: try debt.BondCount.of(number / bond_dollars) }
   }

@@ -39,6 +39,24 @@ test "a leading zero, a point for a comma and a spreadsheet's rounded figure are
   expect Amount.read(each("05,000,000", "0500000", "5,000.000", "1.25E+07", "1e6")) is none
 }
 
+test "existing debt is read with or without commas, and with or without cents" (owed: debt.Owed) {
+  expect read_owed(each(dollars(owed), dollars(owed).replace(",", ""))) == owed
+  whole = owed / 100
+  expect read_owed(each("{whole}", whole.with_commas())) == 100 * whole
+}
+
+test "existing debt in any other spelling is refused" {
+  expect read_owed(each("", "$5", "+5", "-5", "-0", "-0.50", "05", "00", "0,500", "1e3")) is none
+  expect read_owed(each("5.", "5.5", "5.500", ".50", "5.+5", "5.-5", "5.0.0", "5.,0")) is none
+  expect read_owed(each("1,00", "1000,000", "1,0000", ",100", "100,", "1_000")) is none
+}
+
+test "existing debt is at most $100 billion" {
+  expect read_owed("100,000,000,000.00") == debt.max_owed
+  text = each("100,000,000,000.01", "9223372036854775807", "99999999999999999999999")
+  expect read_owed(text) is none
+}
+
 test "a rate is a percentage" {
   expect InterestRate.read(each("4.125", "4.125%", "4.12500"))
     == InterestRate { millionths: 41_250 }
