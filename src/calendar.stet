@@ -1,6 +1,7 @@
 // The payment dates, the years that hold them, and the 30/360 day count.
 import time { Date, Month }
 import ./debt
+import ./existing { Debts }
 import ./rules
 
 const max_deferral_months = 120
@@ -86,15 +87,18 @@ pub proof fn counts_each_payment_once(calendar: Calendar, date: Date) {
   }
 }
 
-// Whether the terms count the years, the days and the payments that these dates give.
-pub spec fn Calendar.fits(self, terms: debt.Terms) -> Bool {
+// Whether the terms count the years, the days and the payments that these dates give, and the debts
+// that fall in each leveled year.
+pub spec fn Calendar.fits(self, terms: debt.Terms, debts: Debts) -> Bool {
   first_year = @years[@earlier_years]
   first_days = rules.days_between(@issue_date, @first_interest)
   terms.rates.size == @years.size - @earlier_years
     and terms.first_days == (if first_year.dates.has(@first_interest) { first_days } else { 180 })
     and terms.pays_twice_in_first_year == (first_year.dates.size == 2)
     and terms.pays_after_maturity == (rules.months_between(@first_principal, first_year.end) >= 6)
-    and terms.existing.is_empty()
+    and every at, year in @years[@earlier_years..] {
+      rules.owed_in(terms, at) == debts.owed_in(year.end.year)
+    }
 }
 
 pub fn Calendar.new(
@@ -190,9 +194,14 @@ fn dates_in_year(
 // The years from the first maturity's to the last's.
 pub fn Calendar.leveled_years(self) -> Int { @years.size - @earlier_years }
 
-pub fn Calendar.terms(self, bonds: debt.BondCount, rates: debt.Rates) -> debt.Terms {
+pub fn Calendar.terms(
+  self,
+  bonds: debt.BondCount,
+  rates: debt.Rates,
+  debts: Debts = Debts {},
+) -> debt.Terms {
   require rates.size == @leveled_years()
-  claim @fits(result)
+  claim @fits(result, debts)
   claim result.bonds == bonds and result.rates == rates
 
   first_year = @years[@earlier_years]
@@ -202,6 +211,7 @@ pub fn Calendar.terms(self, bonds: debt.BondCount, rates: debt.Rates) -> debt.Te
     first_days: if @earlier_years == 0 { @first_days } else { 180 },
     pays_twice_in_first_year: first_year.dates.size == 2,
     pays_after_maturity: months_between(@first_principal, first_year.end) >= 6,
+    existing: @years[@earlier_years..].map(year => debts.owed_in(year.end.year)),
   }
 }
 

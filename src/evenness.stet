@@ -2,7 +2,7 @@
 // come from this, so that they can't disagree.
 import ./debt { Terms }
 import ./rules
-import ./schedule { Year, total_paid }
+import ./schedule { Year, combined_paid }
 import ./search { Answer }
 
 pub type Verdict =
@@ -16,9 +16,9 @@ pub data Evenness { highest: Year, lowest: Year, gap: Int, verdict: Verdict }
 pub spec fn Evenness.describes(self, years: [Year]) -> Bool {
   years.has(@highest)
     and years.has(@lowest)
-    and @gap == total_paid(@highest) - total_paid(@lowest)
+    and @gap == combined_paid(@highest) - combined_paid(@lowest)
     and every year in years {
-      total_paid(@lowest) <= total_paid(year) <= total_paid(@highest)
+      combined_paid(@lowest) <= combined_paid(year) <= combined_paid(@highest)
     }
 }
 
@@ -32,10 +32,11 @@ pub spec fn Evenness.is_true_of(self, terms: Terms, split: [Int]) -> Bool {
   }
 }
 
+// `years` are just the leveled ones.
 pub fn Evenness.new(years: [Year], terms: Terms, answer: Answer) -> Evenness {
   proved require answer.is_sound(terms) and years.size == answer.split.size
   proved require every at, year in years {
-    total_paid(year) == rules.payment(terms, answer.split, at)
+    combined_paid(year) == rules.payment(terms, answer.split, at)
   }
 
   claim result.describes(years)
@@ -46,8 +47,8 @@ pub fn Evenness.new(years: [Year], terms: Terms, answer: Answer) -> Evenness {
   claim if result.verdict is :unconfirmed(floor) { floor == answer.floor }
   claim if result.verdict is :unsettled_tie { answer.full_floor <= result.gap }
 
-  highest = years.max_by(year => year.total()) else panic("there's at least one year")
-  lowest = years.min_by(year => year.total()) else panic("there's at least one year")
+  highest = years.max_by(year => year.combined()) else panic("there's at least one year")
+  lowest = years.min_by(year => year.combined()) else panic("there's at least one year")
   verdict: Verdict = if answer.is_confirmed(terms) {
     :confirmed
   } else if answer.has_smallest_gap(terms) {

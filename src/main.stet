@@ -5,6 +5,7 @@ import time { Date, Month }
 import ./calendar { Calendar }
 import ./debt
 import ./evenness { Evenness }
+import ./existing { BadLine, Debts }
 import ./figures { Amount, InterestRate }
 import ./report
 import ./rules
@@ -21,9 +22,10 @@ data Options {
   // level by fiscal years that end with this month, 1 to 12; the first maturity may then be on any
   // interest date up to ten years after the first
   fiscal_year_end: Month?,
+  existing: cli.File?,        // debt to level around, with lines such as "2029 61,250.50"
   max_steps: Millions = 300,  // when to stop searching, in millions of steps
   rates: YearlyRates,         // each year's rate in percent, as 3.125, from the first maturity on
-}
+} where existing is none or fiscal_year_end is not none, "--existing needs --fiscal-year-end"
 
 type Millions = Int where 0 <= it <= 1_000_000_000
 
@@ -36,6 +38,7 @@ Options is cli.Cli {
   first_interest as "--first-interest DATE",
   first_principal as "--first-principal DATE",
   fiscal_year_end as "--fiscal-year-end MONTH",
+  existing as "--existing FILE",
   max_steps as "--max-steps MILLIONS",
   rates as "RATE"
 }
@@ -46,21 +49,24 @@ spec fn Options.asks_for(self, dates: Calendar, terms: debt.Terms) -> Bool {
     and dates.first_interest == @first_interest
     and dates.first_principal == @first_principal
     and dates.fiscal_year_end == @fiscal_year_end
-    and dates.fits(terms)
     and terms.bonds == @amount.bonds
     and terms.rates.size == @rates.size
     and every year, rate in @rates { terms.rates[year] == rate.millionths }
 }
 
 // The report is given the payments of a split of the user's issue, their gap and a true verdict.
-claim before report.text(dates, years, evenness) {
+claim before report.text(dates, years, evenness, shows_existing) {
   any cli.read<Options>(_, _, _, _, _) returned options {
-    any search.level(terms, _) returned answer {
-      options.asks_for(dates, terms)
-        and rules.is_split(terms, answer.split)
-        and schedule.is_schedule_of(years, dates, terms, answer.split)
-        and evenness.describes(years[dates.earlier_years..])
-        and evenness.is_true_of(terms, answer.split)
+    any read_debts(_) returned debts {
+      any search.level(terms, _) returned answer {
+        options.asks_for(dates, terms)
+          and dates.fits(terms, debts)
+          and shows_existing == (options.existing is not none)
+          and rules.is_split(terms, answer.split)
+          and schedule.is_schedule_of(years, dates, terms, answer.split, debts)
+          and evenness.describes(years[dates.earlier_years..])
+          and evenness.is_true_of(terms, answer.split)
+      }
     }
   }
 }
@@ -68,9 +74,14 @@ claim before report.text(dates, years, evenness) {
 // That report is what's written.
 claim before io.write_stdout(output) { last report.text returned text and output == text.bytes }
 
+fn read_debts(file: Path?) -> Debts {
+  path = file else return Debts {}
+  existing.parse(io.read(path))
+}
+
 fn main() -> u8 {
   // The exit code agrees with the verdict that was printed.
-  claim every report.text(_, _, evenness) returned _ {
+  claim every report.text(_, _, evenness, _) returned _ {
     verdict_code = if evenness.verdict is :confirmed { 0 } else { 3 }
     result == if io.write_stdout returned _ { verdict_code } else { 1 }
   }
@@ -83,11 +94,19 @@ fn main() -> u8 {
     return cli.report(cli.invalid("sizer", problem.message))
   }
 
-  terms = dates.terms(options.amount.bonds, options.rates.map(rate => rate.millionths))
+  debts = read_debts(options.existing?.path()) catch e {
+    return match e {
+      BadLine(bad) => io.report(2, "sizer: --existing: line {bad.number}: {bad.problem.message}")
+      io.Error(reason) => io.report(2, "sizer: --existing: {reason}")
+    }
+  }
+
+  terms = dates.terms(options.amount.bonds, options.rates.map(rate => rate.millionths), debts)
   answer = search.level(terms, options.max_steps * 1_000_000)
-  years = schedule.lay_out(dates, terms, answer.split)
+  years = schedule.lay_out(dates, terms, answer.split, debts)
   evenness = Evenness(years[dates.earlier_years..], terms, answer)
-  io.write_stdout(report.text(dates, years, evenness)) catch e {
+  printed = report.text(dates, years, evenness, shows_existing: options.existing is not none)
+  io.write_stdout(printed) catch e {
     return io.report(1, "sizer: the schedule is incomplete: {e}")
   }
 

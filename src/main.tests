@@ -1,5 +1,5 @@
 // These tests run the real main on a simulated machine.
-import server/scenarios { CommandResult, run_command }
+import server/scenarios { CommandResult, run_command, write_file }
 import ./model
 import ./model_report
 import ./samples { Issue }
@@ -9,6 +9,8 @@ const school_schedule: [u8] = embed "../test/school.out"
 const february_schedule: [u8] = embed "../test/february.out"
 const december_schedule: [u8] = embed "../test/december.out"
 const deferred_schedule: [u8] = embed "../test/deferred.out"
+const fitted_schedule: [u8] = embed "../test/fitted.out"
+const crowded_schedule: [u8] = embed "../test/crowded.out"
 const autumn = "--issue-date 2027-03-15 --first-interest 2027-09-01"
 
 fn with_tool(scene: fn()) { scenarios.run(main, autostart: false, scene) }
@@ -68,6 +70,12 @@ fn arguments(issue: Issue) -> Text {
     + issue.rates.map(rate => model_report.percent(rate)).join(" ")
 }
 
+fn run_issue(issue: Issue, options: Str = "") -> CommandResult {
+  lines = issue.existing else return run_command("{arguments(issue)} {options}")
+  write_file("owed", lines.map(((year, cents)) => "{year} {model_report.money(cents)}\n").join(""))
+  run_command("{arguments(issue)} --existing owed {options}")
+}
+
 // Reads the Principal column. Splits can tie, so the model has to be told which one was chosen.
 fn printed_split(printed: Str, issue: Issue) -> List<Int> {
   split = printed.lines().filter(line => line.contains("%")).map(line => {
@@ -80,13 +88,14 @@ fn printed_split(printed: Str, issue: Issue) -> List<Int> {
   split
 }
 
-// Each model test is run by bond years, and again by fiscal years.
-type Budget = bond_years | fiscal_years
+// Each model test is run by bond years, by fiscal years, and around existing debt.
+type Budget = bond_years | fiscal_years | existing_debt
 
 fn Budget.for_issue(self, issue: Issue, seed: Int) -> Issue {
   match self {
     :bond_years => issue
     :fiscal_years => samples.budgeted(issue, seed)
+    :existing_debt => samples.with_older_issues(issue, seed)
   }
 }
 
@@ -96,7 +105,7 @@ test "a small issue prints the model's whole schedule, with the smallest gap" wi
   with_tool(
     () => for seed in 0..20 {
       issue = budget.for_issue(samples.erratic(seed, most_bonds, years), seed)
-      outcome = run_command(arguments(issue))
+      outcome = run_issue(issue)
       split = printed_split(outcome.stdout, issue)
       smallest_gap = model.smallest_gap(model.terms_of(issue))
       expect model.gap(model.terms_of(issue), split) == smallest_gap
@@ -110,7 +119,7 @@ test "an ordinary issue is confirmed, and prints the model's whole schedule" wit
   with_tool(() => {
     for seed in 0..60 {
       issue = budget.for_issue(samples.ordinary(seed), seed)
-      outcome = run_command(arguments(issue))
+      outcome = run_issue(issue)
       split = printed_split(outcome.stdout, issue)
       gap = model.gap(model.terms_of(issue), split)
       expect outcome == CommandResult { stdout: model_report.text(issue, split, gap) }
@@ -124,7 +133,7 @@ test "with no search, it prints the model's whole schedule and the warning" with
   with_tool(
     () => for seed in 0..5 {
       issue = budget.for_issue(samples.erratic(seed, debt.max_bonds, years), seed)
-      outcome = run_command("--max-steps 0 {arguments(issue)}")
+      outcome = run_issue(issue, "--max-steps 0")
       expect outcome == CommandResult {
         exit_code: 3,
         stdout: model_report.text(issue, printed_split(outcome.stdout, issue), 0),
@@ -198,5 +207,73 @@ test "principal can be put off only with fiscal years, and only for ten years" w
     too_late = "{autumn} --first-principal 2038-03-01"
     expect run_command("--amount 1,000,000 {too_late} --fiscal-year-end 6 3 3.1")
       == refusal("--first-principal has to be an interest date within ten years of the first")
+  })
+}
+
+const around_old = "--fiscal-year-end 6 --existing existing.txt"
+
+test "new bonds are fitted around old ones" with scenarios {
+  with_tool(() => {
+    write_file(
+      "existing.txt",
+      "2026 300,000\n2028 210,000\n2029 205,500\n2030 201,000\n\n"
+        + "2029 61,250.50\n2030   59000\n2031\t56,750.25\n2040 10,000.00\n",
+    )
+    may = "--issue-date 2027-05-12 --first-interest 2027-11-01 --first-principal 2029-05-01"
+    expect run_command("--amount 2,000,000 {may} {around_old} 3.2 3.3 3.45 3.6 3.75")
+      == CommandResult { stdout: fitted_schedule.utf8_lossy() }
+  })
+}
+
+const august = "--issue-date 2027-06-15 --first-interest 2028-02-01 --first-principal 2029-08-01"
+
+test "all three notes come in their order" with scenarios {
+  with_tool(() => {
+    write_file("existing.txt", "2028 260,000\n2029 150,000\n2030 190,000\n2031 40,000\n")
+    expect run_command("--amount 500,000 {august} {around_old} 4 4 4.2 4.4")
+      == CommandResult { stdout: crowded_schedule.utf8_lossy() }
+  })
+}
+
+test "an earlier year is noted if it costs a cent more, and not if it ties" with scenarios {
+  with_tool(() => {
+    write_file("existing.txt", "2028 5,000.00\n2029 5,000.01\n")
+    printed = run_command("--amount 5,000 {august} {around_old} 0").stdout
+    expect printed.lines().filter(line => line.contains("costs more"))
+      == ["Note: the year ending 2029-06-30 costs more than any leveled year."]
+  })
+}
+
+test "an empty file of existing debt still adds its columns" with scenarios {
+  with_tool(() => {
+    write_file("existing.txt", "")
+    printed = run_command("--amount 5,000 {august} {around_old} 0").stdout
+    expect printed.contains(
+      "Year ending    Rate  Principal  Interest     Total  Existing  Combined\n"
+    )
+    expect printed.contains(
+      "Total                 5,000.00      0.00  5,000.00      0.00  5,000.00\n"
+    )
+  })
+}
+
+test "existing debt is refused without fiscal years, or if it can't be read" with scenarios {
+  with_tool(() => {
+    issue = "--amount 1,000,000 {autumn} --first-principal 2028-03-01 3 3.1"
+    expect run_command("{issue} {around_old}") == CommandResult {
+      exit_code: 2,
+      stderr: "sizer: --existing: \"existing.txt\": no such file or folder\n",
+    }
+
+    write_file("existing.txt", "2029 205,500\n")
+    expect run_command("{issue} --existing existing.txt")
+      == refusal("--existing needs --fiscal-year-end")
+
+    write_file("existing.txt", "2029 205,500\n\n2030 20,10.00\n")
+    expect run_command("{issue} {around_old}") == CommandResult {
+      exit_code: 2,
+      stderr: "sizer: --existing: line 3: "
+        + "the amount has to be from 0 to $100 billion, written as 61,250.50 or 61250\n",
+    }
   })
 }

@@ -121,7 +121,16 @@ pub fn terms_of(issue: Issue) -> Terms {
     first_days: if first_year[0] == issue.first_interest { first_days(issue) } else { 180 },
     pays_twice_in_first_year: first_year.size == 2,
     pays_after_maturity: first_year.any(date => date > issue.first_principal),
+    existing: List.filled_by(
+      issue.rates.size,
+      year => debt.Owed(owed(issue, first_end.year + year)),
+    ),
   }
+}
+
+pub fn owed(issue: Issue, year: Int) -> Int {
+  lines = issue.existing else return 0
+  lines.sum(((due, cents)) => if due == year { Int(cents) } else { 0 })
 }
 
 // What's paid on a date, or in the year that ends on it.

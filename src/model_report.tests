@@ -7,7 +7,7 @@ fn grouped(number: Int) -> Text {
   if number < 1000 { "{number}" } else { "{grouped(number / 1000)},{(number % 1000).zero_pad(3)}" }
 }
 
-fn money(cents: Int) -> Text { "{grouped(cents / 100)}.{(cents % 100).zero_pad(2)}" }
+pub fn money(cents: Int) -> Text { "{grouped(cents / 100)}.{(cents % 100).zero_pad(2)}" }
 
 pub fn percent(millionths: Int) -> Text {
   places = millionths % 10_000
@@ -55,7 +55,7 @@ pub fn text(issue: Issue, split: [Int], floor: Int, is_tie_open: Bool = false) -
 
   years = model.by_year(issue, split)
   ends = years.map(year => "{year.date}")
-  totals = years.map(year => year.principal + year.interest)
+  totals = years.map(year => year.principal + year.interest + model.owed(issue, year.date.year))
   earlier = years.count(year => year.date < issue.first_principal)
   middle = summary(totals[earlier..], ends[earlier..], floor, is_tie_open)
     + notes_on_earlier_years(totals, ends, earlier)
@@ -71,7 +71,20 @@ fn by_year(issue: Issue, years: [model.Row], earlier: Int) -> Text {
   }
 
   lines.push("Total||{amounts(issue.bonds * 5_000_00, years.sum(year => year.interest))}")
-  columns("LRRRR", lines)
+  if issue.existing is none { return columns("LRRRR", lines) }
+
+  lines[0].add("|Existing|Combined")
+  var all_owed = 0, all_combined = 0
+  for at, year in years {
+    owed = model.owed(issue, year.date.year)
+    combined = year.principal + year.interest + owed
+    lines[at + 1].add("|{money(owed)}|{money(combined)}")
+    all_owed += owed
+    all_combined += combined
+  }
+
+  lines[years.size + 1].add("|{money(all_owed)}|{money(all_combined)}")
+  columns("LRRRRRR", lines)
 }
 
 fn notes_on_earlier_years(totals: [Int], ends: [Text], earlier: Int) -> Text {

@@ -5,14 +5,19 @@ import ./evenness { Evenness }
 import ./figures { dollars, percent }
 import ./schedule { Year }
 
-pub fn text(calendar: Calendar, years: [Year], evenness: Evenness) -> Text {
+pub fn text(
+  calendar: Calendar,
+  years: [Year],
+  evenness: Evenness,
+  shows_existing: Bool = false,
+) -> Text {
   // The summary is of the gap and the verdict that were handed in.
   claim summary(evenness: evenness) called
   claim before summary(shown) { shown == evenness }
 
   findings = summary(evenness)
     + notes(years[..calendar.earlier_years], years[calendar.earlier_years..], evenness)
-  [heading(calendar, years), by_year(years), findings, by_date(years)].join("\n")
+  [heading(calendar, years), by_year(years, shows_existing), findings, by_date(years)].join("\n")
 }
 
 fn heading(calendar: Calendar, years: [Year]) -> Text {
@@ -22,7 +27,7 @@ fn heading(calendar: Calendar, years: [Year]) -> Text {
     + "First interest period: {days} (30/360), to {calendar.first_interest}\n"
 }
 
-fn by_year(years: [Year]) -> Text {
+fn by_year(years: [Year], shows_existing: Bool) -> Text {
   var rows: List<List<Text>> = [["Year ending", "Rate", "Principal", "Interest", "Total"]]
   for year in years {
     rate: Text = if year.rate is some(given) { percent(given) } else { "" }
@@ -31,7 +36,23 @@ fn by_year(years: [Year]) -> Text {
 
   principal = years.sum(year => year.principal())
   rows.push(row(["Total", ""], principal, years.sum(year => year.interest())))
-  unicode.format_table(rows, [:left, :right, :right, :right, :right])
+  if shows_existing {
+    for at, cells in existing_columns(years) { rows[at].extend(cells) }
+  }
+
+  unicode.format_table(rows, [:left, :right, :right, :right, :right, :right, :right])
+}
+
+// Returns the two cells that each row of the yearly table gains.
+fn existing_columns(years: [Year]) -> List<List<Text>> {
+  var rows: List<List<Text>> = [["Existing", "Combined"]]
+  for year in years {
+    rows.push([dollars(year.existing), dollars(year.combined())])
+  }
+
+  existing = years.sum(year => Int(year.existing))
+  rows.push([dollars(existing), dollars(years.sum(year => year.combined()))])
+  rows
 }
 
 fn by_date(years: [Year]) -> Text {
@@ -69,8 +90,8 @@ fn summary(evenness: Evenness) -> Text {
   }
 
   rows: List<List<Text>> = [
-    ["Highest year", dollars(evenness.highest.total()), "ending {evenness.highest.end}"],
-    ["Lowest year", dollars(evenness.lowest.total()), "ending {evenness.lowest.end}"],
+    ["Highest year", dollars(evenness.highest.combined()), "ending {evenness.highest.end}"],
+    ["Lowest year", dollars(evenness.lowest.combined()), "ending {evenness.lowest.end}"],
     ["Gap", dollars(evenness.gap), verdict],
   ]
 
@@ -84,7 +105,7 @@ fn notes(earlier: [Year], leveled: [Year], evenness: Evenness) -> Text {
   }
 
   for year in earlier {
-    if year.total() > evenness.highest.total() {
+    if year.combined() > evenness.highest.combined() {
       lines.add("Note: the year ending {year.end} costs more than any leveled year.\n")
     }
   }

@@ -10,6 +10,7 @@ pub data Issue {
   first_principal: Date,
   rates: debt.Rates,
   fiscal_year_end: Month? = none,
+  existing: List<(Int, debt.Owed)>? = none,  // The file's lines, each a year and its cents.
 }
 
 fn between(edit rng: Rng, low: Int, high: Int) -> Int { low + rng.below(high - low + 1) }
@@ -73,4 +74,30 @@ pub fn budgeted(issue: Issue, seed: Int) -> Issue {
   month =
     issue.first_interest.plus_months(6 * between(edit rng, 2, 20)) else panic("it's before 2050")
   Issue { ..issue, fiscal_year_end, first_principal: month.with_day(issue.first_interest.day) }
+}
+
+// The same issue, around one to four older ones. Each costs from a twentieth of the new one's
+// payment to twice it, for up to 25 more years. Its payments are level, falling or rising, or end
+// in a balloon.
+pub fn with_older_issues(issue: Issue, seed: Int) -> Issue {
+  var rng = random.new(1_000_000_000 + seed), lines = List<(Int, debt.Owed)>()
+  new_payment = issue.bonds * (5_000_00 / issue.rates.size + 150_00)
+  for _ in 0..between(edit rng, 1, 4) {
+    most_percent = if rng.below(2) == 0 { 50 } else { 200 }
+    payment = min(new_payment * between(edit rng, 5, most_percent) / 100, debt.max_owed / 20)
+    years = between(edit rng, 2, 25)
+    shape = rng.below(4)
+    for year in 0..years {
+      cents = match shape {
+        0 => payment + rng.below(5_000_00)
+        1 => payment * (100 + 4 * (years - year)) / (100 + 4 * years)
+        2 => payment * (100 + 3 * year) / 100
+        else => if year == years - 1 { 3 * payment } else { payment / 3 }
+      }
+
+      lines.push((issue.first_interest.year + year, debt.Owed(cents)))
+    }
+  }
+
+  Issue { ..budgeted(issue, seed), existing: lines }
 }

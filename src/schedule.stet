@@ -2,12 +2,14 @@
 import time { Date }
 import ./calendar { Calendar, months_between }
 import ./debt { Terms, bond_cents }
+import ./existing { Debts }
 import ./rules
 
 pub data Payment { date: Date, principal: Int, interest: Int }
 
-// A year's payments, and the rate of its maturity. Years before the first maturity's have no rate.
-pub data Year { end: Date, rate: debt.Rate?, payments: List<Payment> }
+// A year's payments on the new bonds, the rate of its maturity, and what older debt costs in it.
+// Years before the first maturity's have no rate.
+pub data Year { end: Date, rate: debt.Rate?, payments: List<Payment>, existing: debt.Owed = 0 }
 
 pub fn Year.principal(self) -> Int {
   claim result == principal_paid(self)
@@ -27,9 +29,16 @@ pub fn Year.total(self) -> Int {
   @principal() + @interest()
 }
 
+pub fn Year.combined(self) -> Int {
+  claim result == combined_paid(self)
+
+  @total() + @existing
+}
+
 pub spec fn principal_paid(year: Year) -> Int { year.payments.sum(payment => payment.principal) }
 pub spec fn interest_paid(year: Year) -> Int { year.payments.sum(payment => payment.interest) }
 pub spec fn total_paid(year: Year) -> Int { principal_paid(year) + interest_paid(year) }
+pub spec fn combined_paid(year: Year) -> Int { total_paid(year) + year.existing }
 
 // The first payment covers the days since the issue, and each later one covers half a year.
 spec fn days_paid_for(calendar: Calendar, date: Date) -> Int {
@@ -47,11 +56,19 @@ spec fn is_payment_of(payment: Payment, calendar: Calendar, terms: Terms, split:
     and payment.interest == rules.period_interest(coupons, days_paid_for(calendar, payment.date))
 }
 
-// Whether a year has the payment for each of its dates, and the rate of its maturity.
-spec fn is_year_of(year: Year, calendar: Calendar, terms: Terms, split: [Int], at: Int) -> Bool {
+// Whether a year has the payment for each of its dates, its own rate and its own existing debt.
+spec fn is_year_of(
+  year: Year,
+  calendar: Calendar,
+  terms: Terms,
+  split: [Int],
+  debts: Debts,
+  at: Int,
+) -> Bool {
   held = calendar.years.get(at) else return false
   year.rate == terms.rates.get(at - calendar.earlier_years)
     and year.end == held.end
+    and year.existing == debts.owed_in(held.end.year)
     and year.payments.size == held.dates.size
     and every position, payment in year.payments {
       payment.date == held.dates[position] and is_payment_of(payment, calendar, terms, split)
@@ -59,19 +76,30 @@ spec fn is_year_of(year: Year, calendar: Calendar, terms: Terms, split: [Int], a
 }
 
 // Whether these are the payments of the split. This fixes every field of every year.
-pub spec fn is_schedule_of(years: [Year], calendar: Calendar, terms: Terms, split: [Int]) -> Bool {
+pub spec fn is_schedule_of(
+  years: [Year],
+  calendar: Calendar,
+  terms: Terms,
+  split: [Int],
+  debts: Debts,
+) -> Bool {
   years.size == calendar.earlier_years + split.size
-    and every at, year in years { is_year_of(year, calendar, terms, split, at) }
+    and every at, year in years { is_year_of(year, calendar, terms, split, debts, at) }
 }
 
-pub fn lay_out(calendar: Calendar, terms: Terms, split: [Int]) -> List<Year> {
-  proved require rules.is_split(terms, split) and calendar.fits(terms)
-  claim is_schedule_of(result, calendar, terms, split)
+pub fn lay_out(
+  calendar: Calendar,
+  terms: Terms,
+  split: [Int],
+  debts: Debts = Debts {},
+) -> List<Year> {
+  proved require rules.is_split(terms, split) and calendar.fits(terms, debts)
+  claim is_schedule_of(result, calendar, terms, split, debts)
 
   // The payments are the ones that were leveled.
   claim every at, year in result[calendar.earlier_years..] {
     principal_paid(year) == 5_000_00 * split[at]
-      and total_paid(year) == rules.payment(terms, split, at)
+      and combined_paid(year) == rules.payment(terms, split, at)
   }
 
   // The borrower repays what was borrowed, no more and no less.
@@ -94,25 +122,26 @@ pub fn lay_out(calendar: Calendar, terms: Terms, split: [Int]) -> List<Year> {
   for at in 0..calendar.years.size {
     invariant years.size == at
 
-    years.push(lay_out_year(calendar, terms, split, at))
+    years.push(lay_out_year(calendar, terms, split, debts, at))
   }
 
   years
 }
 
-fn lay_out_year(calendar: Calendar, terms: Terms, split: [Int], at: Int) -> Year {
-  proved require rules.is_split(terms, split) and calendar.fits(terms)
+fn lay_out_year(calendar: Calendar, terms: Terms, split: [Int], debts: Debts, at: Int) -> Year {
+  proved require rules.is_split(terms, split) and calendar.fits(terms, debts)
   proved require 0 <= at < calendar.years.size
-  claim is_year_of(result, calendar, terms, split, at)
+  claim is_year_of(result, calendar, terms, split, debts, at)
 
   spec year = at - calendar.earlier_years
   claim principal_paid(result) == if year >= 0 { 5_000_00 * split[year] } else { 0 }
-  claim if year >= 0 { total_paid(result) == rules.payment(terms, split, year) }
+  claim if year >= 0 { combined_paid(result) == rules.payment(terms, split, year) }
 
   Year {
     end: calendar.years[at].end,
     rate: terms.rates.get(at - calendar.earlier_years),
     payments: calendar.years[at].dates.map(date => payment_on(date, calendar, terms, split)),
+    existing: debts.owed_in(calendar.years[at].end.year),
   }
 }
 
