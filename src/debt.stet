@@ -34,6 +34,8 @@ pub fn Terms.owed_in(self, year: Int) -> Owed {
   @existing.get(year) else 0
 }
 
+pub fn Terms.has_existing_debt(self) -> Bool { @existing.any(owed => owed > 0) }
+
 pub fn Terms.is_split(self, split: [Int]) -> Bool {
   claim result == rules.is_split(self, split)
 

@@ -179,7 +179,8 @@ fn Region.has_enough_bonds(self, terms: Terms, limit: Int) -> Bool {
   if days <= 360 { return true }
 
   // Rounding takes less than a cent off the first year's interest.
-  var most_coupons = (@lowest.high + limit + 1) * 720 / days, most_bonds: Int = terms.bonds
+  most_interest = @lowest.high + limit + 1 - terms.owed_in(0)
+  var most_coupons = most_interest * 720 / days, most_bonds: Int = terms.bonds
   prove every split: List<Int> {
     if @has(terms, limit, split) { rules.coupons(terms, split, 0) <= most_coupons }
   } by {

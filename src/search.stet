@@ -5,8 +5,9 @@ import ./debt { Terms }
 import ./guess
 import ./region { Region, Tactic }
 import ./rules
+import ./sweep
 
-// A step narrows one year of one region.
+// A step narrows one year of one region, or tries one maturity in a sweep.
 const first_allowance = 20_000
 
 pub data Answer {
@@ -143,6 +144,11 @@ fn find(terms: Terms, limit: Int, take region: Region, tactic: Tactic, edit step
     split = region.only_split()
     is_inside = terms.is_split(split) and split.all(bonds => bonds >= region.fewest_due)
     return if is_inside and terms.gap(split) <= limit { :found(split) } else { :impossible }
+  }
+
+  // Only with existing debt, since it would change which of two tied splits other issues get.
+  if terms.has_existing_debt() and sweep.rules_out(region, terms, limit, edit steps) {
+    return :impossible
   }
 
   (first, second) = region.halves(terms, tactic)

@@ -140,3 +140,21 @@ test "ordinary issues are confirmed in ten million steps, and 98 in 100 need onl
   expect slow_issues.size <= 40
   for terms in slow_issues { _ = confirmed_split(terms) }
 }
+
+test "ordinary issues by fiscal year are confirmed in ten million steps, even around older ones" {
+  has_older_issues = each(false, true)
+  issues = List.filled_by(2000, seed => {
+    issue = samples.ordinary(seed)
+    model.terms_of(
+      if has_older_issues {
+        samples.with_older_issues(issue, seed)
+      } else {
+        samples.budgeted(issue, seed)
+      }
+    )
+  })
+
+  slow_issues = issues.filter(terms => not level(terms, 100_000).is_confirmed(terms))
+  expect slow_issues.size <= 40
+  for terms in slow_issues { _ = confirmed_split(terms) }
+}

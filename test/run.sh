@@ -75,6 +75,34 @@ expect_exit 3 "$PROGRAM" --amount 100,000,000,000 --issue-date 2022-12-01 --max-
   --first-interest 2027-12-01 --first-principal 2028-06-01 $(yes '100 0' | head -n 50)
 expect_text out 'NOT CONFIRMED'
 
+# Prints lines of existing debt: from one year to another, the same amount in each.
+owes() { seq "$1" "$2" | sed "s/$/ $3/"; }
+
+fitted='--issue-date 2028-08-15 --first-interest 2029-02-15 --fiscal-year-end 9 --existing owed'
+
+# These three need over 30 million steps without the sweep.
+{ owes 2029 2030 512,000; owes 2031 2034 419,000; owes 2035 2037 95,000; } > owed
+expect_exit 0 "$PROGRAM" --amount 3,910,000 $fitted --first-principal 2029-08-15 --max-steps 10 \
+  $(rising 399 12 747)
+expect_text out ' 416,989.50  no other split has a smaller one'
+
+{ owes 2031 2033 866,862.43; owes 2053 2056 884,735.88; } > owed
+expect_exit 0 "$PROGRAM" --amount 13,725,000 $fitted --first-principal 2029-02-15 --max-steps 10 \
+  5 $(rising 4000 85 6295)
+expect_text out ' 499,981.56  no other split has a smaller one'
+
+{ owes 2029 2030 911,000; owes 2031 2031 597,000; owes 2032 2040 345,000; } > owed
+expect_exit 0 "$PROGRAM" --amount 9,655,000 $fitted --first-principal 2029-02-15 --max-steps 30 \
+  5 5 5 5 5 $(rising 40 63)
+expect_text out ' 566,000.00  no other split has a smaller one'
+
+# The largest figures again, after ten years of interest only, and with the most existing debt.
+seq 1000 2 9999 | sed 's/$/ 100,000,000,000/' > owed
+expect_exit 3 "$PROGRAM" --amount 100,000,000,000 $fitted --first-principal 2039-02-15 \
+  --max-steps 1 $(yes '100 0' | head -n 50)
+expect_text out '2138-09-30'
+expect_text out 'NOT CONFIRMED'
+
 # A schedule that couldn't be written isn't a success. Not every system has /dev/full.
 if [ -c /dev/full ]; then
   expect_exit 1 sh -c '"$@" > /dev/full' sh "$PROGRAM" --amount 5000 $dates 4
