@@ -155,11 +155,16 @@ pub fn Calendar.new(
   end_day = if fiscal_year_end is none { day } else { 31 }
   var years = List<YearDates>()
   for year in -earlier_years..year_count {
+    invariant years.size == year + earlier_years
+    invariant every listed in years {
+      listed.lists_its_dates(first_interest, first_principal, year_count)
+    }
+
+    invariant if years.size > 0 { years[0].dates.first() == first_interest }
+    invariant if year > 0 { years[earlier_years].dates.has(first_principal) }
+
     end = months_later(first_principal, 12 * year + months_to_end, end_day)
-    years.push(YearDates {
-      end,
-      dates: dates_in_year(end, first_interest, first_principal, year_count),
-    })
+    years.push(YearDates(end, first_interest, first_principal, year_count))
   }
 
   Calendar {
@@ -174,12 +179,20 @@ pub fn Calendar.new(
 }
 
 // Twelve months hold two payment dates, unless one would be before the first or after the last.
-fn dates_in_year(
+fn YearDates.new(
   end: Date,
   first_interest: Date,
   first_principal: Date,
   maturities: Int,
-) -> List<Date> {
+) -> YearDates {
+  proved require rules.is_payment_date(first_interest, first_interest, first_principal, maturities)
+  proved require rules.is_payment_date(first_principal, first_interest, first_principal, maturities)
+  proved require rules.months_between(first_interest, end) >= 0
+  proved require rules.months_between(first_principal, end) < 12 * maturities
+  proved require end.day == rules.last_day(end)
+    or rules.is_on_payment_day(end, first_interest, first_principal)
+  claim result.end == end and result.lists_its_dates(first_interest, first_principal, maturities)
+
   day = payment_day(first_interest, first_principal)
   closing = months_between(first_principal, end).floor_div(6) * 6
   var dates = List<Date>()
@@ -188,7 +201,7 @@ fn dates_in_year(
   }
 
   if closing <= 12 * (maturities - 1) { dates.push(months_later(first_principal, closing, day)) }
-  dates
+  YearDates { end, dates }
 }
 
 // The years from the first maturity's to the last's.

@@ -121,6 +121,8 @@ pub fn lay_out(
   var years = List<Year>()
   for at in 0..calendar.years.size {
     invariant years.size == at
+    invariant years.sum(year => principal_paid(year))
+      == 5_000_00 * split[..max(at - calendar.earlier_years, 0)].sum()
 
     years.push(lay_out_year(calendar, terms, split, debts, at))
   }

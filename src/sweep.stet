@@ -16,11 +16,13 @@ const max_tails = 2000
 // each key has a range for the lowest payment that leaves all those years within the limit.
 type Tails = Map<(Int, Int), Range>
 
+spec fn tail_of(terms: Terms, split: [Int], year: Int) -> (Int, Int) {
+  (outstanding_in(split, year), rules.coupons(terms, split, year))
+}
+
 spec fn follows(tails: Tails, terms: Terms, split: [Int], year: Int) -> Bool {
-  key = (outstanding_in(split, year), rules.coupons(terms, split, year))
-  any kept, lowest in tails {
-    kept == key and lowest.has(rules.lowest(terms, split, split.size))
-  }
+  tails.get(tail_of(terms, split, year)) is some(lowest)
+    and lowest.has(rules.lowest(terms, split, split.size))
 }
 
 // Returns false if it can't tell. Each maturity that's tried costs a step.
@@ -55,7 +57,29 @@ fn one_year_longer(tails: Tails, region: Region, terms: Terms, limit: Int, year:
   starts = region.outstanding[year]
   var longer: Tails = Map()
   for (end, coupons_left), lowest in tails {
+    invariant every split: List<Int> {
+      if region.has(terms, limit, split) and follows(tails, terms, split, year + 1) {
+        _rest.has(tail_of(terms, split, year + 1)) or follows(longer, terms, split, year)
+      }
+    }
+
+    spec before = longer
     for start in max(starts.low, end + region.fewest_due)..starts.high + 1 {
+      // No split is lost,
+      invariant every split: List<Int> {
+        if follows(before, terms, split, year) { follows(longer, terms, split, year) }
+      }
+
+      // and those that have this tail are added, as far as `start`.
+      invariant every split: List<Int> {
+        if region.has(terms, limit, split)
+            and tail_of(terms, split, year + 1) == (end, coupons_left)
+            and lowest.has(rules.lowest(terms, split, split.size))
+            and outstanding_in(split, year) < start {
+          follows(longer, terms, split, year)
+        }
+      }
+
       coupons = coupons_left + (start - end) * terms.rates[year]
       interest = terms.interest_in(year, coupons, coupons_left)
       payment = (start - end) * bond_cents + interest + terms.owed_in(year)
