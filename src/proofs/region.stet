@@ -57,7 +57,6 @@ proof fn costs_at_most(terms: Terms, split: [Int], year: Int, start: Int, end: I
       <= cost_with(terms, year, start, end, extra)
   }
 
-  year_of_split(terms, split, year)
   cost_grows(terms, year, figures_in(terms, split, year), (start, end, extra))
 }
 
@@ -69,7 +68,6 @@ proof fn costs_at_least(terms: Terms, split: [Int], year: Int, start: Int, end: 
       <= rules.payment(terms, split, year) - rules.owed_in(terms, year)
   }
 
-  year_of_split(terms, split, year)
   cost_grows(terms, year, (start, end, extra), figures_in(terms, split, year))
 }
 
