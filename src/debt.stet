@@ -55,10 +55,13 @@ pub fn interest(coupons: Int, days: Int) -> Int {
 pub fn Terms.interest_in(self, year: Int, coupons: Int, coupons_left: Int) -> Int {
   claim result == rules.year_interest(self, year, coupons, coupons_left)
 
+  if @pays_after_maturity {
+    return interest(coupons, if year > 0 { 180 } else { @first_days }) + interest(coupons_left, 180)
+  }
+
   half_year = interest(coupons, 180)
-  opening = if year > 0 { half_year } else { interest(coupons, @first_days) }
-  if @pays_after_maturity { return opening + interest(coupons_left, 180) }
-  opening + if year > 0 or @pays_twice_in_first_year { half_year } else { 0 }
+  if year > 0 { return 2 * half_year }
+  interest(coupons, @first_days) + if @pays_twice_in_first_year { half_year } else { 0 }
 }
 
 // Returns the sum of the rates of the bonds that are outstanding at the start of a year.

@@ -283,6 +283,8 @@ fn first_to_cost(terms: Terms, year: Int, start: Range, end: Int, extra: Int, am
   claim result <= start.low or cost_with(terms, year, result - 1, end, extra) < amount
   claim result > start.high or cost_with(terms, year, result, end, extra) >= amount
 
+  rate = terms.rates[year]
+  coupons_left = rate * end + extra
   var low = start.low, high = start.high + 1
   while low < high {
     // Just below `low` costs too little, and `high` costs enough.
@@ -290,11 +292,8 @@ fn first_to_cost(terms: Terms, year: Int, start: Range, end: Int, extra: Int, am
     invariant high > start.high or cost_with(terms, year, high, end, extra) >= amount
 
     middle = low + (high - low) / 2
-    if (middle - end) * bond_cents + interest_on(terms, year, middle, end, extra) >= amount {
-      high = middle
-    } else {
-      low = middle + 1
-    }
+    interest = terms.interest_in(year, rate * middle + extra, coupons_left)
+    if (middle - end) * bond_cents + interest >= amount { high = middle } else { low = middle + 1 }
   }
 
   low
