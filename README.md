@@ -30,15 +30,57 @@ It prints this, followed by what's due on each payment date:
 Leave the dollar sign off the amount, or put it in single quotes. A shell turns an unquoted
 `$25,000,000` into `5,000,000` before `sizer` sees it.
 
-It exits with 0 on success, 1 if the output couldn't be written, 2 for a mistake in the command, and
-3 if it printed a schedule that it couldn't confirm is the best (see Search).
+It exits with 0 on success, 1 if the output couldn't be written, 2 for a mistake in the command or in
+the file of existing debt, and 3 if it printed a schedule that it couldn't confirm is the best (see
+Search).
+
+## Leveling a town's budget
+`--fiscal-year-end MONTH`, from 1 to 12, levels by fiscal year. `--first-principal` may then be any
+interest date up to ten years after `--first-interest`. Years before the one that holds it are
+listed, but not leveled.
+
+`--existing FILE` then fits the new bonds around what the town already owes. Each line has the year
+in which a fiscal year ends, then spaces or tabs, then dollars:
+
+    2028 260,000
+    2029 150,000.00
+    2030 190000
+    2031 40,000
+
+Amounts have correct commas or none, two decimal places or none, and no sign, dollar sign or
+needless leading zero. Lines may be blank, or in any order. Those for one year add up, to $100
+billion at most. A missing year owes nothing, and years outside the table are checked and ignored.
+
+    out/sizer --amount 500,000 --issue-date 2027-06-15 \
+      --first-interest 2028-02-01 --first-principal 2029-08-01 \
+      --fiscal-year-end 6 --existing existing.txt 4 4 4.2 4.4
+
+Combined is what's leveled, and what the summary and the notes compare:
+
+    Year ending    Rate   Principal   Interest       Total    Existing      Combined
+    2028-06-30                 0.00  13,246.11   13,246.11  260,000.00    273,246.11
+    2029-06-30                 0.00  21,100.00   21,100.00  150,000.00    171,100.00
+    2030-06-30   4.000%        0.00  21,100.00   21,100.00  190,000.00    211,100.00
+    2031-06-30   4.000%  135,000.00  18,400.00  153,400.00   40,000.00    193,400.00
+    2032-06-30   4.200%  180,000.00  11,920.00  191,920.00        0.00    191,920.00
+    2033-06-30   4.400%  185,000.00   4,070.00  189,070.00        0.00    189,070.00
+    Total                500,000.00  89,836.11  589,836.11  640,000.00  1,229,836.11
+
+    Highest year  211,100.00  ending 2030-06-30
+    Lowest year   189,070.00  ending 2033-06-30
+    Gap            22,030.00  no other split has a smaller one
+    Note: leveling starts with the year ending 2030-06-30.
+    Note: the year ending 2028-06-30 costs more than any leveled year.
+    Note: no bonds mature in 1 year.
 
 ## How it counts
 - **Payment dates.** Interest is paid on `--first-interest` and every six months after it. Bonds
-  mature on `--first-principal` and every year after it. That has to be the first or the second
-  interest date.
+  mature on `--first-principal` and every year after it. Without `--fiscal-year-end`, that has to be
+  the first or the second interest date.
 - **Years.** A year ends on each maturity date. The first has everything paid up to the first
-  maturity, including all of a long or short first period.
+  maturity, including all of a long or short first period. With `--fiscal-year-end`, a year ends on
+  that month's last day instead. Each payment counts in the year that holds its date, even if it's
+  interest that comes after that year's maturity.
 - **Days.** The first period is counted 30/360, by the municipal rule: a 31st at the start counts as
   the 30th, and so does one at the end if the start is a 30th or a 31st. The last day of February
   counts as it is. Every later period is 180 days.
@@ -48,7 +90,7 @@ It exits with 0 on success, 1 if the output couldn't be written, 2 for a mistake
 - **Cents.** Each date's interest is added up exactly over all the outstanding bonds, and then
   rounded once to the nearest cent, with half a cent going up. The sizing uses those rounded
   payments. A paying agent who rounds each maturity separately may differ by a few cents.
-- **Limits.** Up to $100 billion, 100 years and a first period of five years. Rates run from 0 to
+- **Limits.** Up to $100 billion, 100 maturities and a first period of five years. Rates run from 0 to
   100%, with up to four decimal places.
 
 ## Search
@@ -56,38 +98,41 @@ It starts from a split that's sized from the last year back, as it would be by h
 by branch and bound, whether any split has a gap within some limit, and moves the limit until it has
 a split and has ruled out a gap of one cent less. If that split leaves a year without a maturity, it
 looks for one with the same gap that has bonds in every year. Of other ties, it prints the first
-that it finds, which is the same on every run.
+that it finds, which is the same on every run. With existing debt, it also rules out groups of
+similar splits by following them together from the last year back.
 
-That usually takes a few milliseconds. It can take very long if the first year's interest alone is
-more than a level payment, or the issue runs for many decades, and the rates also fall, jump up and
-down or rise steeply. So the search stops after 300 million steps, which is about half a minute. It
-then prints its best schedule, marks the gap `NOT CONFIRMED`, says how low the smallest gap could
-be, and exits with 3. If it has the smallest gap but hasn't yet shown that an empty year is needed,
-it says that instead, and also exits with 3. `--max-steps 3000` searches ten times as long.
+That usually takes a few milliseconds. It can take very long if one year's interest and existing
+debt alone are more than a level payment, or the issue runs for many decades, and the rates also
+fall, jump up and down or rise steeply. So the search stops after 300 million steps, which is about
+half a minute, or two minutes for the largest issues. It then prints its best schedule, marks the
+gap `NOT CONFIRMED`, says how low the smallest gap could be, and exits with 3. If it has the
+smallest gap but hasn't yet shown that an empty year is needed, it says that instead, and also exits
+with 3. `--max-steps 3000` searches ten times as long.
 
 ## What's proved
-These hold for every run that prints a schedule. The proofs start from the options once they've been
-read, and stop at the figures that are handed to the report.
+These hold for every run that prints a schedule. The proofs start from the options and each year's
+existing debt, once they've been read, and stop at the figures that are handed to the report.
 - **Maturities.** Each is a multiple of $5,000, none is negative, and together they're the amount
-  that you gave.
-- **Dates.** Payments fall on the dates described above, in every year. The first period's 30/360
-  days, and whether the first year has one payment or two, come from the dates that you gave, and
-  the sizing uses them.
+  that you gave. None comes before `--first-principal`.
+- **Dates.** Payments fall on the dates described above, and each is in exactly one year, the one
+  that holds its date. The first period's 30/360 days come from the dates that you gave, and its
+  cost is in the year that pays it.
 - **Payments.** Each date has the interest for its own period, on just the bonds still outstanding,
   each at its own rate. A year's principal is all paid on its maturity date, and its rate is the one
-  that you gave for that year. Each year's payments add up to the total that was leveled.
-- **The gap.** It's the highest year's total less the lowest year's, and the years that are named
-  are those two. If it's confirmed, no other split has a smaller gap. If it isn't, none has a gap
-  below the figure that's given.
-- **Empty years.** If a confirmed schedule has a year with no maturity, every split that has bonds
-  in all the years has a larger gap.
+  that you gave for that year. Each year has its own existing debt. In a leveled year, that and the
+  payments add up to the figure that was leveled.
+- **The gap.** It's the highest leveled year less the lowest, existing debt included, and the years
+  that are named are those two. If it's confirmed, no other split has a smaller gap. If it isn't,
+  none has a gap below the figure that's given.
+- **Empty years.** If a confirmed schedule has a leveled year with no maturity, every split that has
+  bonds in all those years has a larger gap.
 
 These are proved too:
 - The gap's line says "no other split has a smaller one" if it's confirmed, and `NOT CONFIRMED` if
   it isn't. The exit code is 0 or 3 to match, or 1 if the report couldn't be written.
 - Dates are refused exactly when the first interest date isn't after the issue, the first period is
-  over 1,800 days, the first maturity isn't on the first or the second interest date, or the last
-  is after the year 9999.
+  over 1,800 days, the first maturity isn't on an interest date that's allowed, or the last year
+  would end after 9999.
 
 src/rules.stet defines the terms that the claims use, and the claims in src/main.stet tie them to
 the command.
@@ -96,12 +141,12 @@ the command.
 - **That the search finishes, and confirms its split.** The tests size 2,000 ordinary issues: $1
   million to $150 million over 10 to 30 years, with a first period of 1 to 18 months, and rates that
   rise gently or step down from 5% to 4% and then rise. Each has to be confirmed in a thirtieth of
-  the default steps, and 98% of them in 20,000 steps. Four unusually slow ones are tested too. Small
-  issues are also compared with trying every split.
-- **Reading the command line,** and the wording of its refusals.
+  the default steps, and 98% of them in 20,000 steps. Four unusually slow ones are tested too. The
+  same 2,000 are sized by fiscal year, alone and around one to four older issues, where 98% may take
+  100,000 steps, and so are three slow ones. Small issues are also compared with trying every split.
+- **Reading the command line and the file of existing debt,** and the wording of their refusals.
 - **Turning the figures into text:** which row and column each goes in, the tables' totals, the
-  heading, the note on years with no maturity, how numbers are written, and that every part is
-  printed. The whole output is compared with a separate model's for about 160 issues, of 1 to 100
-  years, confirmed and not.
+  heading, the notes, how numbers are written, and that every part is printed. The whole output is
+  compared with a separate model's for about 470 issues, of 1 to 100 years, confirmed and not.
 - **That the arithmetic fits in 64 bits,** up to the limits. That's also checked as the program
   runs, so an overflow would stop it and not give a wrong figure.

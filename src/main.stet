@@ -19,8 +19,8 @@ data Options {
   issue_date: Date,       // when interest starts, as 2027-03-15
   first_interest: Date,   // the first interest payment; the rest follow every six months
   first_principal: Date,  // the first maturity, on that date or six months later; the rest yearly
-  // level by fiscal years that end with this month, 1 to 12; the first maturity may then be on any
-  // interest date up to ten years after the first
+  // level by fiscal years that end with this month; the first maturity may then be on any interest
+  // date up to ten years after the first
   fiscal_year_end: Month?,
   existing: cli.File?,        // debt to level around, with lines such as "2029 61,250.50"
   max_steps: Millions = 300,  // when to stop searching, in millions of steps
