@@ -30,9 +30,9 @@ It prints this, followed by what's due on each payment date:
 Leave the dollar sign off the amount, or put it in single quotes. A shell turns an unquoted
 `$25,000,000` into `5,000,000` before `sizer` sees it.
 
-It exits with 0 on success, 1 if the output couldn't be written, 2 for a mistake in the command or in
-the file of existing debt, and 3 if it printed a schedule that it couldn't confirm is the best (see
-Search).
+It exits with 0 on success, 1 if the output couldn't be written, 2 for a mistake in the command or
+in the file of existing debt, and 3 if it printed a schedule that it couldn't confirm is the best
+(see Search).
 
 ## Leveling a town's budget
 `--fiscal-year-end MONTH`, from 1 to 12, levels by fiscal year. `--first-principal` may then be any
@@ -90,8 +90,8 @@ Combined is what's leveled, and what the summary and the notes compare:
 - **Cents.** Each date's interest is added up exactly over all the outstanding bonds, and then
   rounded once to the nearest cent, with half a cent going up. The sizing uses those rounded
   payments. A paying agent who rounds each maturity separately may differ by a few cents.
-- **Limits.** Up to $100 billion, 100 maturities and a first period of five years. Rates run from 0 to
-  100%, with up to four decimal places.
+- **Limits.** Up to $100 billion, 100 maturities and a first period of five years. Rates run from 0
+  to 100%, with up to four decimal places.
 
 ## Search
 It starts from a split that's sized from the last year back, as it would be by hand. Then it asks,
