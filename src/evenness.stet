@@ -49,6 +49,11 @@ pub fn Evenness.new(years: [Year], terms: Terms, answer: Answer) -> Evenness {
 
   highest = years.max_by(year => year.combined()) else panic("there's at least one year")
   lowest = years.min_by(year => year.combined()) else panic("there's at least one year")
+
+  // The years that were picked are the ones that set the gap.
+  prove combined_paid(highest) == rules.highest(terms, answer.split, years.size)
+  prove combined_paid(lowest) == rules.lowest(terms, answer.split, years.size)
+
   verdict: Verdict = if answer.is_confirmed(terms) {
     :confirmed
   } else if answer.has_smallest_gap(terms) {
