@@ -1,11 +1,12 @@
 # Notes
 
 ## Open questions about the spec
-- **What if the last fiscal year would end after 9999?** Its last day can't be written as a date, so
-  we refuse the issue, as we do when the last maturity is after 9999.
-- **Which days are interest dates, when the first is a month's last?** As before, both given dates
-  decide. So after a first interest date of June 30, `--first-principal` may be a December 30 or a
-  December 31, and the other December payments follow it.
+- **Which fiscal year pays interest that a weekend moves past a year's end?** The ticket doesn't
+  say. By rule 9 it's the next one, when the money goes out, so we count it and level it there.
+- **What if a weekend would move a maturity past its fiscal year's end?** By rule 9 that year would
+  have no principal, against rule 8, and a later one might have two maturities at two rates. So we
+  refuse the issue, naming `--skip-weekends`. That takes in most issues that mature on the fiscal
+  year's last day. Should those be paid on the Friday before, or be leveled some other way?
 
 ## Rules that must always hold
 1. Every maturity is a multiple of $5,000, and none is negative.
@@ -21,6 +22,8 @@
    few bonds.
 9. Every payment counts in exactly one year, the one that holds its date, so each row is exactly
    what I must budget.
+10. With `--skip-weekends`, I'm never shown a payment on a Saturday or a Sunday.
+11. Moving a payment never adds interest to it, or takes any away.
 
 ## Other rules
 - An amount may have a dollar sign, commas and zero cents. Any other spelling is refused, since a
@@ -33,9 +36,16 @@
   debt sets the gap, the other years may lie anywhere between the highest and the lowest.
 - With `--fiscal-year-end`, a year ends on that month's last day, and the first maturity may be on
   any interest date up to ten years after the first. Years before its own are listed, not leveled.
+- An issue whose last fiscal year would end after 9999 is refused.
+- Both given dates decide the payment day. So after a first interest date of June 30,
+  `--first-principal` may be a December 30 or a December 31, and the other Decembers follow it.
+- With `--skip-weekends`, a payment that's scheduled for a weekend is made on the Monday after. The
+  dated table shows that day, and so does the name of a year that ends on a maturity. The options,
+  the heading and the interest go by the scheduled dates, and holidays move nothing.
+- If the first payment moves out of a fiscal year that has no other, that year isn't listed.
 - `--existing` needs `--fiscal-year-end`. Each line of its file is a four-digit year and an amount.
   One year's lines add up, to $100 billion at most. What's leveled is then the Combined column.
 - In that file, the first bad line is the one that's named. For a year that's over $100 billion,
   it's the line that takes it over. A UTF-8 byte-order mark at the start is ignored.
 - Notes follow the gap's line: where leveling starts, each earlier year that costs more than every
-  leveled one, and how many leveled years have no bonds.
+  leveled one, how many leveled years have no bonds, and how many payments weekends move.
