@@ -21,9 +21,13 @@ pub data Terms {
   bonds: BondCount,
   rates: Rates,  // The rate of the bonds that mature in each year.
   first_days: FirstDays,  // The 30/360 days that year 0's first interest payment covers.
-  pays_twice_in_first_year: Bool,  // False if that's the year's only payment.
+  pays_twice_in_first_year: Bool,  // False if only one payment is scheduled for that year.
   pays_after_maturity: Bool = false,  // Whether a year's maturity is on the first of its two dates.
   existing: List<Owed> = [],  // By year. A year past the end of the list owes nothing.
+
+  // By year: whether it also pays the interest that was scheduled for the end of the year before.
+  // A year past the end of the list doesn't.
+  carried: List<Bool> = [],
 }
 
 pub fn Terms.years(self) -> Int { @rates.size }
@@ -35,6 +39,12 @@ pub fn Terms.owed_in(self, year: Int) -> Owed {
 }
 
 pub fn Terms.has_existing_debt(self) -> Bool { @existing.any(owed => owed > 0) }
+
+pub fn Terms.carries_into(self, year: Int) -> Bool {
+  claim result == rules.carries_into(self, year)
+
+  @carried.get(year) else false
+}
 
 pub fn Terms.is_split(self, split: [Int]) -> Bool {
   claim result == rules.is_split(self, split)
@@ -55,6 +65,20 @@ pub fn interest(coupons: Int, days: Int) -> Int {
 pub fn Terms.interest_in(self, year: Int, coupons: Int, coupons_left: Int) -> Int {
   claim result == rules.year_interest(self, year, coupons, coupons_left)
 
+  scheduled = @scheduled_interest_in(year, coupons, coupons_left)
+  if @carried.is_empty() { return scheduled }  // The search spends most of its time here.
+
+  gained = if @carries_into(year) { interest(coupons, 180) } else { 0 }
+  lost = if @pays_after_maturity and @carries_into(year + 1) {
+    interest(coupons_left, 180)
+  } else {
+    0
+  }
+
+  scheduled + gained - lost
+}
+
+fn Terms.scheduled_interest_in(self, year: Int, coupons: Int, coupons_left: Int) -> Int {
   if @pays_after_maturity {
     return interest(coupons, if year > 0 { 180 } else { @first_days }) + interest(coupons_left, 180)
   }

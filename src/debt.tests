@@ -25,6 +25,19 @@ test "interest that's paid after a year's maturity is only on the bonds that are
   expect terms.payment([1, 2, 3], 2) == 15_000_00 + 375_00
 }
 
+test "interest that's carried into the next year counts there, and costs the same" {
+  terms = Terms { ..three_years(90, false), pays_after_maturity: true, carried: [false, true] }
+  expect terms.payment([1, 2, 3], 0) == 5_000_00 + 325_00
+  expect terms.payment([1, 2, 3], 1) == 10_000_00 + 575_00 + 575_00 + 375_00
+  expect terms.payment([1, 2, 3], 2) == 15_000_00 + 375_00
+}
+
+test "the first year can pay three times" {
+  terms = Terms { ..three_years(90, true), carried: [true] }
+  expect terms.payment([1, 2, 3], 0) == 5_000_00 + 325_00 + 650_00 + 650_00
+  expect terms.payment([1, 2, 3], 1) == 11_150_00
+}
+
 test "existing debt counts in its own year, and in the gap" {
   terms = Terms { ..three_years(180, true), existing: [9_000_00, 0] }
   expect terms.payment([1, 2, 3], 0) == 15_300_00

@@ -17,10 +17,16 @@ fn interest_paid(terms: Terms, split: [Int], year: Int, days: Int) -> Int {
 }
 
 fn interest_payments(terms: Terms, split: [Int], year: Int) -> List<Int> {
-  opening = interest_paid(terms, split, year, if year == 0 { terms.first_days } else { 180 })
-  if terms.pays_after_maturity { return [opening, interest_paid(terms, split, year + 1, 180)] }
-  if year == 0 and not terms.pays_twice_in_first_year { return [opening] }
-  [opening, interest_paid(terms, split, year, 180)]
+  first_days = if year == 0 { terms.first_days } else { 180 }
+  var payments: List<Int> = [interest_paid(terms, split, year, first_days)]
+  if terms.carried.get(year) == true { payments.push(interest_paid(terms, split, year, 180)) }
+  if terms.pays_after_maturity {
+    if terms.carried.get(year + 1) == true { return payments }
+    return payments + [interest_paid(terms, split, year + 1, 180)]
+  }
+
+  if year == 0 and not terms.pays_twice_in_first_year { return payments }
+  payments + [interest_paid(terms, split, year, 180)]
 }
 
 pub fn annual_payments(terms: Terms, split: [Int]) -> List<Int> {

@@ -174,8 +174,14 @@ fn Region.has_enough_bonds(self, terms: Terms, limit: Int) -> Bool {
     if @has(terms, limit, split) { result }
   }
 
-  pays_twice = terms.pays_twice_in_first_year or terms.pays_after_maturity
-  days = terms.first_days + if pays_twice { 180 } else { 0 }
+  pays_twice = if terms.pays_after_maturity {
+    not terms.carries_into(1)
+  } else {
+    terms.pays_twice_in_first_year
+  }
+
+  carried_days = if terms.carries_into(0) { 180 } else { 0 }
+  days = terms.first_days + carried_days + if pays_twice { 180 } else { 0 }
   if days <= 360 { return true }
 
   // Rounding takes less than a cent off the first year's interest.

@@ -29,6 +29,7 @@ test "narrowing keeps a split whose gap is just within the limit" (
   pays_twice_in_first_year: Bool,
   pays_after_maturity: Bool,
   existing: List<debt.Owed>,
+  carried: List<Bool>,
 ) {
   split: List<Int> = years.map(year => Int(year.0))
   bonds = debt.BondCount.of(split.sum()) else return
@@ -40,6 +41,7 @@ test "narrowing keeps a split whose gap is just within the limit" (
     pays_twice_in_first_year,
     pays_after_maturity,
     existing,
+    carried,
   }
 
   var region = Region.whole(terms)

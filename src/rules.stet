@@ -43,11 +43,17 @@ pub spec fn period_interest(rate_sum: Int, days: Int) -> Int {
   (5_000_00 * (rate_sum * days) + divisor / 2).floor_div(divisor)
 }
 
-// A payment after the year's maturity is only on the bonds that are left.
+pub spec fn carries_into(terms: Terms, year: Int) -> Bool {
+  0 <= year < terms.carried.size and terms.carried[year]
+}
+
+// A payment after the year's maturity is only on the bonds that are left. If it's carried into the
+// next year, it counts there instead.
 pub spec fn year_interest(terms: Terms, year: Int, rate_sum: Int, rate_sum_left: Int) -> Int {
   opening = period_interest(rate_sum, if year > 0 { 180 } else { terms.first_days })
+    + if carries_into(terms, year) { period_interest(rate_sum, 180) } else { 0 }
   if terms.pays_after_maturity {
-    opening + period_interest(rate_sum_left, 180)
+    opening + if carries_into(terms, year + 1) { 0 } else { period_interest(rate_sum_left, 180) }
   } else if year > 0 or terms.pays_twice_in_first_year {
     opening + period_interest(rate_sum, 180)
   } else {

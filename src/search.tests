@@ -56,6 +56,7 @@ test "no split is more even, at any rates" (
   pays_twice_in_first_year: Bool,
   pays_after_maturity: Bool,
   existing: List<debt.Owed>,
+  carried: List<Bool>,
 ) {
   expect_most_even(Terms {
     bonds,
@@ -64,6 +65,7 @@ test "no split is more even, at any rates" (
     pays_twice_in_first_year,
     pays_after_maturity,
     existing,
+    carried,
   })
 }
 
@@ -91,6 +93,21 @@ test "no split is more even, around older debts of about the same size" {
       pays_twice_in_first_year: rng.below(2) == 0,
       pays_after_maturity: rng.below(2) == 0,
       existing: List.filled_by(years, _ => rng.below(2) * rng.below(bonds * 15_000_00 / years)),
+    })
+  }
+}
+
+test "no split is more even, when some years' interest is carried into the next" {
+  (years, most_bonds) = each((2, 2000), (3, 100), (4, 30), (7, 9))
+  for seed in 0..100 {
+    var rng = random.new(seed)
+    expect_most_even(Terms {
+      bonds: 1 + rng.below(most_bonds),
+      rates: List.filled_by(years, _ => 20_000 + 1250 * rng.below(32)),
+      first_days: rng.below(900),
+      pays_twice_in_first_year: true,
+      pays_after_maturity: true,
+      carried: List.filled_by(years, _ => rng.below(2) == 0),
     })
   }
 }
