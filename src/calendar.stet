@@ -13,9 +13,11 @@ pub table Problem       | message: LogLine {
   deferral_off_cycle    | "--first-principal has to be an interest date within ten years of the first"
   past_last_year        | "the last maturity would be after the year 9999"
   past_last_budget      | "the last fiscal year would end after the year 9999"
+  maturity_moves_out    | "--skip-weekends would move a maturity into the next fiscal year"
 }
 
-// A year's last day, and the payment dates that it holds.
+// A year's last day, and the dates of the payments that are made in it. These are all as scheduled,
+// so if a weekend carries a payment into a fiscal year, its date is in the year before.
 pub data YearDates { end: Date, dates: List<Date> }
 
 pub type Calendar {
@@ -23,6 +25,7 @@ pub type Calendar {
   pub readonly first_interest: Date,
   pub readonly first_principal: Date,
   pub readonly fiscal_year_end: Month?,  // Without one, a year ends on each maturity date.
+  pub readonly skips_weekends: Bool,
   pub readonly first_days: debt.FirstDays,
   pub readonly years: List<YearDates>,  // From the first payment's to the last maturity's.
   pub readonly earlier_years: Int,      // How many of those come before the first maturity's.
@@ -47,30 +50,52 @@ pub type Calendar {
   }
 
   claim every year in @years {
-    year.lists_its_dates(@first_interest, @first_principal, @years.size - @earlier_years)
+    year.lists_its_dates(
+      @first_interest,
+      @first_principal,
+      @years.size - @earlier_years,
+      @skips_weekends and @fiscal_year_end is not none,
+    )
   }
 
-// Whether these are payment dates in this year, in order, with no room for one before or after.
+  // No payment is left out between the years, and each leveled year has its own maturity.
+  claim every at in 1..@years.size { @years[at].follows(@years[at - 1]) }
+  claim every at, year in @years {
+    if at >= @earlier_years {
+      year.has_payment_at(@first_principal, 12 * (at - @earlier_years))
+    }
+  }
+
+spec fn YearDates.follows(self, before: YearDates) -> Bool {
+  before.dates.last() is some(last)
+    and @dates.first() is some(first)
+    and rules.months_between(last, first) == 6
+}
+
+spec fn YearDates.has_payment_at(self, start: Date, months: Int) -> Bool {
+  @dates.first() is some(first)
+    and @dates.last() is some(last)
+    and rules.months_between(start, first) <= months <= rules.months_between(start, last)
+}
+
+// Whether these are payment dates, six months apart, whose payments are made in this year. A year
+// that ends on a maturity moves with it, so a weekend can only carry a payment over a fiscal year.
 spec fn YearDates.lists_its_dates(
   self,
   first_interest: Date,
   first_principal: Date,
   maturities: Int,
+  can_carry: Bool,
 ) -> Bool {
   first = @dates.first() else return false
-  last = @dates.last() else return false
-  @dates.size <= 2
-    and (first == first_interest or rules.months_between(first, @end) >= 6)
-    and (rules.months_between(first_principal, last) == 12 * (maturities - 1)
-      or rules.months_between(last, @end) < 6)
-    and every at, date in @dates {
-      rules.is_payment_date(date, first_interest, first_principal, maturities)
-        and rules.is_in_year(date, @end)
-        and rules.months_between(first, date) == 6 * at
-    }
+  @dates.size <= 3 and every at, date in @dates {
+    rules.is_payment_date(date, first_interest, first_principal, maturities)
+      and rules.is_in_year(rules.pay_day(date, can_carry), @end)
+      and rules.months_between(first, date) == 6 * at
+  }
 }
 
-// Every payment counts in exactly one year, the one that holds its date.
+// Every payment counts in exactly one year, the one that holds the day on which it's made.
 pub proof fn counts_each_payment_once(calendar: Calendar, date: Date) {
   require rules.is_payment_date(
     date,
@@ -79,10 +104,12 @@ pub proof fn counts_each_payment_once(calendar: Calendar, date: Date) {
     calendar.leveled_years(),
   )
 
-  spec home = (rules.months_between(calendar.years[0].end, date) + 11).floor_div(12)
+  spec counted =
+    rules.pay_day(date, calendar.skips_weekends and calendar.fiscal_year_end is not none)
+  spec home = (rules.months_between(calendar.years[0].end, counted) + 11).floor_div(12)
   claim 0 <= home < calendar.years.size
   claim every at, year in calendar.years {
-    rules.is_in_year(date, year.end) == (at == home)
+    rules.is_in_year(counted, year.end) == (at == home)
       and year.dates.count(listed => listed == date) == if at == home { 1 } else { 0 }
   }
 }
@@ -94,11 +121,14 @@ pub spec fn Calendar.fits(self, terms: debt.Terms, debts: Debts) -> Bool {
   first_days = rules.days_between(@issue_date, @first_interest)
   terms.rates.size == @years.size - @earlier_years
     and terms.first_days == (if first_year.dates.has(@first_interest) { first_days } else { 180 })
-    and terms.pays_twice_in_first_year == (first_year.dates.size == 2)
+    and terms.pays_twice_in_first_year
+      == (first_year.dates.size == if first_year.is_carried_into() { 3 } else { 2 })
     and terms.pays_after_maturity == (rules.months_between(@first_principal, first_year.end) >= 6)
     and every at, year in @years[@earlier_years..] {
       rules.owed_in(terms, at) == debts.owed_in(year.end.year)
+        and rules.carries_into(terms, at) == year.is_carried_into()
     }
+    and terms.carried.size <= terms.rates.size
 }
 
 pub fn Calendar.new(
@@ -107,6 +137,7 @@ pub fn Calendar.new(
   first_principal: Date,
   year_count: Int,
   fiscal_year_end: Month? = none,
+  skips_weekends: Bool = false,
 ) -> Calendar {
   require 1 <= year_count <= debt.max_years
   claim if succeeds {
@@ -114,6 +145,7 @@ pub fn Calendar.new(
       and result.first_interest == first_interest
       and result.first_principal == first_principal
       and result.fiscal_year_end == fiscal_year_end
+      and result.skips_weekends == skips_weekends
       and result.years.size - result.earlier_years == year_count
   }
 
@@ -125,13 +157,22 @@ pub fn Calendar.new(
   spec closes_next_year = fiscal_year_end is some(month) and month < first_principal.month
   spec ends_too_late = last_year > 9999
   spec closes_too_late = last_year == 9999 and closes_next_year
-  claim fails == (is_too_early or is_too_long or is_off_cycle or ends_too_late or closes_too_late)
+  spec moves_out = skips_weekends
+    and rules.moves_a_maturity_out(first_interest, first_principal, year_count, fiscal_year_end)
+  claim fails
+    == (is_too_early
+      or is_too_long
+      or is_off_cycle
+      or ends_too_late
+      or closes_too_late
+      or moves_out)
   claim if fails Problem.interest_before_issue { is_too_early }
   claim if fails Problem.first_period_too_long { is_too_long }
   claim if fails Problem.principal_off_cycle { is_off_cycle and fiscal_year_end is none }
   claim if fails Problem.deferral_off_cycle { is_off_cycle and fiscal_year_end is not none }
   claim if fails Problem.past_last_year { ends_too_late }
   claim if fails Problem.past_last_budget { closes_too_late }
+  claim if fails Problem.maturity_moves_out { moves_out }
 
   if first_interest <= issue_date { fail Problem.interest_before_issue }
   first_days = debt.FirstDays.of(days_30_360(issue_date, first_interest))
@@ -150,21 +191,32 @@ pub fn Calendar.new(
     fail Problem.past_last_budget
   }
 
-  earlier_years = (months_between(first_interest, first_principal) + months_to_end) / 12
   day = payment_day(first_interest, first_principal)
+  can_carry = skips_weekends and fiscal_year_end is not none
+
+  // Such a year would have no principal, and a later one might have two maturities.
+  if can_carry and months_to_end == 0 {
+    for year in 0..year_count {
+      maturity = months_later(first_principal, 12 * year, day)
+      if pay_day(maturity, true).month != maturity.month { fail Problem.maturity_moves_out }
+    }
+  }
+
+  first_counted = pay_day(first_interest, can_carry)
+  earlier_years = (months_between(first_counted, first_principal) + months_to_end) / 12
   end_day = if fiscal_year_end is none { day } else { 31 }
   var years = List<YearDates>()
   for year in -earlier_years..year_count {
     invariant years.size == year + earlier_years
     invariant every listed in years {
-      listed.lists_its_dates(first_interest, first_principal, year_count)
+      listed.lists_its_dates(first_interest, first_principal, year_count, can_carry)
     }
 
     invariant if years.size > 0 { years[0].dates.first() == first_interest }
     invariant if year > 0 { years[earlier_years].dates.has(first_principal) }
 
     end = months_later(first_principal, 12 * year + months_to_end, end_day)
-    years.push(YearDates(end, first_interest, first_principal, year_count))
+    years.push(YearDates(end, first_interest, first_principal, year_count, can_carry))
   }
 
   Calendar {
@@ -172,6 +224,7 @@ pub fn Calendar.new(
     first_interest,
     first_principal,
     fiscal_year_end,
+    skips_weekends,
     first_days,
     years,
     earlier_years,
@@ -179,29 +232,48 @@ pub fn Calendar.new(
 }
 
 // Twelve months hold two payment dates, unless one would be before the first or after the last.
+// A weekend can carry the second out of the year, or the one before the first into it.
 fn YearDates.new(
   end: Date,
   first_interest: Date,
   first_principal: Date,
   maturities: Int,
+  can_carry: Bool,
 ) -> YearDates {
   proved require rules.is_payment_date(first_interest, first_interest, first_principal, maturities)
   proved require rules.is_payment_date(first_principal, first_interest, first_principal, maturities)
-  proved require rules.months_between(first_interest, end) >= 0
+  proved require rules.months_between(rules.pay_day(first_interest, can_carry), end) >= 0
   proved require rules.months_between(first_principal, end) < 12 * maturities
   proved require end.day == rules.last_day(end)
     or rules.is_on_payment_day(end, first_interest, first_principal)
-  claim result.end == end and result.lists_its_dates(first_interest, first_principal, maturities)
+  claim result.end == end
+    and result.lists_its_dates(first_interest, first_principal, maturities, can_carry)
 
   day = payment_day(first_interest, first_principal)
   closing = months_between(first_principal, end).floor_div(6) * 6
   var dates = List<Date>()
-  if closing - 6 >= months_between(first_principal, first_interest) {
-    dates.push(months_later(first_principal, closing - 6, day))
+  for months in [closing - 12, closing - 6, closing] {
+    if months_between(first_principal, first_interest) <= months <= 12 * (maturities - 1) {
+      date = months_later(first_principal, months, day)
+      if 0 <= months_between(pay_day(date, can_carry), end) < 12 { dates.push(date) }
+    }
   }
 
-  if closing <= 12 * (maturities - 1) { dates.push(months_later(first_principal, closing, day)) }
   YearDates { end, dates }
+}
+
+// Whether its first payment was scheduled for the year before.
+fn YearDates.is_carried_into(self) -> Bool {
+  @dates.first() is some(first) and months_between(first, @end) >= 12
+}
+
+// Returns the day on which a payment is made. Holidays move nothing.
+pub fn pay_day(scheduled: Date, skips_weekends: Bool) -> Date {
+  claim result == rules.pay_day(scheduled, skips_weekends)
+
+  weekday = scheduled.weekday()
+  if not skips_weekends or weekday <= 5 { return scheduled }
+  scheduled.plus_days(8 - weekday) else panic("the year 9999 ends on a Friday")
 }
 
 // The years from the first maturity's to the last's.
@@ -218,13 +290,15 @@ pub fn Calendar.terms(
   claim result.bonds == bonds and result.rates == rates
 
   first_year = @years[@earlier_years]
+  carried = @years[@earlier_years..].map(year => year.is_carried_into())
   debt.Terms {
     bonds,
     rates,
     first_days: if @earlier_years == 0 { @first_days } else { 180 },
-    pays_twice_in_first_year: first_year.dates.size == 2,
+    pays_twice_in_first_year: first_year.dates.size == if carried[0] { 3 } else { 2 },
     pays_after_maturity: months_between(@first_principal, first_year.end) >= 6,
     existing: @years[@earlier_years..].map(year => debts.owed_in(year.end.year)),
+    carried: if carried.has(true) { carried } else { [] },
   }
 }
 

@@ -150,3 +150,49 @@ test "every payment is in the one fiscal year that holds it" {
     }
   }
 }
+
+test "a weekend's payment is made on the Monday after, even in the next month or year" {
+  (scheduled, paid) = each(
+    ("2027-01-08", "2027-01-08"),
+    ("2027-01-09", "2027-01-11"),
+    ("2027-01-10", "2027-01-11"),
+    ("2027-01-11", "2027-01-11"),
+    ("2032-02-28", "2032-03-01"),
+    ("2028-12-30", "2029-01-01"),  // New Year's Day, since holidays move nothing.
+    ("0000-01-01", "0000-01-03"),
+    ("9999-12-31", "9999-12-31"),
+  )
+
+  expect pay_day(date(scheduled), true) == date(paid)
+  expect pay_day(date(scheduled), false) == date(scheduled)
+}
+
+// The same as `budgets`, for years that end in June, with weekends skipped.
+fn weekday_budgets(first_interest: Str, first_principal: Str, maturities: Int) -> List<Text> {
+  (interest, principal) = (date(first_interest), date(first_principal))
+  calendar = Calendar(date("2026-12-31"), interest, principal, maturities, 6, skips_weekends: true)
+  calendar.years.map(year => "{year.end}: {year.dates.map(each => "{each}").join(" ")}")
+}
+
+// June 30 is a Saturday in 2029, and a Sunday in 2030.
+test "interest that a weekend moves past a fiscal year's end is in the next year" {
+  expect weekday_budgets("2028-12-31", "2028-12-31", 3) == [
+    "2029-06-30: 2028-12-31",
+    "2030-06-30: 2029-06-30 2029-12-31",
+    "2031-06-30: 2030-06-30 2030-12-31",
+  ]
+  expect weekday_budgets("2029-12-31", "2031-06-30", 1)
+    == ["2030-06-30: 2029-12-31", "2031-06-30: 2030-06-30 2030-12-31 2031-06-30"]
+}
+
+test "the years start with the one in which the first payment is made" {
+  expect weekday_budgets("2029-06-30", "2029-12-31", 1) == ["2030-06-30: 2029-06-30 2029-12-31"]
+}
+
+test "a maturity can't be moved out of its fiscal year" {
+  expect weekday_budgets("2027-06-30", "2027-06-30", 2).size == 2
+  expect weekday_budgets("2027-06-30", "2027-06-30", 3) fails :maturity_moves_out
+  expect weekday_budgets("2030-06-30", "2030-06-30", 1) fails :maturity_moves_out
+  expect weekday_budgets("2027-06-29", "2027-06-29", 4) fails :maturity_moves_out
+  expect weekday_budgets("2027-06-28", "2027-06-28", 100).size == 100
+}

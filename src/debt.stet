@@ -21,7 +21,7 @@ pub data Terms {
   bonds: BondCount,
   rates: Rates,  // The rate of the bonds that mature in each year.
   first_days: FirstDays,  // The 30/360 days that year 0's first interest payment covers.
-  pays_twice_in_first_year: Bool,  // False if only one payment is scheduled for that year.
+  pays_twice_in_first_year: Bool,  // Not counting a payment that's carried into it.
   pays_after_maturity: Bool = false,  // Whether a year's maturity is on the first of its two dates.
   existing: List<Owed> = [],  // By year. A year past the end of the list owes nothing.
 

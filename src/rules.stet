@@ -165,6 +165,30 @@ pub spec fn is_payment_date(
     and is_on_payment_day(date, first_interest, first_principal)
 }
 
+pub spec fn is_weekend(date: Date) -> Bool { time.weekday_of(date) >= 6 }
+
+// The day on which a payment is made. A Saturday's waits two days, and a Sunday's waits one.
+pub spec fn pay_day(scheduled: Date, skips_weekends: Bool) -> Date {
+  if not skips_weekends or not is_weekend(scheduled) { return scheduled }
+  wait = if time.weekday_of(scheduled) == 6 { 2 } else { 1 }
+  time.date_of_epoch_day(time.epoch_day(scheduled) + wait)
+}
+
+// Whether some maturity is scheduled for a fiscal year's last month, and a weekend takes it out.
+pub spec fn moves_a_maturity_out(
+  first_interest: Date,
+  first_principal: Date,
+  maturities: Int,
+  fiscal_year_end: Month?,
+) -> Bool {
+  fiscal_year_end == first_principal.month and any date: Date {
+    is_payment_date(date, first_interest, first_principal, maturities)
+      and date.year >= first_principal.year
+      and date.month == first_principal.month
+      and pay_day(date, true).month != date.month
+  }
+}
+
 // How many months after a maturity its year ends.
 pub spec fn months_to_year_end(maturity: Date, fiscal_year_end: Month?) -> Int {
   month = fiscal_year_end else return 0

@@ -1,10 +1,11 @@
 // Turns a split into dated payments. Money is in cents.
 import time { Date }
-import ./calendar { Calendar, months_between }
+import ./calendar { Calendar, months_between, pay_day }
 import ./debt { Terms, bond_cents }
 import ./existing { Debts }
 import ./rules
 
+// Its date is the day on which it's made.
 pub data Payment { date: Date, principal: Int, interest: Int }
 
 // A year's payments on the new bonds, the rate of its maturity, and what older debt costs in it.
@@ -45,15 +46,21 @@ spec fn days_paid_for(calendar: Calendar, date: Date) -> Int {
   if date == calendar.first_interest { rules.days_between(calendar.issue_date, date) } else { 180 }
 }
 
-// Whether a payment has the interest for its period on the bonds that hadn't matured before its
-// date, and the principal of any that mature on it.
-spec fn is_payment_of(payment: Payment, calendar: Calendar, terms: Terms, split: [Int]) -> Bool {
-  months = rules.months_between(calendar.first_principal, payment.date)
+// Whether a payment has the interest for its scheduled period on the bonds that hadn't matured
+// before that ended, and the principal of any that mature then.
+spec fn is_payment_of(
+  payment: Payment,
+  scheduled: Date,
+  calendar: Calendar,
+  terms: Terms,
+  split: [Int],
+) -> Bool {
+  months = rules.months_between(calendar.first_principal, scheduled)
   next_maturity = if months <= 0 { 0 } else { (months + 11) / 12 }
   bonds = split.get(next_maturity) else return false
   coupons = rules.coupons(terms, split, next_maturity)
   payment.principal == (if months == 12 * next_maturity { 5_000_00 * bonds } else { 0 })
-    and payment.interest == rules.period_interest(coupons, days_paid_for(calendar, payment.date))
+    and payment.interest == rules.period_interest(coupons, days_paid_for(calendar, scheduled))
 }
 
 // Whether a year has the payment for each of its dates, its own rate and its own existing debt.
@@ -67,11 +74,13 @@ spec fn is_year_of(
 ) -> Bool {
   held = calendar.years.get(at) else return false
   year.rate == terms.rates.get(at - calendar.earlier_years)
-    and year.end == held.end
+    and year.end
+      == rules.pay_day(held.end, calendar.skips_weekends and calendar.fiscal_year_end is none)
     and year.existing == debts.owed_in(held.end.year)
     and year.payments.size == held.dates.size
     and every position, payment in year.payments {
-      payment.date == held.dates[position] and is_payment_of(payment, calendar, terms, split)
+      payment.date == rules.pay_day(held.dates[position], calendar.skips_weekends)
+        and is_payment_of(payment, held.dates[position], calendar, terms, split)
     }
 }
 
@@ -139,20 +148,21 @@ fn lay_out_year(calendar: Calendar, terms: Terms, split: [Int], debts: Debts, at
   claim principal_paid(result) == if year >= 0 { 5_000_00 * split[year] } else { 0 }
   claim if year >= 0 { combined_paid(result) == rules.payment(terms, split, year) }
 
+  end = calendar.years[at].end
   Year {
-    end: calendar.years[at].end,
+    end: if calendar.fiscal_year_end is none { pay_day(end, calendar.skips_weekends) } else { end },
     rate: terms.rates.get(at - calendar.earlier_years),
     payments: calendar.years[at].dates.map(date => payment_on(date, calendar, terms, split)),
-    existing: debts.owed_in(calendar.years[at].end.year),
+    existing: debts.owed_in(end.year),
   }
 }
 
-fn payment_on(date: Date, calendar: Calendar, terms: Terms, split: [Int]) -> Payment {
-  months = months_between(calendar.first_principal, date)
+fn payment_on(scheduled: Date, calendar: Calendar, terms: Terms, split: [Int]) -> Payment {
+  months = months_between(calendar.first_principal, scheduled)
   next_maturity = max(months, 0).ceil_div(12)
-  days = if date == calendar.first_interest { calendar.first_days } else { 180 }
+  days = if scheduled == calendar.first_interest { calendar.first_days } else { 180 }
   Payment {
-    date,
+    date: pay_day(scheduled, calendar.skips_weekends),
     principal: if months == 12 * next_maturity { split[next_maturity] * bond_cents } else { 0 },
     interest: debt.interest(terms.coupons(split, next_maturity), days),
   }

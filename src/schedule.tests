@@ -34,6 +34,21 @@ test "a first year with one payment, and rates that step down" {
   ]
 }
 
+test "a payment that waits for Monday costs the same, and its year ends then too" {
+  (first, second) = (date("2029-12-30"), date("2030-06-30"))
+  dates = Calendar(date("2029-03-30"), first, second, 1, skips_weekends: true)
+  expect lay_out(dates, dates.terms(1, [40_000]), [1]) == [
+    Year {
+      end: date("2030-07-01"),
+      rate: 40_000,
+      payments: [
+        Payment { date: date("2029-12-31"), principal: 0, interest: 150_00 },
+        Payment { date: date("2030-07-01"), principal: 5_000_00, interest: 100_00 },
+      ],
+    },
+  ]
+}
+
 test "each year's payments add up to the model's" (maturities: List<(Few, debt.Rate)>) {
   split: List<Int> = maturities.map(maturity => Int(maturity.0))
   bonds = debt.BondCount.of(split.sum()) else return
