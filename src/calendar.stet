@@ -279,6 +279,10 @@ pub fn pay_day(scheduled: Date, skips_weekends: Bool) -> Date {
 // The years from the first maturity's to the last's.
 pub fn Calendar.leveled_years(self) -> Int { @years.size - @earlier_years }
 
+pub fn Calendar.moved_payments(self) -> Int {
+  @years.sum(year => year.dates.count(date => pay_day(date, @skips_weekends) != date))
+}
+
 pub fn Calendar.terms(
   self,
   bonds: debt.BondCount,

@@ -23,6 +23,7 @@ data Options {
   // date up to ten years after the first
   fiscal_year_end: Month?,
   existing: cli.File?,        // debt to level around, with lines such as "2029 61,250.50"
+  skip_weekends: Bool,        // make a Saturday's or a Sunday's payment on the Monday after
   max_steps: Millions = 300,  // when to stop searching, in millions of steps
   rates: YearlyRates,         // each year's rate in percent, as 3.125, from the first maturity on
 } where existing is none or fiscal_year_end is not none, "--existing needs --fiscal-year-end"
@@ -39,6 +40,7 @@ Options is cli.Cli {
   first_principal as "--first-principal DATE",
   fiscal_year_end as "--fiscal-year-end MONTH",
   existing as "--existing FILE",
+  skip_weekends as "--skip-weekends",
   max_steps as "--max-steps MILLIONS",
   rates as "RATE"
 }
@@ -49,6 +51,7 @@ spec fn Options.asks_for(self, dates: Calendar, terms: debt.Terms) -> Bool {
     and dates.first_interest == @first_interest
     and dates.first_principal == @first_principal
     and dates.fiscal_year_end == @fiscal_year_end
+    and dates.skips_weekends == @skip_weekends
     and terms.bonds == @amount.bonds
     and terms.rates.size == @rates.size
     and every year, rate in @rates { terms.rates[year] == rate.millionths }
@@ -87,9 +90,15 @@ fn main() -> u8 {
   }
 
   options = cli.read<Options>("sizer", reject_repeats: true) catch e { return cli.report(e) }
+
+  // `reject_repeats` only covers the options that take a value.
+  if Env.args().count(arg => arg == "--skip-weekends") > 1 {
+    return cli.report(cli.invalid("sizer", "--skip-weekends was given twice"))
+  }
+
   dates = Calendar(
     options.issue_date, options.first_interest, options.first_principal, options.rates.size,
-    options.fiscal_year_end,
+    options.fiscal_year_end, options.skip_weekends,
   ) catch problem {
     return cli.report(cli.invalid("sizer", problem.message))
   }

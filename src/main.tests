@@ -11,6 +11,12 @@ const december_schedule: [u8] = embed "../test/december.out"
 const deferred_schedule: [u8] = embed "../test/deferred.out"
 const fitted_schedule: [u8] = embed "../test/fitted.out"
 const crowded_schedule: [u8] = embed "../test/crowded.out"
+const school_weekdays: [u8] = embed "../test/school_weekdays.out"
+const crowded_weekdays: [u8] = embed "../test/crowded_weekdays.out"
+const one_moved: [u8] = embed "../test/one_moved.out"
+const none_moved: [u8] = embed "../test/none_moved.out"
+const month_ends_moved: [u8] = embed "../test/month_ends_moved.out"
+const weekend_kept: [u8] = embed "../test/weekend_kept.out"
 const autumn = "--issue-date 2027-03-15 --first-interest 2027-09-01"
 
 fn with_tool(scene: fn()) { scenarios.run(main, autostart: false, scene) }
@@ -67,6 +73,7 @@ fn arguments(issue: Issue) -> Text {
   "--amount {issue.bonds * 5000} --issue-date {issue.issue_date} "
     + "--first-interest {issue.first_interest} --first-principal {issue.first_principal} "
     + (issue.fiscal_year_end.map(month => "--fiscal-year-end {month} ") else "")
+    + (if issue.skips_weekends { "--skip-weekends " } else { "" })
     + issue.rates.map(rate => model_report.percent(rate)).join(" ")
 }
 
@@ -275,5 +282,117 @@ test "existing debt is refused without fiscal years, or if it can't be read" wit
       stderr: "sizer: --existing: line 3: "
         + "the amount has to be from 0 to $100 billion, written as 61,250.50 or 61250\n",
     }
+  })
+}
+
+test "a year is named for the day on which its maturity is paid" with scenarios {
+  with_tool(() => {
+    expect run_command("--amount 1,000,000 {dates} --skip-weekends 3 3.1 3.25 3.4 3.5")
+      == CommandResult { stdout: school_weekdays.utf8_lossy() }
+  })
+}
+
+test "fiscal years keep their names, and the note on weekends comes last" with scenarios {
+  with_tool(() => {
+    write_file(
+      "existing.txt",
+      "2028 260,000.00\n2029 150,000.00\n2030 190,000.00\n2031 40,000.00\n",
+    )
+    expect run_command("--amount 500,000 {august} {around_old} --skip-weekends 4 4 4.2 4.4")
+      == CommandResult { stdout: crowded_weekdays.utf8_lossy() }
+  })
+}
+
+test "a first payment on a Sunday moves only with the option, and costs the same" with scenarios {
+  with_tool(() => {
+    sunday = "--issue-date 2027-01-10 --first-interest 2027-08-15 --first-principal 2028-02-15"
+    expect run_command("--amount 150,000 {sunday} --skip-weekends 4 4.25")
+      == CommandResult { stdout: one_moved.utf8_lossy() }
+    expect run_command("--amount 150,000 {sunday} 4 4.25")
+      == CommandResult { stdout: weekend_kept.utf8_lossy() }
+  })
+}
+
+test "holidays move nothing, and then there's no note" with scenarios {
+  with_tool(() => {
+    new_year = "--issue-date 2029-09-12 --first-interest 2030-01-01 --first-principal 2030-01-01"
+    expect run_command("--amount 225,000 {new_year} --fiscal-year-end 6 --skip-weekends 3.5 3.75")
+      == CommandResult { stdout: none_moved.utf8_lossy() }
+  })
+}
+
+test "a move into the next month doesn't shift a later payment" with scenarios {
+  with_tool(() => {
+    ends = "--issue-date 2027-05-04 --first-interest 2027-09-30 --first-principal 2028-09-30"
+    expect run_command("--amount 400,000 {ends} --fiscal-year-end 6 --skip-weekends 5 5 4")
+      == CommandResult { stdout: month_ends_moved.utf8_lossy() }
+  })
+}
+
+test "the dates that are given are the scheduled ones" with scenarios {
+  with_tool(() => {
+    monday = "--issue-date 2029-06-12 --first-interest 2029-12-01 --first-principal 2030-06-03"
+    expect run_command("--amount 150,000 {monday} --skip-weekends 4 4")
+      == refusal("--first-principal has to be on --first-interest, or six months after it")
+  })
+}
+
+test "--skip-weekends takes no value, and is given once" with scenarios {
+  with_tool(() => {
+    expect run_command("--amount 5000 {dates} --skip-weekends=yes 4")
+      == refusal("--skip-weekends doesn't take a value")
+    expect run_command("--amount 5000 {dates} --skip-weekends --skip-weekends 4")
+      == refusal("--skip-weekends was given twice")
+  })
+}
+
+// Saturday 2029-06-30's interest is paid on July 2. Counted in the year before, it would make the
+// totals of this split 65,000 and 55,000, and another would be more even.
+test "interest that's paid in the next fiscal year is budgeted and leveled there" with scenarios {
+  with_tool(() => {
+    ends = "--issue-date 2028-06-30 --first-interest 2028-12-31 --first-principal 2028-12-31"
+    printed =
+      run_command("--amount 100,000 {ends} --fiscal-year-end 6 --skip-weekends 20 20").stdout
+    expect printed.contains("2029-06-30   20.000%   50,000.00  10,000.00   60,000.00\n")
+    expect printed.contains("2030-06-30   20.000%   50,000.00  10,000.00   60,000.00\n")
+    expect printed.contains("2029-07-02         0.00   5,000.00   5,000.00\n")
+  })
+}
+
+// Checks the whole answer, and that no split is more even. Returns false if it's rightly refused.
+fn matches_model(issue: Issue) -> Bool {
+  outcome = run_issue(issue)
+  if model.moves_a_maturity_out(issue) {
+    expect outcome == refusal("--skip-weekends would move a maturity into the next fiscal year")
+    return false
+  }
+
+  split = printed_split(outcome.stdout, issue)
+  smallest_gap = model.smallest_gap(model.terms_of(issue))
+  expect outcome == CommandResult { stdout: model_report.text(issue, split, smallest_gap) }
+  true
+}
+
+test "with weekends skipped, a small issue prints the model's whole schedule" with scenarios {
+  (years, most_bonds) = each((1, debt.max_bonds), (3, 50), (6, 8))
+  budget = each(Budget.all)
+  with_tool(
+    () => for seed in 0..20 {
+      issue = budget.for_issue(samples.erratic(seed, most_bonds, years), seed)
+      _ = matches_model(Issue { ..issue, skips_weekends: true })
+      expect matches_model(samples.carrying(issue))
+    }
+  )
+}
+
+test "an issue that matures as its fiscal year ends is refused just if a maturity moves out"
+    with scenarios {
+  with_tool(() => {
+    printed = List.filled_by(100, seed => {
+      issue = samples.carrying(samples.budgeted(samples.erratic(seed, 200, 2), seed))
+      matches_model(Issue { ..issue, fiscal_year_end: issue.first_principal.month })
+    })
+
+    expect printed.has(true) and printed.has(false)
   })
 }

@@ -105,32 +105,66 @@ pub fn first_days(issue: Issue) -> Int {
   days
 }
 
-// Returns the last day of the year that holds a payment.
-fn year_end(issue: Issue, date: Date) -> Date {
-  month = issue.fiscal_year_end else issue.first_principal.month
-  year = if date.month <= month { date.year } else { date.year + 1 }
-  is_fiscal = issue.fiscal_year_end is not none
-  day_in(
-    year,
-    month,
-    if is_fiscal { 31 } else { payment_day(issue.first_interest, issue.first_principal) },
-  )
+// By Zeller's rule, in which 0 is a Saturday and 1 is a Sunday.
+fn is_weekend(date: Date) -> Bool {
+  year = if date.month < 3 { date.year - 1 } else { date.year }
+  month = if date.month < 3 { date.month + 12 } else { date.month }
+  (date.day + 13 * (month + 1) / 5 + year + year / 4 - year / 100 + year / 400) % 7 < 2
+}
+
+fn day_paid(issue: Issue, scheduled: Date) -> Date {
+  var date = scheduled
+  while issue.skips_weekends and is_weekend(date) { date = next_day(date) }
+  date
+}
+
+// Returns the last day of the first year to end in this month, on or after a date's month.
+fn next_end(date: Date, month: Int, day: Int) -> Date {
+  day_in(if date.month <= month { date.year } else { date.year + 1 }, month, day)
+}
+
+// Returns the last day of the year in which a payment is made.
+fn year_end(issue: Issue, scheduled: Date) -> Date {
+  if issue.fiscal_year_end is some(month) { return next_end(day_paid(issue, scheduled), month, 31) }
+  day = payment_day(issue.first_interest, issue.first_principal)
+  day_paid(issue, next_end(scheduled, issue.first_principal.month, day))
+}
+
+fn is_carried(issue: Issue, scheduled: Date) -> Bool {
+  issue.fiscal_year_end is some(month)
+    and day_paid(issue, scheduled) > next_end(scheduled, month, 31)
+}
+
+fn scheduled_dates(issue: Issue) -> List<List<Date>> {
+  payment_dates(issue.first_interest, issue.first_principal, issue.rates.size)
+}
+
+pub fn moves_a_maturity_out(issue: Issue) -> Bool {
+  scheduled_dates(issue).any(dates => is_carried(issue, dates[dates.size - 1]))
+}
+
+pub fn moved_payments(issue: Issue) -> Int {
+  scheduled_dates(issue).sum(dates => dates.count(date => day_paid(issue, date) != date))
 }
 
 pub fn terms_of(issue: Issue) -> Terms {
-  dates = payment_dates(issue.first_interest, issue.first_principal, 2).flat_map(each => each)
+  count = issue.rates.size + 1
+  dates = payment_dates(issue.first_interest, issue.first_principal, count).flat_map(each => each)
+  carried_to = dates.filter(date => is_carried(issue, date)).map(date => year_end(issue, date).year)
   first_end = year_end(issue, issue.first_principal)
+  carried = List.filled_by(issue.rates.size, year => carried_to.has(first_end.year + year))
   first_year = dates.filter(date => year_end(issue, date) == first_end)
   Terms {
     bonds: issue.bonds,
     rates: issue.rates,
     first_days: if first_year[0] == issue.first_interest { first_days(issue) } else { 180 },
-    pays_twice_in_first_year: first_year.size == 2,
-    pays_after_maturity: first_year.any(date => date > issue.first_principal),
+    pays_twice_in_first_year: first_year.count(date => not is_carried(issue, date)) == 2,
+    pays_after_maturity: dates.any(date => issue.first_principal < date <= first_end),
     existing: List.filled_by(
       issue.rates.size,
       year => debt.Owed(owed(issue, first_end.year + year)),
     ),
+    carried: if carried_to.is_empty() { [] } else { carried },
   }
 }
 
@@ -145,11 +179,12 @@ pub data Row { date: Date, principal: Int = 0, interest: Int = 0 }
 pub fn by_date(issue: Issue, split: [Int]) -> List<Row> {
   terms = terms_of(issue)
   var rows = List<Row>()
-  for maturity, dates in payment_dates(issue.first_interest, issue.first_principal, split.size) {
+  for maturity, dates in scheduled_dates(issue) {
     for date in dates {
       days = if date == issue.first_interest { first_days(issue) } else { 180 }
       principal = if date == dates.last() { split[maturity] * 5_000_00 } else { 0 }
-      rows.push(Row { date, principal, interest: interest_paid(terms, split, maturity, days) })
+      interest = interest_paid(terms, split, maturity, days)
+      rows.push(Row { date: day_paid(issue, date), principal, interest })
     }
   }
 
@@ -160,8 +195,9 @@ pub fn by_date(issue: Issue, split: [Int]) -> List<Row> {
 // check each other.
 pub fn by_year(issue: Issue, split: [Int]) -> List<Row> {
   var rows = Map<Date, Row>()
-  for payment in by_date(issue, split) {
-    end = year_end(issue, payment.date)
+  scheduled = scheduled_dates(issue).flat_map(each => each)
+  for at, payment in by_date(issue, split) {
+    end = year_end(issue, scheduled[at])
     edit row = rows.get_or_insert(end, Row { date: end })
     row.principal += payment.principal
     row.interest += payment.interest

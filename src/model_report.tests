@@ -60,6 +60,7 @@ pub fn text(issue: Issue, split: [Int], floor: Int, is_tie_open: Bool = false) -
   middle = summary(totals[earlier..], ends[earlier..], floor, is_tie_open)
     + notes_on_earlier_years(totals, ends, earlier)
     + note(split)
+    + weekend_note(issue)
   [heading(issue), by_year(issue, years, earlier), middle, columns("LRRR", by_date)].join("\n")
 }
 
@@ -125,4 +126,9 @@ fn summary(totals: [Int], ends: [Text], floor: Int, is_tie_open: Bool) -> Text {
 fn note(split: [Int]) -> Text {
   empty_years = split.count(bonds => bonds == 0)
   if empty_years == 0 { "" } else { "Note: no bonds mature in {counted(empty_years, "year")}.\n" }
+}
+
+fn weekend_note(issue: Issue) -> Text {
+  moved = model.moved_payments(issue)
+  if moved == 0 { "" } else { "Note: weekends move {counted(moved, "payment")}.\n" }
 }

@@ -17,6 +17,7 @@ pub fn text(
 
   findings = summary(evenness)
     + notes(years[..calendar.earlier_years], years[calendar.earlier_years..], evenness)
+    + weekend_note(calendar.moved_payments())
   [heading(calendar, years), by_year(years, shows_existing), findings, by_date(years)].join("\n")
 }
 
@@ -116,4 +117,12 @@ fn notes(earlier: [Year], leveled: [Year], evenness: Evenness) -> Text {
   }
 
   lines
+}
+
+fn weekend_note(moved: Int) -> Text {
+  if moved == 0 {
+    ""
+  } else {
+    "Note: weekends move {moved.with_noun("payment", "payments")}.\n"
+  }
 }

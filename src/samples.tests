@@ -11,6 +11,7 @@ pub data Issue {
   rates: debt.Rates,
   fiscal_year_end: Month? = none,
   existing: List<(Int, debt.Owed)>? = none,  // The file's lines, each a year and its cents.
+  skips_weekends: Bool = false,
 }
 
 fn between(edit rng: Rng, low: Int, high: Int) -> Int { low + rng.below(high - low + 1) }
@@ -100,4 +101,17 @@ pub fn with_older_issues(issue: Issue, seed: Int) -> Issue {
   }
 
   Issue { ..budgeted(issue, seed), existing: lines }
+}
+
+// The same issue, with weekends skipped, and every payment at a month's end. A fiscal year ends on
+// the day of the interest that's paid between maturities, so weekends often carry that over.
+pub fn carrying(issue: Issue) -> Issue {
+  Issue {
+    ..issue,
+    first_interest: issue.first_interest.with_day(31),
+    first_principal: issue.first_principal.with_day(31),
+    issue_date: issue.issue_date.with_day(31).plus_days(-1) else panic("it's in this century"),
+    fiscal_year_end: Month((issue.first_principal.month + 5) % 12 + 1),
+    skips_weekends: true,
+  }
 }
