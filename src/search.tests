@@ -175,3 +175,16 @@ test "ordinary issues by fiscal year are confirmed in ten million steps, even ar
   expect slow_issues.size <= 40
   for terms in slow_issues { _ = confirmed_split(terms) }
 }
+
+test "ordinary issues are confirmed in ten million steps when weekends carry interest over" {
+  set_time_limit(120s)
+  has_older_issues = each(false, true)
+  issues = List.filled_by(500, seed => {
+    budgeted = samples.with_older_issues(samples.ordinary(seed), seed)
+    issue = if has_older_issues { budgeted } else { samples.Issue { ..budgeted, existing: none } }
+    model.terms_of(samples.carrying(issue))
+  })
+
+  expect issues.all(terms => terms.carried.has(true))
+  for terms in issues { _ = confirmed_split(terms) }
+}

@@ -103,6 +103,13 @@ expect_exit 3 "$PROGRAM" --amount 100,000,000,000 $fitted --first-principal 2039
 expect_text out '2138-09-30'
 expect_text out 'NOT CONFIRMED'
 
+# The same, with years that pay three times, since weekends carry June 30's interest into July.
+expect_exit 3 "$PROGRAM" --amount 100,000,000,000 --issue-date 2024-06-30 --skip-weekends \
+  --first-interest 2029-06-30 --first-principal 2029-12-31 --fiscal-year-end 6 --existing owed \
+  --max-steps 1 $(yes '100 0' | head -n 50)
+expect_text out '2029-07-02'
+expect_text out 'NOT CONFIRMED'
+
 # A schedule that couldn't be written isn't a success. Not every system has /dev/full.
 if [ -c /dev/full ]; then
   expect_exit 1 sh -c '"$@" > /dev/full' sh "$PROGRAM" --amount 5000 $dates 4
