@@ -73,6 +73,21 @@ Combined is what's leveled, and what the summary and the notes compare:
     Note: the year ending 2028-06-30 costs more than any leveled year.
     Note: no bonds mature in 1 year.
 
+## Skipping weekends
+With `--skip-weekends`, a payment that's scheduled for a Saturday or a Sunday is made on the Monday
+after. Holidays move nothing. The dated table shows the day on which each payment is made, and a
+last note counts those that moved. Without `--fiscal-year-end`, a year is named for the day on which
+its maturity is paid. Fiscal years keep their names.
+
+The wait is free. Interest is counted between the scheduled dates, and one move never shifts a later
+payment. `--first-interest`, `--first-principal` and the heading have the scheduled dates.
+
+A Monday can be in the next fiscal year, as July 2 is after Saturday, June 30:
+- Interest is then budgeted and leveled in the year that pays it, so the split may differ from the
+  one that you'd get without the option.
+- A maturity would leave its year with no principal, so the issue is refused, with exit code 2.
+  Bonds that mature at least two days before the fiscal year's last day are never refused for this.
+
 ## How it counts
 - **Payment dates.** Interest is paid on `--first-interest` and every six months after it. Bonds
   mature on `--first-principal` and every year after it. Without `--fiscal-year-end`, that has to be
@@ -86,7 +101,7 @@ Combined is what's leveled, and what the summary and the notes compare:
   counts as it is. Every later period is 180 days.
 - **Month ends.** If both payment dates that you give are the last day of a month, every payment is,
   so June 30 is followed by December 31. Otherwise payments keep their day, or take the last day of
-  a month that's too short. Weekends and holidays move nothing.
+  a month that's too short. Holidays move nothing, and nor do weekends without `--skip-weekends`.
 - **Cents.** Each date's interest is added up exactly over all the outstanding bonds, and then
   rounded once to the nearest cent, with half a cent going up. The sizing uses those rounded
   payments. A paying agent who rounds each maturity separately may differ by a few cents.
@@ -101,13 +116,14 @@ looks for one with the same gap that has bonds in every year. Of other ties, it 
 that it finds, which is the same on every run. With existing debt, it also rules out groups of
 similar splits by following them together from the last year back.
 
-That usually takes a few milliseconds. It can take very long if one year's interest and existing
-debt alone are more than a level payment, or the issue runs for many decades, and the rates also
-fall, jump up and down or rise steeply. So the search stops after 300 million steps, which is about
-half a minute, or two minutes for the largest issues. It then prints its best schedule, marks the
-gap `NOT CONFIRMED`, says how low the smallest gap could be, and exits with 3. If it has the
-smallest gap but hasn't yet shown that an empty year is needed, it says that instead, and also exits
-with 3. `--max-steps 3000` searches ten times as long.
+That usually takes a few milliseconds, and now and then many seconds if weekends carry interest into
+the next fiscal year. It can take very long if one year's interest and existing debt alone are more
+than a level payment, or the issue runs for many decades, and the rates also fall, jump up and down
+or rise steeply. So the search stops after 300 million steps, which is about half a minute, or two
+minutes for the largest issues. It then prints its best schedule, marks the gap `NOT CONFIRMED`,
+says how low the smallest gap could be, and exits with 3. If it has the smallest gap but hasn't yet
+shown that an empty year is needed, it says that instead, and also exits with 3. `--max-steps 3000`
+searches ten times as long.
 
 ## What's proved
 These hold for every run that prints a schedule. The proofs start from the options and each year's
@@ -117,6 +133,9 @@ existing debt, once they've been read, and stop at the figures that are handed t
 - **Dates.** Payments fall on the dates described above, and each is in exactly one year, the one
   that holds its date. The first period's 30/360 days come from the dates that you gave, and its
   cost is in the year that pays it.
+- **Weekends.** With `--skip-weekends`, each payment is made on the first weekday on or after its
+  scheduled date, and counts in the year that holds that day. Its interest and principal are what
+  the same bonds would cost on the scheduled date.
 - **Payments.** Each date has the interest for its own period, on just the bonds still outstanding,
   each at its own rate. A year's principal is all paid on its maturity date, and its rate is the one
   that you gave for that year. Each year has its own existing debt. In a leveled year, that and the
@@ -131,8 +150,8 @@ These are proved too:
 - The gap's line says "no other split has a smaller one" if it's confirmed, and `NOT CONFIRMED` if
   it isn't. The exit code is 0 or 3 to match, or 1 if the report couldn't be written.
 - Dates are refused exactly when the first interest date isn't after the issue, the first period is
-  over 1,800 days, the first maturity isn't on an interest date that's allowed, or the last year
-  would end after 9999.
+  over 1,800 days, the first maturity isn't on an interest date that's allowed, the last year would
+  end after 9999, or `--skip-weekends` would move a maturity into the next fiscal year.
 
 src/rules.stet defines the terms that the claims use, and the claims in src/main.stet tie them to
 the command.
@@ -143,10 +162,11 @@ the command.
   rise gently or step down from 5% to 4% and then rise. Each has to be confirmed in a thirtieth of
   the default steps, and 98% of them in 20,000 steps. Four unusually slow ones are tested too. The
   same 2,000 are sized by fiscal year, alone and around one to four older issues, where 98% may take
-  100,000 steps, and so are three slow ones. Small issues are also compared with trying every split.
+  100,000 steps, and so are three slow ones. So are 500 whose interest weekends carry into the next
+  fiscal year, in the same thirtieth. Small issues are also compared with trying every split.
 - **Reading the command line and the file of existing debt,** and the wording of their refusals.
 - **Turning the figures into text:** which row and column each goes in, the tables' totals, the
   heading, the notes, how numbers are written, and that every part is printed. The whole output is
-  compared with a separate model's for about 470 issues, of 1 to 100 years, confirmed and not.
+  compared with a separate model's for about 900 issues, of 1 to 100 years, confirmed and not.
 - **That the arithmetic fits in 64 bits,** up to the limits. That's also checked as the program
   runs, so an overflow would stop it and not give a wrong figure.
