@@ -58,28 +58,18 @@ pub type Calendar {
     )
   }
 
-  // No payment is left out between the years, and each leveled year has its own maturity.
-  claim every at in 1..@years.size { @years[at].follows(@years[at - 1]) }
-  claim every at, year in @years {
-    if at >= @earlier_years {
-      year.has_payment_at(@first_principal, 12 * (at - @earlier_years))
-    }
-  }
+  // No weekend takes a maturity out of its year.
+  claim not (@skips_weekends
+    and rules.moves_a_maturity_out(
+      @first_interest,
+      @first_principal,
+      @years.size - @earlier_years,
+      @fiscal_year_end,
+    ))
 
-spec fn YearDates.follows(self, before: YearDates) -> Bool {
-  before.dates.last() is some(last)
-    and @dates.first() is some(first)
-    and rules.months_between(last, first) == 6
-}
-
-spec fn YearDates.has_payment_at(self, start: Date, months: Int) -> Bool {
-  @dates.first() is some(first)
-    and @dates.last() is some(last)
-    and rules.months_between(start, first) <= months <= rules.months_between(start, last)
-}
-
-// Whether these are payment dates, six months apart, whose payments are made in this year. A year
-// that ends on a maturity moves with it, so a weekend can only carry a payment over a fiscal year.
+// Whether these are the dates of the payments that are made in this year, in order, with no room
+// for one before or after. A year that ends on a maturity moves with it, so a weekend can only
+// carry a payment over the end of a fiscal year.
 spec fn YearDates.lists_its_dates(
   self,
   first_interest: Date,
@@ -88,11 +78,22 @@ spec fn YearDates.lists_its_dates(
   can_carry: Bool,
 ) -> Bool {
   first = @dates.first() else return false
-  @dates.size <= 3 and every at, date in @dates {
-    rules.is_payment_date(date, first_interest, first_principal, maturities)
-      and rules.is_in_year(rules.pay_day(date, can_carry), @end)
-      and rules.months_between(first, date) == 6 * at
-  }
+  last = @dates.last() else return false
+  months = rules.months_between(first_principal, @end)
+  carried_in = can_carry and rules.leaves_its_month(first_interest, first_principal, months - 12)
+  carried_out = can_carry and rules.leaves_its_month(first_interest, first_principal, months)
+  (earliest, latest) = (if carried_in { 12 } else { 11 }, if carried_out { 1 } else { 0 })
+  @dates.size <= 3
+    and rules.months_between(first, @end) <= earliest
+    and rules.months_between(last, @end) >= latest
+    and (first == first_interest or rules.months_between(first, @end) + 6 > earliest)
+    and (rules.months_between(first_principal, last) == 12 * (maturities - 1)
+      or rules.months_between(last, @end) - 6 < latest)
+    and every at, date in @dates {
+      rules.is_payment_date(date, first_interest, first_principal, maturities)
+        and rules.is_in_year(rules.pay_day(date, can_carry), @end)
+        and rules.months_between(first, date) == 6 * at
+    }
 }
 
 // Every payment counts in exactly one year, the one that holds the day on which it's made.
@@ -197,8 +198,9 @@ pub fn Calendar.new(
   // Such a year would have no principal, and a later one might have two maturities.
   if can_carry and months_to_end == 0 {
     for year in 0..year_count {
-      maturity = months_later(first_principal, 12 * year, day)
-      if pay_day(maturity, true).month != maturity.month { fail Problem.maturity_moves_out }
+      if leaves_its_month(first_interest, first_principal, 12 * year) {
+        fail Problem.maturity_moves_out
+      }
     }
   }
 
@@ -245,21 +247,35 @@ fn YearDates.new(
   proved require rules.months_between(rules.pay_day(first_interest, can_carry), end) >= 0
   proved require rules.months_between(first_principal, end) < 12 * maturities
   proved require end.day == rules.last_day(end)
-    or rules.is_on_payment_day(end, first_interest, first_principal)
+    or (not can_carry and rules.is_on_payment_day(end, first_interest, first_principal))
   claim result.end == end
     and result.lists_its_dates(first_interest, first_principal, maturities, can_carry)
 
   day = payment_day(first_interest, first_principal)
   closing = months_between(first_principal, end).floor_div(6) * 6
+  opening = months_between(first_principal, first_interest)
+  can_cross = can_carry and closing == months_between(first_principal, end)
   var dates = List<Date>()
-  for months in [closing - 12, closing - 6, closing] {
-    if months_between(first_principal, first_interest) <= months <= 12 * (maturities - 1) {
-      date = months_later(first_principal, months, day)
-      if 0 <= months_between(pay_day(date, can_carry), end) < 12 { dates.push(date) }
-    }
+  if can_cross
+      and closing - 12 >= opening
+      and leaves_its_month(first_interest, first_principal, closing - 12) {
+    dates.push(months_later(first_principal, closing - 12, day))
+  }
+
+  if closing - 6 >= opening { dates.push(months_later(first_principal, closing - 6, day)) }
+  if closing <= 12 * (maturities - 1)
+      and not (can_cross and leaves_its_month(first_interest, first_principal, closing)) {
+    dates.push(months_later(first_principal, closing, day))
   }
 
   YearDates { end, dates }
+}
+
+fn leaves_its_month(first_interest: Date, first_principal: Date, months: Int) -> Bool {
+  claim result == rules.leaves_its_month(first_interest, first_principal, months)
+
+  date = months_later(first_principal, months, payment_day(first_interest, first_principal))
+  pay_day(date, true).month != date.month
 }
 
 // Whether its first payment was scheduled for the year before.

@@ -169,24 +169,50 @@ pub spec fn is_weekend(date: Date) -> Bool { time.weekday_of(date) >= 6 }
 
 // The day on which a payment is made. A Saturday's waits two days, and a Sunday's waits one.
 pub spec fn pay_day(scheduled: Date, skips_weekends: Bool) -> Date {
+  opaque
+
+  claim if not skips_weekends { result == scheduled }
+  claim scheduled <= result and 0 <= months_between(scheduled, result) <= 1
+
+  // It's the first day from then on that isn't on a weekend.
+  claim if skips_weekends { not is_weekend(result) }
+  claim every day: Date {
+    if scheduled <= day < result { is_weekend(day) }
+  }
+
   if not skips_weekends or not is_weekend(scheduled) { return scheduled }
   wait = if time.weekday_of(scheduled) == 6 { 2 } else { 1 }
   time.date_of_epoch_day(time.epoch_day(scheduled) + wait)
 }
 
-// Whether some maturity is scheduled for a fiscal year's last month, and a weekend takes it out.
+// Whether a weekend would move the payment that's this many months after the first maturity into
+// the next month.
+pub spec fn leaves_its_month(first_interest: Date, first_principal: Date, months: Int) -> Bool {
+  opaque
+
+  claim every date: Date {
+    if is_on_payment_day(date, first_interest, first_principal)
+        and months_between(first_principal, date) == months {
+      months_between(date, pay_day(date, true)) == if result { 1 } else { 0 }
+    }
+  }
+
+  any date: Date {
+    is_on_payment_day(date, first_interest, first_principal)
+      and months_between(first_principal, date) == months
+      and pay_day(date, true).month != date.month
+  }
+}
+
+// Whether bonds mature in a fiscal year's last month, and a weekend would take some out of it.
 pub spec fn moves_a_maturity_out(
   first_interest: Date,
   first_principal: Date,
   maturities: Int,
   fiscal_year_end: Month?,
 ) -> Bool {
-  fiscal_year_end == first_principal.month and any date: Date {
-    is_payment_date(date, first_interest, first_principal, maturities)
-      and date.year >= first_principal.year
-      and date.month == first_principal.month
-      and pay_day(date, true).month != date.month
-  }
+  fiscal_year_end == first_principal.month
+    and any year in 0..maturities { leaves_its_month(first_interest, first_principal, 12 * year) }
 }
 
 // How many months after a maturity its year ends.

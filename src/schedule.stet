@@ -63,6 +63,24 @@ spec fn is_payment_of(
     and payment.interest == rules.period_interest(coupons, days_paid_for(calendar, scheduled))
 }
 
+// Moving a payment never adds interest to it, or takes any away. Whatever days two calendars pay
+// on, the same bonds cost the same for the same scheduled date.
+pub proof fn waiting_is_free(
+  payments: (Payment, Payment),
+  calendars: (Calendar, Calendar),
+  terms: (Terms, Terms),
+  scheduled: Date,
+  split: [Int],
+) {
+  require calendars.0.issue_date == calendars.1.issue_date
+  require calendars.0.first_interest == calendars.1.first_interest
+  require calendars.0.first_principal == calendars.1.first_principal
+  require terms.0.rates == terms.1.rates
+  require is_payment_of(payments.0, scheduled, calendars.0, terms.0, split)
+  require is_payment_of(payments.1, scheduled, calendars.1, terms.1, split)
+  claim payments.0.interest == payments.1.interest and payments.0.principal == payments.1.principal
+}
+
 // Whether a year has the payment for each of its dates, its own rate and its own existing debt.
 spec fn is_year_of(
   year: Year,
@@ -117,13 +135,23 @@ pub fn lay_out(
   // Nothing is due before the money is borrowed, or is counted in a year that doesn't hold it.
   // Bonds are repaid only on the first principal date, or on an anniversary of it.
   claim every at, year in result {
-    every payment in year.payments {
-      months = rules.months_between(calendar.first_principal, payment.date)
+    every position, payment in year.payments {
+      months = rules.months_between(calendar.first_principal, calendar.years[at].dates[position])
       calendar.issue_date < payment.date
-        and rules.is_in_year(payment.date, year.end)
+        and payment.date <= year.end
+        and (at == 0 or result[at - 1].end < payment.date)
+        and (rules.is_in_year(payment.date, year.end)
+          or (calendar.skips_weekends and calendar.fiscal_year_end is none))
         and (payment.principal == 0
           or (calendar.first_principal <= payment.date
             and months == 12 * (at - calendar.earlier_years)))
+    }
+  }
+
+  // When weekends are skipped, no payment is shown on one.
+  claim every year in result {
+    every payment in year.payments {
+      not (calendar.skips_weekends and rules.is_weekend(payment.date))
     }
   }
 

@@ -32,6 +32,10 @@ spec fn cost_with(terms: Terms, year: Int, start: Int, end: Int, extra: Int) -> 
 proof fn cost_grows(terms: Terms, year: Int, less: (Int, Int, Int), more: (Int, Int, Int)) {
   claim if less.0 <= more.0 and less.1 >= more.1 and less.2 <= more.2 {
     cost_with(terms, year, less.0, less.1, less.2) <= cost_with(terms, year, more.0, more.1, more.2)
+  } by {
+    cases terms.pays_after_maturity,
+      rules.carries_into(terms, year),
+      rules.carries_into(terms, year + 1)
   }
 }
 
