@@ -113,6 +113,66 @@ pub proof fn counts_each_payment_once(calendar: Calendar, date: Date) {
     rules.is_in_year(counted, year.end) == (at == home)
       and year.dates.count(listed => listed == date) == if at == home { 1 } else { 0 }
   }
+
+  spec last = calendar.years.size - 1
+  spec months = rules.months_between(calendar.first_principal, date)
+  spec leaves = rules.leaves_its_month(calendar.first_interest, calendar.first_principal, months)
+  spec can_carry = calendar.skips_weekends and calendar.fiscal_year_end is not none
+  prove rules.months_between(date, counted) == if can_carry and leaves { 1 } else { 0 }
+  prove if can_carry and calendar.fiscal_year_end == calendar.first_principal.month {
+    not rules.leaves_its_month(
+      calendar.first_interest,
+      calendar.first_principal,
+      12 * (last - calendar.earlier_years),
+    )
+  }
+
+  prove rules.months_between(counted, calendar.years[last].end) >= 0
+  prove 0 <= home <= last
+  prove every at, year in calendar.years { rules.is_in_year(counted, year.end) == (at == home) }
+  spec dates = calendar.years[home].dates
+  spec position = rules.months_between(dates[0], date) / 6
+  prove 0 <= position < dates.size and dates[position] == date
+}
+
+// The months of a year's payments, counted from the first maturity, in the terms of the sizing.
+pub proof fn shape_of_year(calendar: Calendar, terms: debt.Terms, debts: Debts, at: Int) {
+  require calendar.fits(terms, debts), 0 <= at < calendar.years.size
+
+  spec year = at - calendar.earlier_years
+  spec dates = calendar.years[at].dates
+  spec first = rules.months_between(calendar.first_principal, dates[0])
+  spec last = first + 6 * (dates.size - 1)
+  spec is_last = year + 1 == terms.rates.size
+  spec pays_before = not terms.pays_after_maturity and (year > 0 or terms.pays_twice_in_first_year)
+  spec pays_after =
+    terms.pays_after_maturity and not is_last and not rules.carries_into(terms, year + 1)
+  claim 1 <= dates.size <= 3
+  claim if year < 0 { last < 0 }
+  claim if year >= 0 {
+    last == 12 * year + if pays_after { 6 } else { 0 }
+  }
+
+  claim if year >= 0 {
+    first
+      == 12 * year
+        - (if pays_before { 6 } else { 0 })
+        - (if rules.carries_into(terms, year) { 6 } else { 0 })
+  }
+
+  spec months = rules.months_between(calendar.first_principal, calendar.years[at].end)
+  prove last == rules.months_between(calendar.first_principal, dates[dates.size - 1])
+  prove if year >= 0
+      and calendar.skips_weekends
+      and calendar.fiscal_year_end == calendar.first_principal.month {
+    not rules.leaves_its_month(calendar.first_interest, calendar.first_principal, 12 * year)
+  }
+
+  prove if year >= 0 { rules.carries_into(terms, year) == (months - first >= 12) }
+  prove if year >= 0 and not is_last {
+    rules.carries_into(terms, year + 1)
+      == (rules.months_between(calendar.years[at + 1].dates[0], calendar.years[at + 1].end) >= 12)
+  }
 }
 
 // Whether the terms count the years, the days and the payments that these dates give, and the debts
@@ -198,10 +258,20 @@ pub fn Calendar.new(
   // Such a year would have no principal, and a later one might have two maturities.
   if can_carry and months_to_end == 0 {
     for year in 0..year_count {
+      invariant every before in 0..year {
+        not rules.leaves_its_month(first_interest, first_principal, 12 * before)
+      }
+
       if leaves_its_month(first_interest, first_principal, 12 * year) {
         fail Problem.maturity_moves_out
       }
     }
+  }
+
+  prove not (skips_weekends
+    and rules.moves_a_maturity_out(first_interest, first_principal, year_count, fiscal_year_end))
+  prove if can_carry and months_to_end == 0 {
+    not rules.leaves_its_month(first_interest, first_principal, 0)
   }
 
   first_counted = pay_day(first_interest, can_carry)
@@ -250,6 +320,12 @@ fn YearDates.new(
     or (not can_carry and rules.is_on_payment_day(end, first_interest, first_principal))
   claim result.end == end
     and result.lists_its_dates(first_interest, first_principal, maturities, can_carry)
+  claim if 0 <= rules.months_between(first_principal, end) < 12
+      and not (can_carry
+        and rules.months_between(first_principal, end) == 0
+        and rules.leaves_its_month(first_interest, first_principal, 0)) {
+    result.dates.has(first_principal)
+  }
 
   day = payment_day(first_interest, first_principal)
   closing = months_between(first_principal, end).floor_div(6) * 6
@@ -268,6 +344,16 @@ fn YearDates.new(
     dates.push(months_later(first_principal, closing, day))
   }
 
+  prove every at, date in dates { rules.months_between(dates[0], date) == 6 * at }
+  prove every date in dates {
+    rules.is_payment_date(date, first_interest, first_principal, maturities)
+  }
+
+  prove every date in dates {
+    0 <= rules.months_between(rules.pay_day(date, can_carry), end) < 12
+  }
+
+  prove every date in dates { rules.is_in_year(rules.pay_day(date, can_carry), end) }
   YearDates { end, dates }
 }
 
@@ -361,6 +447,9 @@ fn payment_day(first_interest: Date, first_principal: Date) -> Int {
 fn is_month_end(date: Date) -> Bool { date == date.with_day(31) }
 
 fn months_later(date: Date, months: Int, day: Int) -> Date {
+  claim rules.months_between(date, result) == months
+  claim result.day == max(1, min(day, rules.last_day(result)))
+
   later = date.plus_months(months) else panic("the first and the last dates were checked")
   later.with_day(day)
 }

@@ -1,6 +1,6 @@
 // Turns a split into dated payments. Money is in cents.
 import time { Date }
-import ./calendar { Calendar, months_between, pay_day }
+import ./calendar { Calendar, months_between, pay_day, shape_of_year }
 import ./debt { Terms, bond_cents }
 import ./existing { Debts }
 import ./rules
@@ -133,18 +133,23 @@ pub fn lay_out(
   claim result.sum(year => principal_paid(year)) == 5_000_00 * terms.bonds
 
   // Nothing is due before the money is borrowed, or is counted in a year that doesn't hold it.
-  // Bonds are repaid only on the first principal date, or on an anniversary of it.
   claim every at, year in result {
-    every position, payment in year.payments {
-      months = rules.months_between(calendar.first_principal, calendar.years[at].dates[position])
+    every payment in year.payments {
       calendar.issue_date < payment.date
         and payment.date <= year.end
         and (at == 0 or result[at - 1].end < payment.date)
         and (rules.is_in_year(payment.date, year.end)
           or (calendar.skips_weekends and calendar.fiscal_year_end is none))
-        and (payment.principal == 0
-          or (calendar.first_principal <= payment.date
-            and months == 12 * (at - calendar.earlier_years)))
+    }
+  }
+
+  // Bonds are repaid only for the first principal date, or for an anniversary of it.
+  claim every at, year in result {
+    every position, payment in year.payments {
+      months = rules.months_between(calendar.first_principal, calendar.years[at].dates[position])
+      payment.principal == 0
+        or (calendar.first_principal <= payment.date
+          and months == 12 * (at - calendar.earlier_years))
     }
   }
 
@@ -176,6 +181,7 @@ fn lay_out_year(calendar: Calendar, terms: Terms, split: [Int], debts: Debts, at
   claim principal_paid(result) == if year >= 0 { 5_000_00 * split[year] } else { 0 }
   claim if year >= 0 { combined_paid(result) == rules.payment(terms, split, year) }
 
+  proof shape_of_year(calendar, terms, debts, at)
   end = calendar.years[at].end
   Year {
     end: if calendar.fiscal_year_end is none { pay_day(end, calendar.skips_weekends) } else { end },
@@ -186,6 +192,11 @@ fn lay_out_year(calendar: Calendar, terms: Terms, split: [Int], debts: Debts, at
 }
 
 fn payment_on(scheduled: Date, calendar: Calendar, terms: Terms, split: [Int]) -> Payment {
+  claim result.date == rules.pay_day(scheduled, calendar.skips_weekends)
+  claim if rules.months_between(calendar.first_principal, scheduled) <= 12 * (split.size - 1) {
+    is_payment_of(result, scheduled, calendar, terms, split)
+  }
+
   months = months_between(calendar.first_principal, scheduled)
   next_maturity = max(months, 0).ceil_div(12)
   days = if scheduled == calendar.first_interest { calendar.first_days } else { 180 }
