@@ -132,7 +132,63 @@ pub proof fn counts_each_payment_once(calendar: Calendar, date: Date) {
   prove every at, year in calendar.years { rules.is_in_year(counted, year.end) == (at == home) }
   spec dates = calendar.years[home].dates
   spec position = rules.months_between(dates[0], date) / 6
-  prove 0 <= position < dates.size and dates[position] == date
+  months_of_year(calendar, home)
+  on_half_year(calendar, date)
+  prove rules.months_between(dates[0], date) == 6 * position
+  prove 0 <= position < dates.size
+  prove rules.months_between(dates[position], date) == 0
+  prove dates[position] == date
+  prove every at, listed in dates { (listed == date) == (at == position) }
+  prove dates.count(listed => listed == date) == 1 by { cases dates.size }
+  prove every at, year in calendar.years {
+    if at != home { not year.dates.has(date) }
+  }
+}
+
+proof fn on_half_year(calendar: Calendar, date: Date) {
+  require rules.is_payment_date(
+    date,
+    calendar.first_interest,
+    calendar.first_principal,
+    calendar.leveled_years(),
+  )
+  claim rules.months_between(calendar.first_principal, date)
+    == 6 * rules.months_between(calendar.first_principal, date).floor_div(6)
+}
+
+// A year's first and last payments, in months from the first maturity.
+proof fn months_of_year(calendar: Calendar, at: Int) {
+  require 0 <= at < calendar.years.size
+
+  spec dates = calendar.years[at].dates
+  spec (interest, principal) = (calendar.first_interest, calendar.first_principal)
+  spec can_carry = calendar.skips_weekends and calendar.fiscal_year_end is not none
+  spec to_end = rules.months_to_year_end(principal, calendar.fiscal_year_end)
+  spec maturity = 12 * (at - calendar.earlier_years)
+  spec closing = maturity + if to_end >= 6 { 6 } else { 0 }
+  spec can_cross = can_carry and (to_end == 0 or to_end == 6)
+  spec carried_in = can_cross and rules.leaves_its_month(interest, principal, closing - 12)
+  spec carried_out = can_cross and rules.leaves_its_month(interest, principal, closing)
+  claim 1 <= dates.size <= 3
+  claim rules.months_between(principal, calendar.years[at].end) == maturity + to_end
+  claim rules.months_between(principal, dates[0])
+    == max(rules.months_between(principal, interest), closing - if carried_in { 12 } else { 6 })
+  claim rules.months_between(principal, dates[0]) + 6 * (dates.size - 1) == min(
+    12 * (calendar.years.size - calendar.earlier_years - 1),
+    closing - if carried_out { 6 } else { 0 },
+  )
+
+  prove calendar.years[at].lists_its_dates(
+    interest,
+    principal,
+    calendar.years.size - calendar.earlier_years,
+    can_carry,
+  )
+  prove rules.months_between(principal, calendar.years[at].end) == maturity + to_end
+  prove 0 <= to_end < 12
+  on_half_year(calendar, interest)
+  on_half_year(calendar, dates[0])
+  prove rules.months_between(dates[0], dates[dates.size - 1]) == 6 * (dates.size - 1)
 }
 
 // The months of a year's payments, counted from the first maturity, in the terms of the sizing.
@@ -148,7 +204,22 @@ pub proof fn shape_of_year(calendar: Calendar, terms: debt.Terms, debts: Debts, 
   spec pays_after =
     terms.pays_after_maturity and not is_last and not rules.carries_into(terms, year + 1)
   claim 1 <= dates.size <= 3
+  claim every position, date in dates {
+    rules.months_between(calendar.first_principal, date) == first + 6 * position
+      and (date == calendar.first_interest) == (at == 0 and position == 0)
+  }
+
+  claim terms.first_days
+    == if calendar.earlier_years == 0 {
+      rules.days_between(calendar.issue_date, calendar.first_interest)
+    } else {
+      180
+    }
+
   claim if year < 0 { last < 0 }
+
+  // Only the first leveled year can take in a payment from twelve months before its maturity.
+  claim if year > 0 { first > 12 * year - 12 }
   claim if year >= 0 {
     last == 12 * year + if pays_after { 6 } else { 0 }
   }
@@ -160,18 +231,22 @@ pub proof fn shape_of_year(calendar: Calendar, terms: debt.Terms, debts: Debts, 
         - (if rules.carries_into(terms, year) { 6 } else { 0 })
   }
 
-  spec months = rules.months_between(calendar.first_principal, calendar.years[at].end)
-  prove last == rules.months_between(calendar.first_principal, dates[dates.size - 1])
+  months_of_year(calendar, at)
+  months_of_year(calendar, calendar.earlier_years)
+  if at + 1 < calendar.years.size { months_of_year(calendar, at + 1) }
+  on_half_year(calendar, calendar.first_interest)
   prove if year >= 0
       and calendar.skips_weekends
       and calendar.fiscal_year_end == calendar.first_principal.month {
     not rules.leaves_its_month(calendar.first_interest, calendar.first_principal, 12 * year)
   }
 
-  prove if year >= 0 { rules.carries_into(terms, year) == (months - first >= 12) }
+  prove if year >= 0 {
+    rules.carries_into(terms, year) == calendar.years[at].is_carried_into()
+  }
+
   prove if year >= 0 and not is_last {
-    rules.carries_into(terms, year + 1)
-      == (rules.months_between(calendar.years[at + 1].dates[0], calendar.years[at + 1].end) >= 12)
+    rules.carries_into(terms, year + 1) == calendar.years[at + 1].is_carried_into()
   }
 }
 
@@ -247,6 +322,7 @@ pub fn Calendar.new(
 
   year_end_month = fiscal_year_end else first_principal.month
   months_to_end = (year_end_month - first_principal.month).floor_mod(12)
+  prove months_to_end == rules.months_to_year_end(first_principal, fiscal_year_end)
   if first_principal.year + year_count - 1 > 9999 { fail Problem.past_last_year }
   if first_principal.plus_months(12 * (year_count - 1) + months_to_end) is none {
     fail Problem.past_last_budget
@@ -282,6 +358,12 @@ pub fn Calendar.new(
     invariant years.size == year + earlier_years
     invariant every listed in years {
       listed.lists_its_dates(first_interest, first_principal, year_count, can_carry)
+    }
+
+    invariant every at, listed in years {
+      rules.months_between(first_principal, listed.end) == 12 * (at - earlier_years) + months_to_end
+        and listed.end.day == min(end_day, rules.last_day(listed.end))
+        and (fiscal_year_end is not none or listed.end == listed.dates.last())
     }
 
     invariant if years.size > 0 { years[0].dates.first() == first_interest }
@@ -327,24 +409,33 @@ fn YearDates.new(
     result.dates.has(first_principal)
   }
 
-  day = payment_day(first_interest, first_principal)
-  closing = months_between(first_principal, end).floor_div(6) * 6
-  opening = months_between(first_principal, first_interest)
-  can_cross = can_carry and closing == months_between(first_principal, end)
-  var dates = List<Date>()
-  if can_cross
-      and closing - 12 >= opening
-      and leaves_its_month(first_interest, first_principal, closing - 12) {
-    dates.push(months_later(first_principal, closing - 12, day))
+  claim if not can_carry
+      and rules.is_payment_date(end, first_interest, first_principal, maturities) {
+    result.dates.last() == end
   }
 
-  if closing - 6 >= opening { dates.push(months_later(first_principal, closing - 6, day)) }
-  if closing <= 12 * (maturities - 1)
-      and not (can_cross and leaves_its_month(first_interest, first_principal, closing)) {
-    dates.push(months_later(first_principal, closing, day))
+  // These count half years from the first maturity.
+  opening = months_between(first_principal, first_interest) / 6
+  closing = months_between(first_principal, end).floor_div(6)
+  prove 6 * opening == rules.months_between(first_principal, first_interest)
+
+  can_cross = can_carry and 6 * closing == months_between(first_principal, end)
+  carried_in = can_cross
+    and closing - 2 >= opening
+    and leaves_its_month(first_interest, first_principal, 6 * closing - 12)
+  carried_out = can_cross and leaves_its_month(first_interest, first_principal, 6 * closing)
+  first = max(opening, closing - if carried_in { 2 } else { 1 })
+  last = min(2 * (maturities - 1), closing - if carried_out { 1 } else { 0 })
+  prove first <= last
+
+  dates = List.filled_by(
+    last - first + 1,
+    at => payment_date(first_interest, first_principal, first + at),
+  )
+  prove every at, date in dates {
+    rules.months_between(first_principal, date) == 6 * (first + at)
   }
 
-  prove every at, date in dates { rules.months_between(dates[0], date) == 6 * at }
   prove every date in dates {
     rules.is_payment_date(date, first_interest, first_principal, maturities)
   }
@@ -354,7 +445,19 @@ fn YearDates.new(
   }
 
   prove every date in dates { rules.is_in_year(rules.pay_day(date, can_carry), end) }
+  prove if first == opening { dates[0] == first_interest }
+  prove if first <= 0 <= last { dates[-first] == first_principal }
   YearDates { end, dates }
+}
+
+fn payment_date(first_interest: Date, first_principal: Date, half_years: Int) -> Date {
+  claim rules.months_between(first_principal, result) == 6 * half_years
+  claim rules.is_on_payment_day(result, first_interest, first_principal)
+  claim if rules.months_between(first_interest, first_principal) % 6 == 0 {
+    rules.months_between(first_interest, result) % 6 == 0
+  }
+
+  months_later(first_principal, 6 * half_years, payment_day(first_interest, first_principal))
 }
 
 fn leaves_its_month(first_interest: Date, first_principal: Date, months: Int) -> Bool {

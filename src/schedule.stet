@@ -134,13 +134,15 @@ pub fn lay_out(
 
   // Nothing is due before the money is borrowed, or is counted in a year that doesn't hold it.
   claim every at, year in result {
-    every payment in year.payments {
+    every position, payment in year.payments {
       calendar.issue_date < payment.date
         and payment.date <= year.end
         and (at == 0 or result[at - 1].end < payment.date)
         and (rules.is_in_year(payment.date, year.end)
           or (calendar.skips_weekends and calendar.fiscal_year_end is none))
     }
+  } by {
+    holds_its_payments(result, calendar, terms, split, debts, at, position)
   }
 
   // Bonds are repaid only for the first principal date, or for an anniversary of it.
@@ -151,6 +153,8 @@ pub fn lay_out(
         or (calendar.first_principal <= payment.date
           and months == 12 * (at - calendar.earlier_years))
     }
+  } by {
+    adds_up(result[at], calendar, terms, split, debts, at)
   }
 
   // When weekends are skipped, no payment is shown on one.
@@ -181,13 +185,128 @@ fn lay_out_year(calendar: Calendar, terms: Terms, split: [Int], debts: Debts, at
   claim principal_paid(result) == if year >= 0 { 5_000_00 * split[year] } else { 0 }
   claim if year >= 0 { combined_paid(result) == rules.payment(terms, split, year) }
 
-  proof shape_of_year(calendar, terms, debts, at)
   end = calendar.years[at].end
-  Year {
+  laid_out = Year {
     end: if calendar.fiscal_year_end is none { pay_day(end, calendar.skips_weekends) } else { end },
     rate: terms.rates.get(at - calendar.earlier_years),
     payments: calendar.years[at].dates.map(date => payment_on(date, calendar, terms, split)),
     existing: debts.owed_in(end.year),
+  }
+
+  proof adds_up(laid_out, calendar, terms, split, debts, at)
+  laid_out
+}
+
+proof fn adds_up(
+  year: Year,
+  calendar: Calendar,
+  terms: Terms,
+  split: [Int],
+  debts: Debts,
+  at: Int,
+) {
+  require rules.is_split(terms, split), calendar.fits(terms, debts), 0 <= at < calendar.years.size
+  require is_year_of(year, calendar, terms, split, debts, at)
+
+  spec leveled = at - calendar.earlier_years
+  claim principal_paid(year) == if leveled >= 0 { 5_000_00 * split[leveled] } else { 0 }
+  claim if leveled >= 0 { combined_paid(year) == rules.payment(terms, split, leveled) }
+  claim every position, payment in year.payments {
+    payment.principal == 0
+      or rules.months_between(calendar.first_principal, calendar.years[at].dates[position])
+        == 12 * leveled
+  }
+
+  shape_of_year(calendar, terms, debts, at)
+  spec payments = year.payments
+  spec first = rules.months_between(calendar.first_principal, calendar.years[at].dates[0])
+  spec dates = calendar.years[at].dates
+  prove if leveled >= 0 {
+    12 * leveled - 12 <= first and first + 6 * (payments.size - 1) <= 12 * leveled + 6
+  }
+
+  prove if leveled > 0 { first > 12 * leveled - 12 }
+  prove every position, payment in payments {
+    is_payment_of(payment, dates[position], calendar, terms, split)
+      and rules.months_between(calendar.first_principal, dates[position]) == first + 6 * position
+  }
+
+  prove every position, payment in payments {
+    payment.principal
+      == if leveled >= 0 and first + 6 * position == 12 * leveled {
+        5_000_00 * split[leveled]
+      } else {
+        0
+      }
+  }
+
+  prove if leveled >= 0 {
+    every position, payment in payments {
+      payment.interest == rules.period_interest(
+        rules.coupons(
+          terms,
+          split,
+          if first + 6 * position > 12 * leveled { leveled + 1 } else { leveled },
+        ),
+        if leveled == 0 and position == 0 { terms.first_days } else { 180 },
+      )
+    }
+  }
+
+  sums_of_three(year)
+  prove rules.coupons(terms, split, split.size) == 0
+  cases payments.size
+}
+
+proof fn sums_of_three(year: Year) {
+  require 1 <= year.payments.size <= 3
+
+  spec payments = year.payments
+  claim principal_paid(year)
+    == payments[0].principal
+      + (if payments.size > 1 { payments[1].principal } else { 0 })
+      + (if payments.size > 2 { payments[2].principal } else { 0 })
+  claim interest_paid(year)
+    == payments[0].interest
+      + (if payments.size > 1 { payments[1].interest } else { 0 })
+      + (if payments.size > 2 { payments[2].interest } else { 0 })
+
+  cases payments.size
+}
+
+proof fn holds_its_payments(
+  years: [Year],
+  calendar: Calendar,
+  terms: Terms,
+  split: [Int],
+  debts: Debts,
+  at: Int,
+  position: Int,
+) {
+  require calendar.fits(terms, debts), is_schedule_of(years, calendar, terms, split, debts)
+  require years.size == calendar.years.size,
+    0 <= at < years.size,
+    0 <= position < years[at].payments.size
+
+  spec paid = years[at].payments[position].date
+  claim calendar.issue_date < paid <= years[at].end
+  claim at == 0 or years[at - 1].end < paid
+  claim rules.is_in_year(paid, years[at].end)
+    or (calendar.skips_weekends and calendar.fiscal_year_end is none)
+
+  spec scheduled = calendar.years[at].dates[position]
+  shape_of_year(calendar, terms, debts, at)
+  prove is_year_of(years[at], calendar, terms, split, debts, at)
+  prove paid == rules.pay_day(scheduled, calendar.skips_weekends)
+  prove calendar.first_interest <= scheduled
+  prove if calendar.fiscal_year_end is none {
+    scheduled == calendar.years[at].end
+      or rules.months_between(scheduled, calendar.years[at].end) == 6
+  }
+
+  if at > 0 {
+    prove is_year_of(years[at - 1], calendar, terms, split, debts, at - 1)
+    prove rules.months_between(calendar.years[at - 1].end, calendar.years[at].end) == 12
   }
 }
 
