@@ -128,18 +128,16 @@ pub proof fn counts_each_payment_once(calendar: Calendar, date: Date) {
   }
 
   prove rules.months_between(counted, calendar.years[last].end) >= 0
-  prove 0 <= home <= last
   prove every at, year in calendar.years { rules.is_in_year(counted, year.end) == (at == home) }
   spec dates = calendar.years[home].dates
   spec position = rules.months_between(dates[0], date) / 6
   months_of_year(calendar, home)
   on_half_year(calendar, date)
   prove rules.months_between(dates[0], date) == 6 * position
-  prove 0 <= position < dates.size
   prove rules.months_between(dates[position], date) == 0
   prove dates[position] == date
   prove every at, listed in dates { (listed == date) == (at == position) }
-  prove dates.count(listed => listed == date) == 1 by { cases dates.size }
+  prove dates.count(listed => listed == date) == 1
   prove every at, year in calendar.years {
     if at != home { not year.dates.has(date) }
   }
@@ -239,14 +237,6 @@ pub proof fn shape_of_year(calendar: Calendar, terms: debt.Terms, debts: Debts, 
       and calendar.skips_weekends
       and calendar.fiscal_year_end == calendar.first_principal.month {
     not rules.leaves_its_month(calendar.first_interest, calendar.first_principal, 12 * year)
-  }
-
-  prove if year >= 0 {
-    rules.carries_into(terms, year) == calendar.years[at].is_carried_into()
-  }
-
-  prove if year >= 0 and not is_last {
-    rules.carries_into(terms, year + 1) == calendar.years[at + 1].is_carried_into()
   }
 }
 
@@ -438,10 +428,6 @@ fn YearDates.new(
 
   prove every date in dates {
     rules.is_payment_date(date, first_interest, first_principal, maturities)
-  }
-
-  prove every date in dates {
-    0 <= rules.months_between(rules.pay_day(date, can_carry), end) < 12
   }
 
   prove every date in dates { rules.is_in_year(rules.pay_day(date, can_carry), end) }

@@ -197,6 +197,7 @@ fn lay_out_year(calendar: Calendar, terms: Terms, split: [Int], debts: Debts, at
   laid_out
 }
 
+// A year's dated payments add up to the figure that was leveled.
 proof fn adds_up(
   year: Year,
   calendar: Calendar,
@@ -225,7 +226,6 @@ proof fn adds_up(
     12 * leveled - 12 <= first and first + 6 * (payments.size - 1) <= 12 * leveled + 6
   }
 
-  prove if leveled > 0 { first > 12 * leveled - 12 }
   prove every position, payment in payments {
     is_payment_of(payment, dates[position], calendar, terms, split)
       and rules.months_between(calendar.first_principal, dates[position]) == first + 6 * position
@@ -255,7 +255,6 @@ proof fn adds_up(
 
   sums_of_three(year)
   prove rules.coupons(terms, split, split.size) == 0
-  cases payments.size
 }
 
 proof fn sums_of_three(year: Year) {
@@ -270,10 +269,9 @@ proof fn sums_of_three(year: Year) {
     == payments[0].interest
       + (if payments.size > 1 { payments[1].interest } else { 0 })
       + (if payments.size > 2 { payments[2].interest } else { 0 })
-
-  cases payments.size
 }
 
+// A payment is made after the year before has ended, and by the end of its own.
 proof fn holds_its_payments(
   years: [Year],
   calendar: Calendar,
@@ -299,10 +297,6 @@ proof fn holds_its_payments(
   prove is_year_of(years[at], calendar, terms, split, debts, at)
   prove paid == rules.pay_day(scheduled, calendar.skips_weekends)
   prove calendar.first_interest <= scheduled
-  prove if calendar.fiscal_year_end is none {
-    scheduled == calendar.years[at].end
-      or rules.months_between(scheduled, calendar.years[at].end) == 6
-  }
 
   if at > 0 {
     prove is_year_of(years[at - 1], calendar, terms, split, debts, at - 1)
