@@ -130,12 +130,13 @@ These hold for every run that prints a schedule. The proofs start from the optio
 existing debt, once they've been read, and stop at the figures that are handed to the report.
 - **Maturities.** Each is a multiple of $5,000, none is negative, and together they're the amount
   that you gave. None comes before `--first-principal`.
-- **Dates.** Payments fall on the dates described above, and each is in exactly one year, the one
-  that holds its date. The first period's 30/360 days come from the dates that you gave, and its
-  cost is in the year that pays it.
+- **Dates.** Payments are scheduled as described above. Each counts in exactly one year, the one
+  that holds the day on which it's made. The first period's 30/360 days come from the dates that you
+  gave, and its cost is in the year that pays it.
 - **Weekends.** With `--skip-weekends`, each payment is made on the first weekday on or after its
-  scheduled date, and counts in the year that holds that day. Its interest and principal are what
-  the same bonds would cost on the scheduled date.
+  scheduled date, and the wait doesn't change what the bonds in that schedule cost. But a run
+  without the option may pick different maturities, and so show different payments, if a weekend
+  moves interest into the next fiscal year.
 - **Payments.** Each date has the interest for its own period, on just the bonds still outstanding,
   each at its own rate. A year's principal is all paid on its maturity date, and its rate is the one
   that you gave for that year. Each year has its own existing debt. In a leveled year, that and the
@@ -163,7 +164,8 @@ the command.
   the default steps, and 98% of them in 20,000 steps. Four unusually slow ones are tested too. The
   same 2,000 are sized by fiscal year, alone and around one to four older issues, where 98% may take
   100,000 steps, and so are three slow ones. So are 500 whose interest weekends carry into the next
-  fiscal year, in the same thirtieth. Small issues are also compared with trying every split.
+  fiscal year, in the same thirtieth, but some others of that kind aren't confirmed even in the
+  default steps (see REVIEWS.md). Small issues are also compared with trying every split.
 - **Reading the command line and the file of existing debt,** and the wording of their refusals.
 - **Turning the figures into text:** which row and column each goes in, the tables' totals, the
   heading, the notes, how numbers are written, and that every part is printed. The whole output is
