@@ -396,3 +396,30 @@ test "an issue that matures as its fiscal year ends is refused just if a maturit
     expect printed.has(true) and printed.has(false)
   })
 }
+
+// Returns the gap's line, for thirty years of rising rates, in a thirtieth of the default steps.
+fn confirmed_gap(issue: Str, first_rate: Int, rise: Int) -> Text {
+  rates = List.filled_by(30, year => model_report.percent(first_rate + rise * year)).join(" ")
+  outcome = run_command("{issue} --existing owed --max-steps 10 {rates}")
+  expect outcome.exit_code == 0
+  line = outcome.stdout.lines().first_where(line => line.starts_with("Gap")) else panic("no gap")
+  line.words().list().join(" ")
+}
+
+fn owes(first_year: Int, last_year: Int, amount: Str) -> Text {
+  List.filled_by(last_year - first_year + 1, at => "{first_year + at} {amount}\n").join("")
+}
+
+test "an issue is confirmed when a year has both older debt and carried interest" with scenarios {
+  june = "--first-interest 2029-06-30 --first-principal 2029-06-30 --fiscal-year-end 12"
+  with_tool(() => {
+    write_file("owed", owes(2029, 2035, "1,900,000"))
+    larger = "--amount 100,000,000 --issue-date 2029-03-01 {june} --skip-weekends"
+    expect confirmed_gap(larger, 40_000, 700) == "Gap 2,261,629.00 no other split has a smaller one"
+
+    write_file("owed", owes(2029, 2035, "3,111,000"))
+    steeper = "--amount 85,110,000 --issue-date 2029-04-23 {june} --skip-weekends"
+    expect confirmed_gap(steeper, 30_000, 1250)
+      == "Gap 3,412,174.99 no other split has a smaller one"
+  })
+}
