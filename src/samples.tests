@@ -115,3 +115,41 @@ pub fn carrying(issue: Issue) -> Issue {
     skips_weekends: true,
   }
 }
+
+// A thirty-year issue of $20 to $150 million, with interest carried over, around one level debt
+// that has 6 to 11 years left. A year that pays that and three coupons is often the highest, even
+// with no maturity.
+pub fn carrying_around_one_debt(seed: Int) -> Issue {
+  var rng = random.new(seed)
+  bonds = between(edit rng, 4000, 30_000)
+  first = Date { year: between(edit rng, 2027, 2032), month: 6 * between(edit rng, 1, 2), day: 30 }
+  issue_date = first.plus_days(-between(edit rng, 30, 180)) else panic("it's in this century")
+  rates = long_rising_rates(edit rng)
+  cents = bonds * between(edit rng, 40_00, 220_00)
+  existing = level_debt(first.year, between(edit rng, 6, 11), cents)
+  carrying(Issue {
+    bonds,
+    issue_date,
+    first_interest: first,
+    first_principal: first,
+    rates,
+    existing,
+  })
+}
+
+// Thirty rates that start at 3% to 4.5%, and rise by up to an eighth a year, evenly or not.
+fn long_rising_rates(edit rng: Rng) -> List<debt.Rate> {
+  rises_evenly = rng.below(2) == 0
+  even_rise = 50 * between(edit rng, 8, 25)
+  var rates = List<debt.Rate>(), rate = 100 * between(edit rng, 300, 450)
+  while rates.size < 30 {
+    rates.push(rate)
+    rate += if rises_evenly { even_rise } else { between(edit rng, 100, 1250) }
+  }
+
+  rates
+}
+
+fn level_debt(first_year: Int, years: Int, cents: Int) -> List<(Int, debt.Owed)> {
+  List.filled_by(years, at => (first_year + at, debt.Owed(cents)))
+}

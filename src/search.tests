@@ -188,3 +188,10 @@ test "ordinary issues are confirmed in ten million steps when weekends carry int
   expect issues.all(terms => terms.carried.has(true))
   for terms in issues { _ = confirmed_split(terms) }
 }
+
+test "long issues are confirmed in ten million steps when interest is carried into a costly year" {
+  set_time_limit(120s)
+  for seed in 0..200 {
+    _ = confirmed_split(model.terms_of(samples.carrying_around_one_debt(seed)))
+  }
+}
