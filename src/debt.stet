@@ -88,6 +88,18 @@ fn Terms.scheduled_interest_in(self, year: Int, coupons: Int, coupons_left: Int)
   interest(coupons, @first_days) + if @pays_twice_in_first_year { half_year } else { 0 }
 }
 
+// Returns how many days of interest a year pays, in all its payments.
+pub fn Terms.interest_days(self, year: Int) -> Int {
+  pays_twice = if @pays_after_maturity {
+    not @carries_into(year + 1)
+  } else {
+    year > 0 or @pays_twice_in_first_year
+  }
+
+  opening_days = if year > 0 { 180 } else { @first_days }
+  opening_days + (if @carries_into(year) { 180 } else { 0 }) + if pays_twice { 180 } else { 0 }
+}
+
 // Returns the sum of the rates of the bonds that are outstanding at the start of a year.
 pub fn Terms.coupons(self, split: [Int], year: Int) -> Int {
   require split.size == @years() and 0 <= year <= @years()

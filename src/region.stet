@@ -4,7 +4,7 @@
 import ./debt { Terms, bond_cents }
 import ./rules
 
-part proofs/region
+part ceilings, proofs/region
 
 // Both ends are included.
 pub data Range { low: Int, high: Int }
@@ -74,10 +74,11 @@ pub fn Region.only_split(self) -> List<Int> {
 
 // How much doubt about a year's coupons counts against doubt about the lowest payment, in choosing
 // which range to halve. Any choice gives the right answer, so these were picked only for speed.
-pub table Tactic | year_weight_in_tenths: Int {
-  balanced       | 30
-  payment_first  | 3
-  years_first    | 100_000
+pub table Tactic  | year_weight_in_tenths: Int {
+  balanced        | 30
+  payment_first   | 3
+  years_first     | 100_000
+  last_year_first | 30
 }
 
 // Divides a region that has more than one split, and returns the likelier half first.
@@ -88,7 +89,7 @@ pub fn Region.halves(self, terms: Terms, tactic: Tactic) -> (Region, Region) {
     }
   }
 
-  year = @year_to_halve(terms)
+  year = if tactic is :last_year_first { @last_undecided_year() } else { @year_to_halve(terms) }
   if 10 * @lowest.width() > tactic.year_weight_in_tenths * @coupon_doubt(terms, year) {
     (lower, upper) = @lowest.halves()
     return (Region { ..self, lowest: upper }, Region { ..self, lowest: lower })
@@ -120,6 +121,12 @@ fn Region.year_to_halve(self, terms: Terms) -> Int {
   chosen
 }
 
+// The years before a costly one can often trade bonds freely, so halving them first would only
+// repeat the search of the years after it.
+fn Region.last_undecided_year(self) -> Int {
+  @outstanding.find_last_where(range => range.width() > 0) else panic("there's more than one split")
+}
+
 // Returns how far the earlier years' coupons can move with the bonds outstanding in this year.
 fn Region.coupon_doubt(self, terms: Terms, year: Int) -> Int {
   @outstanding[year].width() * (terms.rates[year] - terms.rates[year - 1]).abs()
@@ -127,7 +134,7 @@ fn Region.coupon_doubt(self, terms: Terms, year: Int) -> Int {
 
 // Narrows each year by its neighbors, from the last year to the first and back again. Returns false
 // if that leaves no split.
-pub fn Region.narrow(edit self, terms: Terms, limit: Int) -> Bool {
+pub fn Region.narrow(edit self, terms: Terms, limit: Int, uses_ceilings: Bool = false) -> Bool {
   claim every split: List<Int> {
     if (old self).has(terms, limit, split) { result and @has(terms, limit, split) }
   }
@@ -163,6 +170,7 @@ pub fn Region.narrow(edit self, terms: Terms, limit: Int) -> Bool {
   }
 
   @has_enough_bonds(terms, limit)
+    and (not uses_ceilings or @narrow_by_ceilings(terms, limit, extras))
 }
 
 // The first year's payment limits the coupons. That limits each later year's interest, so each
@@ -174,14 +182,7 @@ fn Region.has_enough_bonds(self, terms: Terms, limit: Int) -> Bool {
     if @has(terms, limit, split) { result }
   }
 
-  pays_twice = if terms.pays_after_maturity {
-    not terms.carries_into(1)
-  } else {
-    terms.pays_twice_in_first_year
-  }
-
-  carried_days = if terms.carries_into(0) { 180 } else { 0 }
-  days = terms.first_days + carried_days + if pays_twice { 180 } else { 0 }
+  days = terms.interest_days(0)
   if days <= 360 { return true }
 
   // Rounding takes less than a cent off the first year's interest.

@@ -45,8 +45,9 @@ test "narrowing keeps a split whose gap is just within the limit" (
   }
 
   var region = Region.whole(terms)
+  uses_ceilings = each(false, true)
   for _ in 0..10 {
-    expect region.narrow(terms, terms.gap(split))
+    expect region.narrow(terms, terms.gap(split), uses_ceilings)
     for year, range in region.outstanding { expect range.low <= split[year..].sum() <= range.high }
   }
 }

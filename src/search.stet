@@ -29,6 +29,18 @@ pub fn Answer.is_confirmed(self, terms: Terms) -> Bool {
   @has_smallest_gap(terms) and (@split.all(bonds => bonds >= 1) or terms.gap(@split) < @full_floor)
 }
 
+data Plan { tactic: Tactic, uses_ceilings: Bool = false }
+
+// Ceilings and the fourth tactic can change which of two tied splits is found. So they're kept for
+// issues with existing debt or carried interest that the other three tactics haven't settled.
+fn Plan.for_round(terms: Terms, round: Int) -> Plan {
+  if round >= 3 and (terms.has_existing_debt() or terms.carried.has(true)) {
+    Plan { tactic: Tactic.all[round % 4], uses_ceilings: true }
+  } else {
+    Plan { tactic: Tactic.all[round % 3] }
+  }
+}
+
 // Nearly every issue is settled in the first round. A question that's slow for one tactic is often
 // quick for another, so later rounds take turns with them, and allow each question more steps.
 pub fn level(terms: Terms, max_steps: Int) -> Answer {
@@ -53,10 +65,10 @@ pub fn level(terms: Terms, max_steps: Int) -> Answer {
   var answer = Answer { split: guess.split(terms), floor: 0 }
   var steps_left = max_steps, allowance = first_allowance, round = 0
   while steps_left > 0 and not answer.is_confirmed(terms) {
-    tactic = Tactic.all[round % Tactic.all.size]
-    answer.improve(terms, tactic, allowance, edit steps_left)
+    plan = Plan.for_round(terms, round)
+    answer.improve(terms, plan, allowance, edit steps_left)
     if answer.has_smallest_gap(terms) and not answer.is_confirmed(terms) {
-      answer.fill_empty_years(terms, tactic, allowance, edit steps_left)
+      answer.fill_empty_years(terms, plan, allowance, edit steps_left)
     }
 
     allowance += allowance / 2
@@ -68,7 +80,7 @@ pub fn level(terms: Terms, max_steps: Int) -> Answer {
 
 // Bisects between the floor and the best gap. Every second limit is a cent under the best gap
 // instead, since that gap is often the smallest, and then one question settles it.
-fn Answer.improve(edit self, terms: Terms, tactic: Tactic, allowance: Int, edit steps_left: Int) {
+fn Answer.improve(edit self, terms: Terms, plan: Plan, allowance: Int, edit steps_left: Int) {
   proved require @is_sound(terms)
   claim @is_sound(terms)
 
@@ -80,7 +92,7 @@ fn Answer.improve(edit self, terms: Terms, tactic: Tactic, allowance: Int, edit 
 
     granted = min(allowance, steps_left)
     var unused = granted
-    match find(terms, limit, Region.whole(terms), tactic, edit unused) {
+    match find(terms, limit, Region.whole(terms), plan, edit unused) {
       :found(split) => @split = split
       :impossible => {
         @floor = limit + 1
@@ -97,7 +109,7 @@ fn Answer.improve(edit self, terms: Terms, tactic: Tactic, allowance: Int, edit 
 fn Answer.fill_empty_years(
   edit self,
   terms: Terms,
-  tactic: Tactic,
+  plan: Plan,
   allowance: Int,
   edit steps_left: Int,
 ) {
@@ -107,7 +119,7 @@ fn Answer.fill_empty_years(
   gap = terms.gap(@split)
   granted = min(allowance, steps_left)
   var unused = granted
-  match find(terms, gap, Region.whole(terms, fewest_due: 1), tactic, edit unused) {
+  match find(terms, gap, Region.whole(terms, fewest_due: 1), plan, edit unused) {
     :found(split) => @split = split
     :impossible => @full_floor = gap + 1
     :undecided => {}
@@ -119,7 +131,7 @@ fn Answer.fill_empty_years(
 type Outcome = found(List<Int>) | impossible | undecided
 
 // Looks in the region for a split whose gap is within the limit.
-fn find(terms: Terms, limit: Int, take region: Region, tactic: Tactic, edit steps: Int) -> Outcome {
+fn find(terms: Terms, limit: Int, take region: Region, plan: Plan, edit steps: Int) -> Outcome {
   claim if result is :found(split) {
     rules.is_split(terms, split) and rules.gap(terms, split) <= limit
   }
@@ -136,7 +148,7 @@ fn find(terms: Terms, limit: Int, take region: Region, tactic: Tactic, edit step
     if steps <= 0 { return :undecided }
     steps -= terms.years()
     width = region.width()
-    if not region.narrow(terms, limit) { return :impossible }
+    if not region.narrow(terms, limit, plan.uses_ceilings) { return :impossible }
     if region.width() >= width - width / 16 { break }  // Halving will now get there sooner.
   }
 
@@ -151,7 +163,7 @@ fn find(terms: Terms, limit: Int, take region: Region, tactic: Tactic, edit step
     return :impossible
   }
 
-  (first, second) = region.halves(terms, tactic)
-  outcome = find(terms, limit, first, tactic, edit steps)
-  if outcome is :impossible { find(terms, limit, second, tactic, edit steps) } else { outcome }
+  (first, second) = region.halves(terms, plan.tactic)
+  outcome = find(terms, limit, first, plan, edit steps)
+  if outcome is :impossible { find(terms, limit, second, plan, edit steps) } else { outcome }
 }

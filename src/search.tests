@@ -22,6 +22,16 @@ fn expect_most_even(terms: Terms) {
   expect split.all(bonds => bonds >= 0)
   expect model.gap(terms, split) == model.smallest_gap(terms)
   expect_no_needless_empty_year(terms, split)
+
+  // Issues this small are settled before the rounds that use ceilings, so try one of those too.
+  var answer = Answer { split: guess.split(terms), floor: 0 }, steps_left = 10_000_000
+  answer.improve(
+    terms,
+    Plan { tactic: :last_year_first, uses_ceilings: true },
+    10_000_000,
+    edit steps_left,
+  )
+  expect answer.floor == model.gap(terms, split) == model.gap(terms, answer.split)
 }
 
 fn expect_no_needless_empty_year(terms: Terms, split: [Int]) {
@@ -131,7 +141,8 @@ test "every tactic finds the same gap" {
   rates: List<debt.Rate> = List.filled_by(20, year => 30_000 + 500 * year)
   terms = Terms { ..regular(2400, rates), first_days: each(45, 180, 330, 600) }
   var answer = Answer { split: guess.split(terms), floor: 0 }, steps_left = 10_000_000
-  answer.improve(terms, each(Tactic.all), 10_000_000, edit steps_left)
+  plan = Plan { tactic: each(Tactic.all), uses_ceilings: each(false, true) }
+  answer.improve(terms, plan, 10_000_000, edit steps_left)
   expect answer.floor == model.gap(terms, answer.split)
   expect answer.floor == model.gap(terms, confirmed_split(terms))
 }
@@ -191,7 +202,8 @@ test "ordinary issues are confirmed in ten million steps when weekends carry int
 
 test "long issues are confirmed in ten million steps when interest is carried into a costly year" {
   set_time_limit(120s)
-  for seed in 0..200 {
+  batch = each(0..10)
+  for seed in 20 * batch..20 * (batch + 1) {
     _ = confirmed_split(model.terms_of(samples.carrying_around_one_debt(seed)))
   }
 }

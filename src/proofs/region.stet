@@ -27,6 +27,13 @@ spec fn cost_with(terms: Terms, year: Int, start: Int, end: Int, extra: Int) -> 
   (start - end) * bond_cents + interest_with(terms, year, start, end, extra)
 }
 
+// What a year costs in all, if it starts with these coupons and `due` bonds mature in it.
+spec fn cost_from(terms: Terms, year: Int, coupons: Int, due: Int) -> Int {
+  due * bond_cents
+    + rules.year_interest(terms, year, coupons, coupons - due * rate_in(terms, year))
+    + rules.owed_in(terms, year)
+}
+
 // A year costs more if it starts with more bonds or coupons. It also costs more if it ends with
 // fewer bonds, since a bond's principal is more than the half year of interest that it saves.
 proof fn cost_grows(terms: Terms, year: Int, less: (Int, Int, Int), more: (Int, Int, Int)) {

@@ -1,0 +1,100 @@
+// Narrows a region by its costliest years.
+//
+// A year's interest has to fit under the highest payment, which puts a ceiling on its coupons. That
+// limits each later year's interest, so each needs enough principal to reach the lowest payment,
+// which lowers the ceiling for the next. `has_enough_bonds` argues this from a long first year.
+// Here it's from any year, since existing debt or carried interest can make any the highest.
+part of region
+
+// Returns false if that leaves no split.
+fn Region.narrow_by_ceilings(edit self, terms: Terms, limit: Int, extras: [Range]) -> Bool {
+  require extras.size == terms.years()
+  claim every split: List<Int> {
+    if (old self).has(terms, limit, split) and has_extras(extras, terms, split, 0) {
+      result and @has(terms, limit, split)
+    }
+  }
+
+  var most_coupons = terms.bonds * 1_000_000
+  for year in 0..terms.years() {
+    invariant every split: List<Int> {
+      if (old self).has(terms, limit, split) and has_extras(extras, terms, split, 0) {
+        @has(terms, limit, split) and rules.coupons(terms, split, year) <= most_coupons
+      }
+    }
+
+    most_coupons = min(most_coupons, most_coupons_in(terms, year, @lowest.high + limit))
+    known_due = max(@fewest_due, @outstanding[year].low - @outstanding[year + 1].high)
+    due = fewest_to_reach(terms, year, @lowest.low, most_coupons, known_due)
+    if not @narrow_year(terms, limit, year, most_coupons - extras[year].low, due) { return false }
+    most_coupons -= due * terms.rates[year]
+    if most_coupons < 0 { return false }
+  }
+
+  true
+}
+
+// Returns the most coupons that a year can start with, and cost no more than `payment`.
+fn most_coupons_in(terms: Terms, year: Int, payment: Int) -> Int {
+  require 0 <= year < terms.years()
+  claim every split: List<Int> {
+    if rules.is_split(terms, split) and rules.payment(terms, split, year) <= payment {
+      rules.coupons(terms, split, year) <= result
+    }
+  }
+
+  days = terms.interest_days(year)
+  if days == 0 { return terms.bonds * 1_000_000 }
+
+  // Rounding takes less than two cents off a year's interest.
+  ((payment + 2 - terms.owed_in(year)) * 720).floor_div(days)
+}
+
+// Returns the smallest maturity, from `known_due` up, that brings a year to `payment` if it starts
+// with these coupons. A larger maturity can leave less interest, so it may take a few tries.
+fn fewest_to_reach(terms: Terms, year: Int, payment: Int, coupons: Int, known_due: Int) -> Int {
+  require 0 <= year < terms.years()
+  claim every due: Int {
+    if due >= known_due and cost_from(terms, year, coupons, due) >= payment { due >= result }
+  }
+
+  var fewest = known_due
+  loop {
+    invariant every due: Int {
+      if due >= known_due and cost_from(terms, year, coupons, due) >= payment { due >= fewest }
+    }
+
+    interest = terms.interest_in(year, coupons, coupons - fewest * terms.rates[year])
+    needed = (payment - terms.owed_in(year) - interest).ceil_div(bond_cents)
+    if needed <= fewest { return fewest }
+    fewest = needed
+  }
+}
+
+// Narrows both ends of a year. At least `due` bonds mature in it, and its rate times the bonds at
+// its start is at most `at_own_rate`.
+fn Region.narrow_year(
+  edit self,
+  terms: Terms,
+  limit: Int,
+  year: Int,
+  at_own_rate: Int,
+  due: Int,
+) -> Bool {
+  require 0 <= year < terms.years()
+  claim every split: List<Int> {
+    if (old self).has(terms, limit, split)
+        and terms.rates[year] * outstanding_in(split, year) <= at_own_rate
+        and split[year] >= due {
+      result and @has(terms, limit, split)
+    }
+  }
+
+  rate = terms.rates[year]
+  var start = @outstanding[year], end = @outstanding[year + 1]
+  if rate > 0 { start.high = min(start.high, at_own_rate.floor_div(rate)) }
+  end.high = min(end.high, start.high - due)
+  @outstanding[year] = start
+  @outstanding[year + 1] = end
+  start.low <= start.high and end.low <= end.high
+}
