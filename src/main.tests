@@ -423,3 +423,12 @@ test "an issue is confirmed when a year has both older debt and carried interest
       == "Gap 3,412,174.99 no other split has a smaller one"
   })
 }
+
+test "a small issue is confirmed when two years with no maturity set its gap" with scenarios {
+  february = "--issue-date 2027-08-01 --first-interest 2028-02-01 --first-principal 2028-02-01"
+  with_tool(() => {
+    write_file("owed", owes(2028, 2029, "75,000") + owes(2028, 2043, "78,000"))
+    expect confirmed_gap("--amount 1,800,000 {february} --fiscal-year-end 6", 40_000, 800)
+      == "Gap 75,000.00 no other split has a smaller one"
+  })
+}
