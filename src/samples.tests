@@ -153,3 +153,30 @@ fn long_rising_rates(edit rng: Rng) -> List<debt.Rate> {
 fn level_debt(first_year: Int, years: Int, cents: Int) -> List<(Int, debt.Owed)> {
   List.filled_by(years, at => (first_year + at, debt.Owed(cents)))
 }
+
+// A thirty-year issue of $1 to $5 million, around one debt that ends soon and one that ends midway.
+// The early years then have no maturity, or just one bond. Half have a first period of exactly six
+// or twelve months.
+pub fn small_around_two_debts(seed: Int) -> Issue {
+  var rng = random.new(seed)
+  bonds = between(edit rng, 200, 1000)
+  first_interest = Date { year: 2028, month: 2, day: 1 }
+  days = if rng.below(2) == 0 {
+    between(edit rng, 150, 380)
+  } else if rng.below(2) == 0 {
+    184
+  } else {
+    365
+  }
+
+  Issue {
+    bonds,
+    issue_date: first_interest.plus_days(-days) else panic("it's in this century"),
+    first_interest,
+    first_principal: Date { ..first_interest, month: if rng.below(2) == 0 { 2 } else { 8 } },
+    rates: long_rising_rates(edit rng),
+    fiscal_year_end: Month(6 * between(edit rng, 1, 2)),
+    existing: level_debt(2028, between(edit rng, 1, 4), bonds * between(edit rng, 100_00, 300_00))
+      + level_debt(2028, between(edit rng, 13, 19), bonds * between(edit rng, 170_00, 270_00)),
+  }
+}

@@ -207,3 +207,11 @@ test "long issues are confirmed in ten million steps when interest is carried in
     _ = confirmed_split(model.terms_of(samples.carrying_around_one_debt(seed)))
   }
 }
+
+test "small issues are confirmed in ten million steps when older debts crowd their early years" {
+  set_time_limit(120s)
+  batch = each(0..10)
+  for seed in 50 * batch..50 * (batch + 1) {
+    _ = confirmed_split(model.terms_of(samples.small_around_two_debts(seed)))
+  }
+}
