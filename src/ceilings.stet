@@ -6,6 +6,21 @@
 // Here it's from any year, since existing debt or carried interest can make any the highest.
 part of region
 
+// A ceiling that moves with the lowest payment: it's `coupons` when that payment is `lowest`.
+//
+// More coupons add the same to every year that pays twice, so they can leave the gap as it was. A
+// fixed ceiling can then only rule out a cent less once the lowest payment is known to the cent.
+data MovingCeiling { lowest: Int, coupons: Int }
+
+// Four coupons cost a cent in each half of a year.
+spec fn MovingCeiling.at(self, lowest: Int) -> Int {
+  @coupons + 4 * (lowest - @lowest).floor_div(2)
+}
+
+fn MovingCeiling.is_below(self, other: MovingCeiling) -> Bool {
+  @coupons - 2 * @lowest < other.coupons - 2 * other.lowest
+}
+
 // Returns false if that leaves no split.
 fn Region.narrow_by_ceilings(edit self, terms: Terms, limit: Int, extras: [Range]) -> Bool {
   require extras.size == terms.years()
@@ -16,18 +31,29 @@ fn Region.narrow_by_ceilings(edit self, terms: Terms, limit: Int, extras: [Range
   }
 
   var most_coupons = terms.bonds * 1_000_000
+  var moving = MovingCeiling { lowest: @lowest.low, coupons: most_coupons }
   for year in 0..terms.years() {
     invariant every split: List<Int> {
       if (old self).has(terms, limit, split) and has_extras(extras, terms, split, 0) {
-        @has(terms, limit, split) and rules.coupons(terms, split, year) <= most_coupons
+        @has(terms, limit, split)
+          and rules.coupons(terms, split, year) <= most_coupons
+          and rules.coupons(terms, split, year) <= moving.at(rules.lowest(terms, split, split.size))
       }
     }
 
     most_coupons = min(most_coupons, most_coupons_in(terms, year, @lowest.high + limit))
+    own = @moving_ceiling_of(terms, limit, year)
+    if own.is_below(moving) { moving = copy own }
+
     known_due = max(@fewest_due, @outstanding[year].low - @outstanding[year + 1].high)
-    due = fewest_to_reach(terms, year, @lowest.low, most_coupons, known_due)
+    var due = fewest_to_reach(terms, year, @lowest.low, most_coupons, known_due)
+    if pays_two_halves(terms, year) {
+      due = fewest_to_reach(terms, year, moving.lowest, moving.coupons, due)
+    }
+
     if not @narrow_year(terms, limit, year, most_coupons - extras[year].low, due) { return false }
     most_coupons -= due * terms.rates[year]
+    moving.coupons -= due * terms.rates[year]
     if most_coupons < 0 { return false }
   }
 
@@ -48,6 +74,35 @@ fn most_coupons_in(terms: Terms, year: Int, payment: Int) -> Int {
 
   // Rounding takes less than two cents off a year's interest.
   ((payment + 2 - terms.owed_in(year)) * 720).floor_div(days)
+}
+
+// Returns the moving ceiling that a year sets for itself.
+fn Region.moving_ceiling_of(self, terms: Terms, limit: Int, year: Int) -> MovingCeiling {
+  require 0 <= year < terms.years()
+  claim every split: List<Int> {
+    if @has(terms, limit, split) {
+      rules.coupons(terms, split, year) <= result.at(rules.lowest(terms, split, split.size))
+    }
+  }
+
+  // A year with just 360 days of interest keeps pace with the others, so these are exact.
+  days = terms.interest_days(year)
+  with_no_interest = terms.owed_in(year) - limit
+  if pays_two_halves(terms, year) {
+    return MovingCeiling { lowest: with_no_interest, coupons: 1 }
+  }
+
+  if days == 360 and terms.first_days == 360 {
+    return MovingCeiling { lowest: with_no_interest - 1, coupons: 0 }
+  }
+
+  // Any other allows the most, next to them, at one end of the lowest payment's range.
+  lowest = if 0 < days < 360 { @lowest.high } else { @lowest.low }
+  MovingCeiling { lowest, coupons: most_coupons_in(terms, year, lowest + limit) + 2 }
+}
+
+fn pays_two_halves(terms: Terms, year: Int) -> Bool {
+  terms.interest_days(year) == 360 and (year > 0 or terms.first_days == 180)
 }
 
 // Returns the smallest maturity, from `known_due` up, that brings a year to `payment` if it starts

@@ -1,4 +1,6 @@
+import random
 import ./debt
+import ./model
 
 type Few = Int where 0 <= it <= 40
 
@@ -48,6 +50,36 @@ test "narrowing keeps a split whose gap is just within the limit" (
   uses_ceilings = each(false, true)
   for _ in 0..10 {
     expect region.narrow(terms, terms.gap(split), uses_ceilings)
+    for year, range in region.outstanding { expect range.low <= split[year..].sum() <= range.high }
+  }
+}
+
+// The first year has no maturity and is the highest, and the rest are level to within a bond.
+test "ceilings keep a split whose gap is just within the limit, however narrow the region" {
+  first_days: debt.FirstDays = each(0, 90, 179, 180, 181, 360, 540)
+  (pays_twice_in_first_year, pays_after_maturity) =
+    each((false, false), (true, false), (true, true))
+  for seed in 0..100 {
+    var rng = random.new(seed)
+    split: List<Int> = [0] + List.filled_by(4, _ => rng.below(3)) + [1]
+    terms = Terms {
+      bonds: split.sum(),
+      rates: List.filled_by(6, _ => 40_000 + rng.below(8)),
+      first_days,
+      pays_twice_in_first_year,
+      pays_after_maturity,
+      existing: [50_000_00 + rng.below(4)]
+        + split[1..].map(bonds => debt.Owed((2 - bonds) * 5_000_00)),
+      carried: List.filled_by(6, _ => rng.below(4) == 0),
+    }
+
+    lowest = model.annual_payments(terms, split).min() else panic("there are six years")
+    var region = Region.whole(terms)
+    region.lowest = Range { low: lowest - rng.below(4), high: lowest + rng.below(4) }
+    for _ in 0..3 {
+      expect region.narrow(terms, model.gap(terms, split), uses_ceilings: true)
+    }
+
     for year, range in region.outstanding { expect range.low <= split[year..].sum() <= range.high }
   }
 }

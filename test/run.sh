@@ -96,7 +96,7 @@ expect_exit 0 "$PROGRAM" --amount 9,655,000 $fitted --first-principal 2029-02-15
   5 5 5 5 5 $(rising 40 63)
 expect_text out ' 566,000.00  no other split has a smaller one'
 
-# These two need over 300 million steps without the ceilings.
+# These three need over 300 million steps without the ceilings.
 june='--first-interest 2029-06-30 --first-principal 2029-06-30 --fiscal-year-end 12 --existing owed'
 
 owes 2029 2035 1,900,000 > owed
@@ -109,18 +109,30 @@ expect_exit 0 "$PROGRAM" --amount 85,110,000 --issue-date 2029-04-23 $june --ski
   $(rising 3000 125 6625)
 expect_text out ' 3,412,174.99  no other split has a smaller one'
 
+{ owes 2028 2029 75,000; owes 2028 2043 78,000; } > owed
+expect_exit 0 "$PROGRAM" --amount 1,800,000 --issue-date 2027-08-01 --first-interest 2028-02-01 \
+  --first-principal 2028-02-01 --fiscal-year-end 6 --existing owed $(rising 400 8 632)
+expect_text out ' 75,000.00  no other split has a smaller one'
+
 # The largest figures again, after ten years of interest only, and with the most existing debt.
 seq 1000 2 9999 | sed 's/$/ 100,000,000,000/' > owed
-expect_exit 3 "$PROGRAM" --amount 100,000,000,000 $fitted --first-principal 2039-02-15 \
+expect_exit 0 "$PROGRAM" --amount 100,000,000,000 $fitted --first-principal 2039-02-15 \
   --max-steps 1 $(yes '100 0' | head -n 50)
 expect_text out '2138-09-30'
-expect_text out 'NOT CONFIRMED'
+expect_text out ' 100,000,000,000.00  no other split has a smaller one'
 
 # The same, with years that pay three times, since weekends carry June 30's interest into July.
-expect_exit 3 "$PROGRAM" --amount 100,000,000,000 --issue-date 2024-06-30 --skip-weekends \
+expect_exit 0 "$PROGRAM" --amount 100,000,000,000 --issue-date 2024-06-30 --skip-weekends \
   --first-interest 2029-06-30 --first-principal 2029-12-31 --fiscal-year-end 6 --existing owed \
   --max-steps 1 $(yes '100 0' | head -n 50)
 expect_text out '2029-07-02'
+expect_text out ' 98,000,000,000.00  no other split has a smaller one'
+
+# With that much owed in every year, the search goes through all its tactics and has to stop.
+owes 1000 9999 100,000,000,000 > owed
+expect_exit 3 "$PROGRAM" --amount 100,000,000,000 --issue-date 2029-06-29 --skip-weekends \
+  --first-interest 2029-06-30 --first-principal 2029-12-31 --fiscal-year-end 6 --existing owed \
+  --max-steps 5 $(yes '100 0' | head -n 50)
 expect_text out 'NOT CONFIRMED'
 
 # A schedule that couldn't be written isn't a success. Not every system has /dev/full.
