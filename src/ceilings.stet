@@ -51,6 +51,24 @@ fn Region.narrow_by_ceilings(edit self, terms: Terms, limit: Int, extras: [Range
       due = fewest_to_reach(terms, year, moving.lowest, moving.coupons, due)
     }
 
+    // Every split retires at least that many bonds this year, and their coupons with them.
+    prove every split: List<Int> {
+      if (old self).has(terms, limit, split) and has_extras(extras, terms, split, 0) {
+        split[year] >= due
+          and terms.rates[year] * outstanding_in(split, year) <= most_coupons - extras[year].low
+          and 0 <= rules.coupons(terms, split, year + 1)
+          and rules.coupons(terms, split, year + 1)
+            <= rules.coupons(terms, split, year) - due * terms.rates[year]
+      }
+    } by {
+      year_of_split(terms, split, year)
+      prove known_due <= split[year]
+      under_ceiling(terms, split, year, most_coupons)
+      under_moving_ceiling(terms, split, year, moving)
+      prove split[year] >= due
+      coupons_fall(terms, split, year, due)
+    }
+
     if not @narrow_year(terms, limit, year, most_coupons - extras[year].low, due) { return false }
     most_coupons -= due * terms.rates[year]
     moving.coupons -= due * terms.rates[year]
@@ -83,6 +101,9 @@ fn Region.moving_ceiling_of(self, terms: Terms, limit: Int, year: Int) -> Moving
     if @has(terms, limit, split) {
       rules.coupons(terms, split, year) <= result.at(rules.lowest(terms, split, split.size))
     }
+  } by {
+    interest_fits(terms, split, year)
+    moves_with_lowest(terms, split, year, limit, @lowest)
   }
 
   // A year with just 360 days of interest keeps pace with the others, so these are exact.

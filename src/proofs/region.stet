@@ -179,3 +179,65 @@ proof fn is_only_split(region: Region, terms: Terms, limit: Int, split: [Int]) {
 
   prove every range in region.outstanding { range.high - range.low >= 0 }
 }
+
+// A year costs no more than it would if it started at a ceiling.
+proof fn under_ceiling(terms: Terms, split: [Int], year: Int, ceiling: Int) {
+  require rules.is_split(terms, split), 0 <= year < split.size
+  require rules.coupons(terms, split, year) <= ceiling
+  claim rules.payment(terms, split, year) <= cost_from(terms, year, ceiling, split[year])
+}
+
+// Raising a moving ceiling adds no more to a year of two halves than it adds to the lowest payment.
+proof fn under_moving_ceiling(terms: Terms, split: [Int], year: Int, moving: MovingCeiling) {
+  require rules.is_split(terms, split), 0 <= year < split.size
+
+  spec lowest = rules.lowest(terms, split, split.size)
+
+  require rules.coupons(terms, split, year) <= moving.at(lowest)
+
+  claim if pays_two_halves(terms, year) {
+    moving.lowest <= cost_from(terms, year, moving.coupons, split[year])
+  }
+
+  under_ceiling(terms, split, year, moving.at(lowest))
+  prove if pays_two_halves(terms, year) {
+    cost_from(terms, year, moving.at(lowest), split[year])
+      == cost_from(terms, year, moving.coupons, split[year])
+        + 2 * (lowest - moving.lowest).floor_div(2)
+  }
+}
+
+// A year costs at least the interest on the coupons that it starts with, since a bond's principal
+// is more than the interest that it saves.
+proof fn interest_fits(terms: Terms, split: [Int], year: Int) {
+  require rules.is_split(terms, split), 0 <= year < split.size
+
+  spec coupons = rules.coupons(terms, split, year)
+  spec paid = rules.payment(terms, split, year) - rules.owed_in(terms, year)
+  spec days = terms.interest_days(year)
+  claim coupons * days <= (paid + 2) * 720
+  claim if pays_two_halves(terms, year) { 2 * rules.period_interest(coupons, 180) <= paid }
+  claim if year == 0 and terms.first_days == 360 { coupons <= 2 * paid }
+}
+
+proof fn moves_with_lowest(terms: Terms, split: [Int], year: Int, limit: Int, range: Range) {
+  require rules.is_split(terms, split), 0 <= year < split.size, rules.gap(terms, split) <= limit
+
+  spec lowest = rules.lowest(terms, split, split.size)
+  spec days = terms.interest_days(year)
+  spec end = if days < 360 { range.high } else { range.low }
+  spec coupons = rules.coupons(terms, split, year)
+
+  require range.has(lowest)
+
+  claim if days > 0 {
+    coupons - 2 * (lowest - end)
+      <= ((end + limit + 2 - rules.owed_in(terms, year)) * 720).floor_div(days)
+  }
+
+  interest_fits(terms, split, year)
+  year_of_split(terms, split, year)
+  prove 720 * (lowest - end) <= 2 * (lowest - end) * days
+  prove (coupons - 2 * (lowest - end)) * days
+    <= (end + limit + 2 - rules.owed_in(terms, year)) * 720
+}
