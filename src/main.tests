@@ -17,6 +17,10 @@ const one_moved: [u8] = embed "../test/one_moved.out"
 const none_moved: [u8] = embed "../test/none_moved.out"
 const month_ends_moved: [u8] = embed "../test/month_ends_moved.out"
 const weekend_kept: [u8] = embed "../test/weekend_kept.out"
+const mistyped: [u8] = embed "../test/mistyped.out"
+const left_out: [u8] = embed "../test/left_out.out"
+const none_left_out: [u8] = embed "../test/none_left_out.out"
+const first_year_kept: [u8] = embed "../test/first_year_kept.out"
 const autumn = "--issue-date 2027-03-15 --first-interest 2027-09-01"
 
 fn with_tool(scene: fn()) { scenarios.run(main, autostart: false, scene) }
@@ -430,5 +434,39 @@ test "a small issue is confirmed when two years with no maturity set its gap" wi
     write_file("owed", owes(2028, 2029, "75,000") + owes(2028, 2043, "78,000"))
     expect confirmed_gap("--amount 1,800,000 {february} --fiscal-year-end 6", 40_000, 800)
       == "Gap 75,000.00 no other split has a smaller one"
+  })
+}
+
+test "a mistyped year of existing debt is named as left out" with scenarios {
+  with_tool(() => {
+    write_file("existing.txt", "2028 260,000\n2029 150,000\n2003 190,000\n2031 40,000\n")
+    expect run_command("--amount 500,000 {august} {around_old} 4 4 4.2 4.4")
+      == CommandResult { stdout: mistyped.utf8_lossy() }
+  })
+}
+
+test "left-out years are named once, in order and in four digits, if they owe" with scenarios {
+  february = "--issue-date 2027-06-15 --first-interest 2028-02-01 --first-principal 2029-02-01"
+  command = "--amount 300,000 {february} {around_old} 4 4.25"
+  with_tool(() => {
+    write_file(
+      "existing.txt",
+      "2031 10,000\n2027 0.01\n2040 0\n2029 30,000\n2031 5,000\n0230 20,000\n",
+    )
+    expect run_command(command) == CommandResult { stdout: left_out.utf8_lossy() }
+
+    write_file("existing.txt", "2027 0.00\n2028 30,000\n2030 20,000\n2031 0\n")
+    expect run_command(command) == CommandResult { stdout: none_left_out.utf8_lossy() }
+  })
+}
+
+const new_year_issue =
+  "--issue-date 2029-01-01 --first-interest 2029-06-30 --first-principal 2029-12-31"
+
+test "debt in a year that's listed but not leveled isn't left out" with scenarios {
+  with_tool(() => {
+    write_file("existing.txt", "2029 900,000\n")
+    expect run_command("--amount 500,000 {new_year_issue} {around_old} 4 4")
+      == CommandResult { stdout: first_year_kept.utf8_lossy() }
   })
 }
