@@ -1,4 +1,5 @@
 // These tests run the real main on a simulated machine.
+import random
 import server/scenarios { CommandResult, run_command, write_file }
 import ./model
 import ./model_report
@@ -83,7 +84,10 @@ fn arguments(issue: Issue) -> Text {
 
 fn run_issue(issue: Issue, options: Str = "") -> CommandResult {
   lines = issue.existing else return run_command("{arguments(issue)} {options}")
-  write_file("owed", lines.map(((year, cents)) => "{year} {model_report.money(cents)}\n").join(""))
+  write_file(
+    "owed",
+    lines.map(((year, cents)) => "{year.zero_pad(4)} {model_report.money(cents)}\n").join(""),
+  )
   run_command("{arguments(issue)} --existing owed {options}")
 }
 
@@ -469,4 +473,32 @@ test "debt in a year that's listed but not leveled isn't left out" with scenario
     expect run_command("--amount 500,000 {new_year_issue} {around_old} 4 4")
       == CommandResult { stdout: first_year_kept.utf8_lossy() }
   })
+}
+
+// This reads only the file and what's printed, so it doesn't share the model's idea of the table.
+test "every cent of existing debt is in the table, or its year is named as left out"
+    with scenarios {
+  options = each("", "--max-steps 0")
+  with_tool(
+    () => for seed in 0..100 {
+      var rng = random.new(seed)
+      budgeted = samples.budgeted(samples.erratic(seed, 50, 3), seed)
+      lines = List.filled_by(rng.below(12), _ => {
+        year = if rng.below(4) == 0 { rng.below(10_000) } else { 2025 + rng.below(25) }
+        (year, debt.Owed(rng.below(3) * rng.below(100_000_00)))
+      })
+
+      issue = Issue {
+        ..if seed % 2 == 0 { budgeted } else { samples.carrying(budgeted) },
+        existing: lines,
+      }
+
+      printed = run_issue(issue, options).stdout.lines()
+      note = printed.first_where(line => line.contains("is left out for")) else ""
+      shown =
+        lines.sum(((year, cents)) => if note.contains(year.zero_pad(4)) { 0 } else { Int(cents) })
+      totals = printed.first_where(line => line.starts_with("Total")) else panic("no totals")
+      expect totals.words().list()[4] == model_report.money(shown)
+    }
+  )
 }

@@ -61,6 +61,7 @@ pub fn text(issue: Issue, split: [Int], floor: Int, is_tie_open: Bool = false) -
     + notes_on_earlier_years(totals, ends, earlier)
     + note(split)
     + weekend_note(issue)
+    + left_out_note(issue, years)
   [heading(issue), by_year(issue, years, earlier), middle, columns("LRRR", by_date)].join("\n")
 }
 
@@ -131,4 +132,14 @@ fn note(split: [Int]) -> Text {
 fn weekend_note(issue: Issue) -> Text {
   moved = model.moved_payments(issue)
   if moved == 0 { "" } else { "Note: weekends move {counted(moved, "payment")}.\n" }
+}
+
+fn left_out_note(issue: Issue, years: [model.Row]) -> Text {
+  lines = issue.existing else return ""
+  var named = List<Text>()
+  for (year, cents) in lines {
+    if cents > 0 and not years.any(row => row.date.year == year) { named.push_unique(year.zero_pad(4)) }
+  }
+
+  if named.is_empty() { "" } else { "Note: existing debt is left out for {named.sorted().join(", ")}.\n" }
 }
