@@ -49,7 +49,11 @@ in which a fiscal year ends, then spaces or tabs, then dollars:
 
 Amounts have correct commas or none, two decimal places or none, and no sign, dollar sign or
 needless leading zero. Lines may be blank, or in any order. Those for one year add up, to $100
-billion at most. A missing year owes nothing, and years outside the table are checked and ignored.
+billion at most. A missing year owes nothing.
+
+A year that owes something but has no row in the yearly table isn't counted, and the last note names
+it, as in `Note: existing debt is left out for 2003, 2040.` A wrong year inside the table, a
+shortened amount or a repeated line can't be detected, so check the Existing column.
 
     out/sizer --amount 500,000 --issue-date 2027-06-15 \
       --first-interest 2028-02-01 --first-principal 2029-08-01 \

@@ -57,8 +57,9 @@ spec fn Options.asks_for(self, dates: Calendar, terms: debt.Terms) -> Bool {
     and every year, rate in @rates { terms.rates[year] == rate.millionths }
 }
 
-// The report is given the payments of a split of the user's issue, their gap and a true verdict.
-claim before report.text(dates, years, evenness, shows_existing) {
+// The report is given the payments of a split of the user's issue, their gap, a true verdict, and
+// the years of any existing debt that those don't show.
+claim before report.text(dates, years, evenness, shows_existing, left_out) {
   any cli.read<Options>(_, _, _, _, _) returned options {
     any read_debts(_) returned debts {
       any search.level(terms, _) returned answer {
@@ -69,6 +70,8 @@ claim before report.text(dates, years, evenness, shows_existing) {
           and schedule.is_schedule_of(years, dates, terms, answer.split, debts)
           and evenness.describes(years[dates.earlier_years..])
           and evenness.is_true_of(terms, answer.split)
+          and schedule.names_left_out(left_out, years, debts)
+          and (not shows_existing or schedule.hides_no_debt(left_out, years, debts))
       }
     }
   }
@@ -84,7 +87,7 @@ fn read_debts(file: Path?) -> Debts {
 
 fn main() -> u8 {
   // The exit code agrees with the verdict that was printed.
-  claim every report.text(_, _, evenness, _) returned _ {
+  claim every report.text(_, _, evenness, _, _) returned _ {
     verdict_code = if evenness.verdict is :confirmed { 0 } else { 3 }
     result == if io.write_stdout returned _ { verdict_code } else { 1 }
   }
@@ -114,7 +117,13 @@ fn main() -> u8 {
   answer = search.level(terms, options.max_steps * 1_000_000)
   years = schedule.lay_out(dates, terms, answer.split, debts)
   evenness = Evenness(years[dates.earlier_years..], terms, answer)
-  printed = report.text(dates, years, evenness, shows_existing: options.existing is not none)
+  printed = report.text(
+    dates,
+    years,
+    evenness,
+    shows_existing: options.existing is not none,
+    left_out: schedule.left_out(years, debts),
+  )
   io.write_stdout(printed) catch e {
     return io.report(1, "sizer: the schedule is incomplete: {e}")
   }

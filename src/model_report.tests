@@ -138,8 +138,14 @@ fn left_out_note(issue: Issue, years: [model.Row]) -> Text {
   lines = issue.existing else return ""
   var named = List<Text>()
   for (year, cents) in lines {
-    if cents > 0 and not years.any(row => row.date.year == year) { named.push_unique(year.zero_pad(4)) }
+    if cents > 0 and not years.any(row => row.date.year == year) {
+      named.push_unique(year.zero_pad(4))
+    }
   }
 
-  if named.is_empty() { "" } else { "Note: existing debt is left out for {named.sorted().join(", ")}.\n" }
+  if named.is_empty() {
+    ""
+  } else {
+    "Note: existing debt is left out for {named.sorted().join(", ")}.\n"
+  }
 }

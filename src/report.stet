@@ -10,6 +10,7 @@ pub fn text(
   years: [Year],
   evenness: Evenness,
   shows_existing: Bool = false,
+  left_out: [Int] = [],
 ) -> Text {
   // The summary is of the gap and the verdict that were handed in.
   claim summary(evenness: evenness) called
@@ -18,6 +19,7 @@ pub fn text(
   findings = summary(evenness)
     + notes(years[..calendar.earlier_years], years[calendar.earlier_years..], evenness)
     + weekend_note(calendar.moved_payments())
+    + left_out_note(left_out)
   [heading(calendar, years), by_year(years, shows_existing), findings, by_date(years)].join("\n")
 }
 
@@ -125,4 +127,9 @@ fn weekend_note(moved: Int) -> Text {
   } else {
     "Note: weekends move {moved.with_noun("payment", "payments")}.\n"
   }
+}
+
+fn left_out_note(years: [Int]) -> Text {
+  if years.is_empty() { return "" }
+  "Note: existing debt is left out for {years.map(year => year.zero_pad(4)).join(", ")}.\n"
 }

@@ -176,6 +176,34 @@ pub fn lay_out(
   years
 }
 
+// Whether `named` has just the years that owe something and have no row, once each and in order.
+pub spec fn names_left_out(named: [Int], years: [Year], debts: Debts) -> Bool {
+  (every at in 1..named.size { named[at - 1] < named[at] }) and every due: Int {
+    named.has(due) == (debts.owed_in(due) > 0 and not any year in years { year.end.year == due })
+  }
+}
+
+// Whether every cent of existing debt is in its year's row, or its year is named.
+pub spec fn hides_no_debt(named: [Int], years: [Year], debts: Debts) -> Bool {
+  every due: Int {
+    debts.owed_in(due) == 0
+      or named.has(due)
+      or any year in years { year.end.year == due and year.existing == debts.owed_in(due) }
+  }
+}
+
+// Returns the fiscal years whose existing debt isn't in the schedule.
+pub fn left_out(years: [Year], debts: Debts) -> List<Int> {
+  claim names_left_out(result, years, debts)
+  claim if every year in years { year.existing == debts.owed_in(year.end.year) } {
+    hides_no_debt(result, years, debts)
+  }
+
+  debts.by_year.keys()
+    .filter(due => debts.owed_in(due) > 0 and not years.any(year => year.end.year == due))
+    .sorted()
+}
+
 fn lay_out_year(calendar: Calendar, terms: Terms, split: [Int], debts: Debts, at: Int) -> Year {
   proved require rules.is_split(terms, split) and calendar.fits(terms, debts)
   proved require 0 <= at < calendar.years.size

@@ -14,6 +14,7 @@ Highest year  568,120.00  ending 2030-06-30
 Lowest year   564,337.50  ending 2032-06-30
 Gap             3,782.50  no other split has a smaller one
 Note: leveling starts with the year ending 2029-06-30.
+Note: existing debt is left out for 2026, 2040.
 
 Payment date   Principal   Interest       Total
 2027-11-01          0.00  33,086.44   33,086.44
