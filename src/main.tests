@@ -22,6 +22,9 @@ const mistyped: [u8] = embed "../test/mistyped.out"
 const left_out: [u8] = embed "../test/left_out.out"
 const none_left_out: [u8] = embed "../test/none_left_out.out"
 const first_year_kept: [u8] = embed "../test/first_year_kept.out"
+const two_carried: [u8] = embed "../test/two_carried.out"
+const one_carried: [u8] = embed "../test/one_carried.out"
+const first_year_gone: [u8] = embed "../test/first_year_gone.out"
 const autumn = "--issue-date 2027-03-15 --first-interest 2027-09-01"
 
 fn with_tool(scene: fn()) { scenarios.run(main, autostart: false, scene) }
@@ -501,4 +504,23 @@ test "every cent of existing debt is in the table, or its year is named as left 
       expect totals.words().list()[4] == model_report.money(shown)
     }
   )
+}
+
+test "payments that move into the next fiscal year are counted in a note" with scenarios {
+  december = "--issue-date 2027-06-30 --first-interest 2027-12-31 --first-principal 2027-12-31"
+  options = "{december} --fiscal-year-end 6 --skip-weekends"
+  with_tool(() => {
+    expect run_command("--amount 1,000,000 {options} 5 5 5 5 5")
+      == CommandResult { stdout: two_carried.utf8_lossy() }
+    expect run_command("--amount 600,000 {options} 5 5 5")
+      == CommandResult { stdout: one_carried.utf8_lossy() }
+  })
+}
+
+test "a first payment that takes its year out of the table gets both notes" with scenarios {
+  with_tool(() => {
+    write_file("existing.txt", "2029 900,000\n")
+    expect run_command("--amount 500,000 {new_year_issue} {around_old} --skip-weekends 4 4")
+      == CommandResult { stdout: first_year_gone.utf8_lossy() }
+  })
 }
