@@ -524,3 +524,40 @@ test "a first payment that takes its year out of the table gets both notes" with
       == CommandResult { stdout: first_year_gone.utf8_lossy() }
   })
 }
+
+// Returns the fiscal year of each line in the dated table.
+fn fiscal_years_paid(printed: Str, last_month: Month) -> List<Int> {
+  table_lines = printed.cut_text("Payment date").1 else panic("no dated table")
+  table_lines.lines()[1..].map(line => {
+    date = Date.read(line.cut(' ').0) else panic("not a date")
+    if date.month > last_month { date.year + 1 } else { date.year }
+  })
+}
+
+// This compares two runs, so it doesn't share the model's idea of a weekend.
+test "--skip-weekends says when it changes a payment's fiscal year, or the bonds" with scenarios {
+  options = each("", "--max-steps 0")
+  with_tool(
+    () => for seed in 0..100 {
+      budgeted = samples.budgeted(samples.erratic(seed, 200, 3), seed)
+      month = samples.carrying(budgeted).fiscal_year_end else panic("it has fiscal years")
+      issue = if seed % 2 == 0 {
+        Issue { ..budgeted, fiscal_year_end: month }
+      } else {
+        samples.carrying(budgeted)
+      }
+
+      kept = run_issue(Issue { ..issue, skips_weekends: false }, options).stdout
+      moved = run_issue(Issue { ..issue, skips_weekends: true }, options).stdout
+      (before, after) = (fiscal_years_paid(kept, month), fiscal_years_paid(moved, month))
+      changes = List.filled_by(before.size, at => before[at] != after[at]).count(differs => differs)
+      notes = moved.lines().filter(line => line.contains("into the next fiscal year"))
+      expect notes.map(note => note.words().list()[3].to_int() else 0)
+        == if changes > 0 { [changes] } else { [] }
+      expect not kept.contains("into the next fiscal year")
+      if changes == 0 {
+        expect printed_split(moved, issue) == printed_split(kept, issue)
+      }
+    }
+  )
+}

@@ -147,6 +147,10 @@ pub fn moved_payments(issue: Issue) -> Int {
   scheduled_dates(issue).sum(dates => dates.count(date => day_paid(issue, date) != date))
 }
 
+pub fn carried_payments(issue: Issue) -> Int {
+  scheduled_dates(issue).sum(dates => dates.count(date => is_carried(issue, date)))
+}
+
 pub fn terms_of(issue: Issue) -> Terms {
   count = issue.rates.size + 1
   dates = payment_dates(issue.first_interest, issue.first_principal, count).flat_map(each => each)

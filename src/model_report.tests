@@ -61,6 +61,7 @@ pub fn text(issue: Issue, split: [Int], floor: Int, is_tie_open: Bool = false) -
     + notes_on_earlier_years(totals, ends, earlier)
     + note(split)
     + weekend_note(issue)
+    + carried_note(issue)
     + left_out_note(issue, years)
   [heading(issue), by_year(issue, years, earlier), middle, columns("LRRR", by_date)].join("\n")
 }
@@ -132,6 +133,13 @@ fn note(split: [Int]) -> Text {
 fn weekend_note(issue: Issue) -> Text {
   moved = model.moved_payments(issue)
   if moved == 0 { "" } else { "Note: weekends move {counted(moved, "payment")}.\n" }
+}
+
+fn carried_note(issue: Issue) -> Text {
+  carried = model.carried_payments(issue)
+  if carried == 0 { return "" }
+  "Note: weekends move {counted(carried, "payment")} into the next fiscal year, "
+    + "which may change the maturities.\n"
 }
 
 fn left_out_note(issue: Issue, years: [model.Row]) -> Text {
