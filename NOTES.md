@@ -25,6 +25,7 @@
 10. With `--skip-weekends`, I'm never shown a payment on a Saturday or a Sunday.
 11. Moving a payment never adds interest to it, or takes any away.
 12. Every cent of my existing debt is in the table, or its year is named as left out.
+13. If a weekend moves a payment into another fiscal year, I'm told.
 
 ## Other rules
 - An amount may have a dollar sign, commas and zero cents. Any other spelling is refused, since a
@@ -49,5 +50,6 @@
 - In that file, the first bad line is the one that's named. For a year that's over $100 billion,
   it's the line that takes it over. A UTF-8 byte-order mark at the start is ignored.
 - Notes follow the gap's line: where leveling starts, each earlier year that costs more than every
-  leveled one, how many leveled years have no bonds, how many payments weekends move, and the years
-  whose existing debt is left out. Unconfirmed schedules have them too, and none changes the exit code.
+  leveled one, how many leveled years have no bonds, how many payments weekends move, how many of
+  those change their fiscal year, and the years whose existing debt is left out. Unconfirmed
+  schedules have them too, and none changes the exit code.

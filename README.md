@@ -80,7 +80,7 @@ Combined is what's leveled, and what the summary and the notes compare:
 ## Skipping weekends
 With `--skip-weekends`, a payment that's scheduled for a Saturday or a Sunday is made on the Monday
 after. Holidays move nothing. The dated table shows the day on which each payment is made, and a
-last note counts those that moved. Without `--fiscal-year-end`, a year is named for the day on which
+note counts those that moved. Without `--fiscal-year-end`, a year is named for the day on which
 its maturity is paid. Fiscal years keep their names.
 
 The wait is free. Interest is counted between the scheduled dates, and one move never shifts a later
@@ -88,7 +88,8 @@ payment. `--first-interest`, `--first-principal` and the heading have the schedu
 
 A Monday can be in the next fiscal year, as July 2 is after Saturday, June 30:
 - Interest is then budgeted and leveled in the year that pays it, so the split may differ from the
-  one that you'd get without the option.
+  one that you'd get without the option. A second note counts those payments, even in years that
+  aren't leveled. If you see it, don't use the schedule for bonds that were sized without the option.
 - A maturity would leave its year with no principal, so the issue is refused, with exit code 2.
   Bonds that mature at least two days before the fiscal year's last day are never refused for this.
 

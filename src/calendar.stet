@@ -474,6 +474,34 @@ pub fn Calendar.moved_payments(self) -> Int {
   @years.sum(year => year.dates.count(date => pay_day(date, @skips_weekends) != date))
 }
 
+// Returns how many payments weekends move into the next fiscal year, leveled or not.
+pub fn Calendar.carried_payments(self) -> Int {
+  claim result == @years.sum(year => year.dates.count(date => @changes_year_of(date)))
+
+  // No payment changes its year unnoticed.
+  claim every date: Date {
+    if rules.is_payment_date(date, @first_interest, @first_principal, @leveled_years())
+        and @changes_year_of(date) {
+      result > 0
+    }
+  } by {
+    counts_each_payment_once(self, date)
+    spec home = (rules.months_between(@years[0].end, rules.pay_day(date, true)) + 11).floor_div(12)
+    prove @years[home].dates.has(date)
+    prove @years[home].is_carried_into()
+  }
+
+  prove every year in @years {
+    year.dates.count(date => @changes_year_of(date)) == if year.is_carried_into() { 1 } else { 0 }
+  }
+
+  @years.count(year => year.is_carried_into())
+}
+
+spec fn Calendar.changes_year_of(self, scheduled: Date) -> Bool {
+  rules.changes_fiscal_year(scheduled, @skips_weekends, @fiscal_year_end)
+}
+
 pub fn Calendar.terms(
   self,
   bonds: debt.BondCount,

@@ -19,6 +19,7 @@ pub fn text(
   findings = summary(evenness)
     + notes(years[..calendar.earlier_years], years[calendar.earlier_years..], evenness)
     + weekend_note(calendar.moved_payments())
+    + carried_note(calendar.carried_payments())
     + left_out_note(left_out)
   [heading(calendar, years), by_year(years, shows_existing), findings, by_date(years)].join("\n")
 }
@@ -127,6 +128,12 @@ fn weekend_note(moved: Int) -> Text {
   } else {
     "Note: weekends move {moved.with_noun("payment", "payments")}.\n"
   }
+}
+
+fn carried_note(carried: Int) -> Text {
+  if carried == 0 { return "" }
+  "Note: weekends move {carried.with_noun("payment", "payments")} into the next fiscal year, "
+    + "which may change the maturities.\n"
 }
 
 fn left_out_note(years: [Int]) -> Text {

@@ -204,6 +204,22 @@ pub spec fn leaves_its_month(first_interest: Date, first_principal: Date, months
   }
 }
 
+// A fiscal year goes by the calendar year in which it ends.
+pub spec fn fiscal_year_of(date: Date, last_month: Month) -> Int {
+  if date.month > last_month { date.year + 1 } else { date.year }
+}
+
+// Whether a payment is made in another fiscal year than it was scheduled for.
+pub spec fn changes_fiscal_year(
+  scheduled: Date,
+  skips_weekends: Bool,
+  fiscal_year_end: Month?,
+) -> Bool {
+  fiscal_year_end is some(month)
+    and fiscal_year_of(pay_day(scheduled, skips_weekends), month)
+      != fiscal_year_of(scheduled, month)
+}
+
 // Whether bonds mature in a fiscal year's last month, and a weekend would take some out of it.
 pub spec fn moves_a_maturity_out(
   first_interest: Date,
