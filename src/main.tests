@@ -561,3 +561,23 @@ test "--skip-weekends says when it changes a payment's fiscal year, or the bonds
     }
   )
 }
+
+fn maturity_refusal(scheduled: Str) -> CommandResult {
+  refusal(
+    "--skip-weekends would move the maturity on {scheduled} into the next fiscal year; leave the "
+      + "option off, or have bonds mature at least two days before the year's last day"
+  )
+}
+
+// June 30 is a Saturday in 2029, and a Sunday in 2030.
+test "a refusal names the first maturity that would leave its year, and two ways out"
+    with scenarios {
+  issue = "--amount 1,000,000 --issue-date 2027-03-15 --fiscal-year-end 6 4 4 4 4 4"
+  last_day = "--first-interest 2027-12-31 --first-principal 2028-06-30"
+  earlier = "--first-interest 2027-12-28 --first-principal 2028-06-28"
+  with_tool(() => {
+    expect run_command("{issue} {last_day} --skip-weekends") == maturity_refusal("2029-06-30")
+    expect run_command("{issue} {last_day}").exit_code == 0
+    expect run_command("{issue} {earlier} --skip-weekends").exit_code == 0
+  })
+}
