@@ -373,8 +373,8 @@ test "interest that's paid in the next fiscal year is budgeted and leveled there
 // Checks the whole answer, and that no split is more even. Returns false if it's rightly refused.
 fn matches_model(issue: Issue) -> Bool {
   outcome = run_issue(issue)
-  if model.moves_a_maturity_out(issue) {
-    expect outcome == refusal("--skip-weekends would move a maturity into the next fiscal year")
+  if model.first_maturity_moved_out(issue) is some(scheduled) {
+    expect outcome == maturity_refusal("{scheduled}")
     return false
   }
 

@@ -139,8 +139,9 @@ fn scheduled_dates(issue: Issue) -> List<List<Date>> {
   payment_dates(issue.first_interest, issue.first_principal, issue.rates.size)
 }
 
-pub fn moves_a_maturity_out(issue: Issue) -> Bool {
-  scheduled_dates(issue).any(dates => is_carried(issue, dates[dates.size - 1]))
+pub fn first_maturity_moved_out(issue: Issue) -> Date? {
+  maturities = scheduled_dates(issue).map(dates => dates[dates.size - 1])
+  maturities.filter(date => is_carried(issue, date)).min()
 }
 
 pub fn moved_payments(issue: Issue) -> Int {
