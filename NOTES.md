@@ -1,13 +1,5 @@
 # Notes
 
-## Open questions about the spec
-- **Which fiscal year pays interest that a weekend moves past a year's end?** The ticket doesn't
-  say. By rule 9 it's the next one, when the money goes out, so we count it and level it there.
-- **What if a weekend would move a maturity past its fiscal year's end?** By rule 9 that year would
-  have no principal, against rule 8, and a later one might have two maturities at two rates. So we
-  refuse the issue, naming `--skip-weekends`. That takes in most issues that mature on the fiscal
-  year's last day. Should those be paid on the Friday before, or be leveled some other way?
-
 ## Rules that must always hold
 1. Every maturity is a multiple of $5,000, and none is negative.
 2. The maturities add up to exactly what I borrow, and none comes before my first principal date.
@@ -44,6 +36,8 @@
 - With `--skip-weekends`, a payment that's scheduled for a weekend is made on the Monday after. The
   dated table shows that day, and so does the name of a year that ends on a maturity. The options,
   the heading and the interest go by the scheduled dates, and holidays move nothing.
+- Interest that a weekend moves past a fiscal year's end is counted and leveled in the year that
+  pays it. If a maturity would move there, the issue is refused, with the earliest one's date.
 - If the first payment moves out of a fiscal year that has no other, that year isn't listed.
 - `--existing` needs `--fiscal-year-end`. Each line of its file is a four-digit year and an amount.
   One year's lines add up, to $100 billion at most. What's leveled is then the Combined column.

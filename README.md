@@ -91,7 +91,8 @@ A Monday can be in the next fiscal year, as July 2 is after Saturday, June 30:
   one that you'd get without the option. A second note counts those payments, even in years that
   aren't leveled. If you see it, don't use the schedule for bonds that were sized without the option.
 - A maturity would leave its year with no principal, so the issue is refused, with exit code 2.
-  Bonds that mature at least two days before the fiscal year's last day are never refused for this.
+  The refusal gives the earliest such maturity's scheduled date. Leave the option off, or have bonds
+  mature at least two days before the fiscal year's last day, since those are never refused for this.
 
 ## How it counts
 - **Payment dates.** Interest is paid on `--first-interest` and every six months after it. Bonds

@@ -13,7 +13,18 @@ pub table Problem       | message: LogLine {
   deferral_off_cycle    | "--first-principal has to be an interest date within ten years of the first"
   past_last_year        | "the last maturity would be after the year 9999"
   past_last_budget      | "the last fiscal year would end after the year 9999"
-  maturity_moves_out    | "--skip-weekends would move a maturity into the next fiscal year"
+}
+
+// The first maturity that a weekend would take out of its fiscal year.
+pub data MaturityMovesOut { scheduled: Date }
+
+pub fn MaturityMovesOut.message(self) -> LogLine {
+  var message: LogLine =
+    "--skip-weekends would move the maturity on {@scheduled} into the next fiscal year; "
+  message.add(
+    "leave the option off, or have bonds mature at least two days before the year's last day"
+  )
+  message
 }
 
 // A year's last day, and the dates of the payments that are made in it. These are all as scheduled,
@@ -298,7 +309,9 @@ pub fn Calendar.new(
   claim if fails Problem.deferral_off_cycle { is_off_cycle and fiscal_year_end is not none }
   claim if fails Problem.past_last_year { ends_too_late }
   claim if fails Problem.past_last_budget { closes_too_late }
-  claim if fails Problem.maturity_moves_out { moves_out }
+  claim if fails MaturityMovesOut { scheduled } {
+    moves_out and rules.is_first_to_move_out(scheduled, first_interest, first_principal, year_count)
+  }
 
   if first_interest <= issue_date { fail Problem.interest_before_issue }
   first_days = debt.FirstDays.of(days_30_360(issue_date, first_interest))
@@ -329,7 +342,7 @@ pub fn Calendar.new(
       }
 
       if leaves_its_month(first_interest, first_principal, 12 * year) {
-        fail Problem.maturity_moves_out
+        fail MaturityMovesOut { scheduled: payment_date(first_interest, first_principal, 2 * year) }
       }
     }
   }

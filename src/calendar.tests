@@ -191,8 +191,17 @@ test "the years start with the one in which the first payment is made" {
 
 test "a maturity can't be moved out of its fiscal year" {
   expect weekday_budgets("2027-06-30", "2027-06-30", 2).size == 2
-  expect weekday_budgets("2027-06-30", "2027-06-30", 3) fails :maturity_moves_out
-  expect weekday_budgets("2030-06-30", "2030-06-30", 1) fails :maturity_moves_out
-  expect weekday_budgets("2027-06-29", "2027-06-29", 4) fails :maturity_moves_out
+  expect weekday_budgets("2027-06-30", "2027-06-30", 3) fails MaturityMovesOut {
+    scheduled: date("2029-06-30"),
+  }
+
+  expect weekday_budgets("2030-06-30", "2030-06-30", 1) fails MaturityMovesOut {
+    scheduled: date("2030-06-30"),
+  }
+
+  expect weekday_budgets("2027-06-29", "2027-06-29", 4) fails MaturityMovesOut {
+    scheduled: date("2030-06-29"),
+  }
+
   expect weekday_budgets("2027-06-28", "2027-06-28", 100).size == 100
 }

@@ -102,8 +102,11 @@ fn main() -> u8 {
   dates = Calendar(
     options.issue_date, options.first_interest, options.first_principal, options.rates.size,
     options.fiscal_year_end, options.skip_weekends,
-  ) catch problem {
-    return cli.report(cli.invalid("sizer", problem.message))
+  ) catch e {
+    return match e {
+      calendar.Problem(problem) => cli.report(cli.invalid("sizer", problem.message))
+      calendar.MaturityMovesOut(maturity) => cli.report(cli.invalid("sizer", maturity.message()))
+    }
   }
 
   debts = read_debts(options.existing?.path()) catch e {

@@ -231,6 +231,23 @@ pub spec fn moves_a_maturity_out(
     and any year in 0..maturities { leaves_its_month(first_interest, first_principal, 12 * year) }
 }
 
+// Whether this is the date of the earliest maturity that a weekend would move into the next month.
+pub spec fn is_first_to_move_out(
+  date: Date,
+  first_interest: Date,
+  first_principal: Date,
+  maturities: Int,
+) -> Bool {
+  year = date.year - first_principal.year
+  0 <= year < maturities
+    and date.month == first_principal.month
+    and is_on_payment_day(date, first_interest, first_principal)
+    and leaves_its_month(first_interest, first_principal, 12 * year)
+    and every before in 0..year {
+      not leaves_its_month(first_interest, first_principal, 12 * before)
+    }
+}
+
 // How many months after a maturity its year ends.
 pub spec fn months_to_year_end(maturity: Date, fiscal_year_end: Month?) -> Int {
   month = fiscal_year_end else return 0
