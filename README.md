@@ -122,14 +122,22 @@ looks for one with the same gap that has bonds in every year. Of other ties, it 
 that it finds, which is the same on every run. With existing debt, it also rules out groups of
 similar splits by following them together from the last year back.
 
-That usually takes a few milliseconds, and now and then many seconds if weekends carry interest into
-the next fiscal year. It can take very long if one year's interest and existing debt alone are more
-than a level payment, or the issue runs for many decades, and the rates also fall, jump up and down
-or rise steeply. So the search stops after 300 million steps, which is about half a minute, or two
-minutes for the largest issues. It then prints its best schedule, marks the gap `NOT CONFIRMED`,
-says how low the smallest gap could be, and exits with 3. If it has the smallest gap but hasn't yet
-shown that an empty year is needed, it says that instead, and also exits with 3. `--max-steps 3000`
-searches ten times as long.
+If that hasn't settled an issue with existing debt or carried interest, it also works forward from
+the costliest years. Their interest limits the later bonds, and so the least that each later year
+has to retire.
+
+That usually takes a few milliseconds, and ordinary issues are confirmed within seconds, even around
+older debt or with interest carried into the next fiscal year. These kinds still may not be:
+- Issues whose rates jump up and down by several percent from year to year.
+- Issues that run for 60 years or more, especially if their rates fall or rise steeply.
+- Shorter issues whose rates fall or rise steeply, if one year's interest and existing debt alone
+  are more than a level payment, as after a first period of several years.
+
+So the search stops after 300 million steps. Some steps cost more than others, so that can take from
+a few seconds to about a minute, or two minutes for the largest issues. It then prints its best
+schedule, marks the gap `NOT CONFIRMED`, says how low the smallest gap could be, and exits with 3.
+If it has the smallest gap but hasn't yet shown that an empty year is needed, it says that instead,
+and also exits with 3. `--max-steps 3000` searches ten times as long.
 
 ## What's proved
 These hold for every run that prints a schedule. The proofs start from the options and each year's
@@ -142,11 +150,13 @@ existing debt, once they've been read, and stop at the figures that are handed t
 - **Weekends.** With `--skip-weekends`, each payment is made on the first weekday on or after its
   scheduled date, and the wait doesn't change what the bonds in that schedule cost. But a run
   without the option may pick different maturities, and so show different payments, if a weekend
-  moves interest into the next fiscal year.
+  moves interest into the next fiscal year. Those payments are counted exactly, for the note.
 - **Payments.** Each date has the interest for its own period, on just the bonds still outstanding,
   each at its own rate. A year's principal is all paid on its maturity date, and its rate is the one
   that you gave for that year. Each year has its own existing debt. In a leveled year, that and the
   payments add up to the figure that was leveled.
+- **Existing debt.** Each year's is in that year's row, or the year is listed as left out. That list
+  has just the years that owe something and have no row, once each, earliest first.
 - **The gap.** It's the highest leveled year less the lowest, existing debt included, and the years
   that are named are those two. If it's confirmed, no other split has a smaller gap. If it isn't,
   none has a gap below the figure that's given.
@@ -158,7 +168,8 @@ These are proved too:
   it isn't. The exit code is 0 or 3 to match, or 1 if the report couldn't be written.
 - Dates are refused exactly when the first interest date isn't after the issue, the first period is
   over 1,800 days, the first maturity isn't on an interest date that's allowed, the last year would
-  end after 9999, or `--skip-weekends` would move a maturity into the next fiscal year.
+  end after 9999, or `--skip-weekends` would move a maturity into the next fiscal year. That last
+  refusal has the scheduled date of the earliest such maturity.
 
 src/rules.stet defines the terms that the claims use, and the claims in src/main.stet tie them to
 the command.
@@ -170,8 +181,8 @@ the command.
   the default steps, and 98% of them in 20,000 steps. Four unusually slow ones are tested too. The
   same 2,000 are sized by fiscal year, alone and around one to four older issues, where 98% may take
   100,000 steps, and so are three slow ones. So are 500 whose interest weekends carry into the next
-  fiscal year, in the same thirtieth, but some others of that kind aren't confirmed even in the
-  default steps (see REVIEWS.md). Small issues are also compared with trying every split.
+  fiscal year, in the same thirtieth, 200 more of those over 30 years around one older debt, and 500
+  of $1 to $5 million around two. Small issues are also compared with trying every split.
 - **Reading the command line and the file of existing debt,** and the wording of their refusals.
 - **Turning the figures into text:** which row and column each goes in, the tables' totals, the
   heading, the notes, how numbers are written, and that every part is printed. The whole output is

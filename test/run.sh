@@ -80,7 +80,7 @@ owes() { seq "$1" "$2" | sed "s/$/ $3/"; }
 
 fitted='--issue-date 2028-08-15 --first-interest 2029-02-15 --fiscal-year-end 9 --existing owed'
 
-# These three need over 30 million steps without the sweep.
+# These three need over 30 million steps with neither the sweep nor the ceilings.
 { owes 2029 2030 512,000; owes 2031 2034 419,000; owes 2035 2037 95,000; } > owed
 expect_exit 0 "$PROGRAM" --amount 3,910,000 $fitted --first-principal 2029-08-15 --max-steps 10 \
   $(rising 399 12 747)
