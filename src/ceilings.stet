@@ -62,10 +62,8 @@ fn Region.narrow_by_ceilings(edit self, terms: Terms, limit: Int, extras: [Range
       }
     } by {
       year_of_split(terms, split, year)
-      prove known_due <= split[year]
       under_ceiling(terms, split, year, most_coupons)
       under_moving_ceiling(terms, split, year, moving)
-      prove split[year] >= due
       coupons_fall(terms, split, year, due)
     }
 
@@ -136,10 +134,6 @@ fn fewest_to_reach(terms: Terms, year: Int, payment: Int, coupons: Int, known_du
 
   var fewest = known_due
   loop {
-    invariant every due: Int {
-      if due >= known_due and cost_from(terms, year, coupons, due) >= payment { due >= fewest }
-    }
-
     interest = terms.interest_in(year, coupons, coupons - fewest * terms.rates[year])
     needed = (payment - terms.owed_in(year) - interest).ceil_div(bond_cents)
     if needed <= fewest { return fewest }

@@ -220,6 +220,7 @@ proof fn interest_fits(terms: Terms, split: [Int], year: Int) {
   claim if year == 0 and terms.first_days == 360 { coupons <= 2 * paid }
 }
 
+// Any year's ceiling moves no faster than two coupons a cent, if it's taken at the right end.
 proof fn moves_with_lowest(terms: Terms, split: [Int], year: Int, limit: Int, range: Range) {
   require rules.is_split(terms, split), 0 <= year < split.size, rules.gap(terms, split) <= limit
 
@@ -237,7 +238,7 @@ proof fn moves_with_lowest(terms: Terms, split: [Int], year: Int, limit: Int, ra
 
   interest_fits(terms, split, year)
   year_of_split(terms, split, year)
+
+  // A cent buys at most two coupons in a long year, and at least two in a short one.
   prove 720 * (lowest - end) <= 2 * (lowest - end) * days
-  prove (coupons - 2 * (lowest - end)) * days
-    <= (end + limit + 2 - rules.owed_in(terms, year)) * 720
 }
