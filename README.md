@@ -89,10 +89,11 @@ payment. `--first-interest`, `--first-principal` and the heading have the schedu
 A Monday can be in the next fiscal year, as July 2 is after Saturday, June 30:
 - Interest is then budgeted and leveled in the year that pays it, so the split may differ from the
   one that you'd get without the option. A second note counts those payments, even in years that
-  aren't leveled. If you see it, don't use the schedule for bonds that were sized without the option.
+  aren't leveled. If you see it, don't use the schedule for bonds that were sized without the
+  option.
 - A maturity would leave its year with no principal, so the issue is refused, with exit code 2.
   The refusal gives the earliest such maturity's scheduled date. Leave the option off, or have bonds
-  mature at least two days before the fiscal year's last day, since those are never refused for this.
+  mature at least two days before the fiscal year's last day, which are never refused for this.
 
 ## How it counts
 - **Payment dates.** Interest is paid on `--first-interest` and every six months after it. Bonds

@@ -115,7 +115,7 @@ fn Region.moving_ceiling_of(self, terms: Terms, limit: Int, year: Int) -> Moving
     return MovingCeiling { lowest: with_no_interest - 1, coupons: 0 }
   }
 
-  // Any other allows the most, next to them, at one end of the lowest payment's range.
+  // Any other drifts against them, so take the end of the range where it allows the most.
   lowest = if 0 < days < 360 { @lowest.high } else { @lowest.low }
   MovingCeiling { lowest, coupons: most_coupons_in(terms, year, lowest + limit) + 2 }
 }
