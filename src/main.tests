@@ -6,28 +6,16 @@ import ./model_report
 import ./samples { Issue }
 
 const dates = "--issue-date 2027-03-15 --first-interest 2027-12-01 --first-principal 2028-06-01"
-const school_schedule: [u8] = embed "../test/school.out"
-const february_schedule: [u8] = embed "../test/february.out"
-const december_schedule: [u8] = embed "../test/december.out"
-const deferred_schedule: [u8] = embed "../test/deferred.out"
-const fitted_schedule: [u8] = embed "../test/fitted.out"
-const crowded_schedule: [u8] = embed "../test/crowded.out"
-const school_weekdays: [u8] = embed "../test/school_weekdays.out"
-const crowded_weekdays: [u8] = embed "../test/crowded_weekdays.out"
-const one_moved: [u8] = embed "../test/one_moved.out"
-const none_moved: [u8] = embed "../test/none_moved.out"
-const month_ends_moved: [u8] = embed "../test/month_ends_moved.out"
-const weekend_kept: [u8] = embed "../test/weekend_kept.out"
-const mistyped: [u8] = embed "../test/mistyped.out"
-const left_out: [u8] = embed "../test/left_out.out"
-const none_left_out: [u8] = embed "../test/none_left_out.out"
-const first_year_kept: [u8] = embed "../test/first_year_kept.out"
-const two_carried: [u8] = embed "../test/two_carried.out"
-const one_carried: [u8] = embed "../test/one_carried.out"
-const first_year_gone: [u8] = embed "../test/first_year_gone.out"
 const autumn = "--issue-date 2027-03-15 --first-interest 2027-09-01"
+const expected_files = embed "../test/expected/"
 
 fn with_tool(scene: fn()) { scenarios.run(main, autostart: false, scene) }
+
+// A run that succeeds, and prints just what's in test/expected/NAME.out.
+fn expected_output(name: Str) -> CommandResult {
+  file = expected_files.first_where(file => file.0 == "{name}.out") else panic("no such file")
+  CommandResult { stdout: file.1.utf8_lossy() }
+}
 
 fn refusal(message: Str) -> CommandResult {
   CommandResult { exit_code: 2, stderr: "sizer: {message} (see --help)\n" }
@@ -35,8 +23,7 @@ fn refusal(message: Str) -> CommandResult {
 
 test "the README's example" with scenarios {
   with_tool(() => {
-    expect run_command("--amount 1,000,000 {dates} 3 3.1 3.25 3.4 3.5")
-      == CommandResult { stdout: school_schedule.utf8_lossy() }
+    expect run_command("--amount 1,000,000 {dates} 3 3.1 3.25 3.4 3.5") == expected_output("school")
   })
 }
 
@@ -198,7 +185,7 @@ test "fiscal years that end on February's last day" with scenarios {
   with_tool(() => {
     leap = "--issue-date 2027-01-20 --first-interest 2028-02-29 --first-principal 2028-02-29"
     expect run_command("--amount 600,000 {leap} --fiscal-year-end 2 4 4.125 4.25 4.5")
-      == CommandResult { stdout: february_schedule.utf8_lossy() }
+      == expected_output("fiscal_years_end_in_february")
   })
 }
 
@@ -206,7 +193,7 @@ test "fiscal years that hold the interest after their maturity" with scenarios {
   with_tool(() => {
     january = "--issue-date 2027-04-10 --first-interest 2028-01-15 --first-principal 2028-01-15"
     expect run_command("--amount 750,000 {january} --fiscal-year-end 12 5 5 4 4.25")
-      == CommandResult { stdout: december_schedule.utf8_lossy() }
+      == expected_output("interest_after_maturity")
   })
 }
 
@@ -214,7 +201,7 @@ test "an interest-only year is listed, but not leveled" with scenarios {
   with_tool(() => {
     later = "{autumn} --first-principal 2028-09-01"
     expect run_command("--amount 1,000,000 {later} --fiscal-year-end 6 3 3.1 3.25 3.4 3.5")
-      == CommandResult { stdout: deferred_schedule.utf8_lossy() }
+      == expected_output("interest_only_year")
   })
 }
 
@@ -239,7 +226,7 @@ test "new bonds are fitted around old ones" with scenarios {
     )
     may = "--issue-date 2027-05-12 --first-interest 2027-11-01 --first-principal 2029-05-01"
     expect run_command("--amount 2,000,000 {may} {around_old} 3.2 3.3 3.45 3.6 3.75")
-      == CommandResult { stdout: fitted_schedule.utf8_lossy() }
+      == expected_output("around_old_bonds")
   })
 }
 
@@ -249,7 +236,7 @@ test "all three notes come in their order" with scenarios {
   with_tool(() => {
     write_file("existing.txt", "2028 260,000\n2029 150,000\n2030 190,000\n2031 40,000\n")
     expect run_command("--amount 500,000 {august} {around_old} 4 4 4.2 4.4")
-      == CommandResult { stdout: crowded_schedule.utf8_lossy() }
+      == expected_output("costly_earlier_year")
   })
 }
 
@@ -299,7 +286,7 @@ test "existing debt is refused without fiscal years, or if it can't be read" wit
 test "a year is named for the day on which its maturity is paid" with scenarios {
   with_tool(() => {
     expect run_command("--amount 1,000,000 {dates} --skip-weekends 3 3.1 3.25 3.4 3.5")
-      == CommandResult { stdout: school_weekdays.utf8_lossy() }
+      == expected_output("school_weekends_skipped")
   })
 }
 
@@ -310,7 +297,7 @@ test "fiscal years keep their names, and the note on weekends comes last" with s
       "2028 260,000.00\n2029 150,000.00\n2030 190,000.00\n2031 40,000.00\n",
     )
     expect run_command("--amount 500,000 {august} {around_old} --skip-weekends 4 4 4.2 4.4")
-      == CommandResult { stdout: crowded_weekdays.utf8_lossy() }
+      == expected_output("costly_earlier_year_weekends_skipped")
   })
 }
 
@@ -318,9 +305,8 @@ test "a first payment on a Sunday moves only with the option, and costs the same
   with_tool(() => {
     sunday = "--issue-date 2027-01-10 --first-interest 2027-08-15 --first-principal 2028-02-15"
     expect run_command("--amount 150,000 {sunday} --skip-weekends 4 4.25")
-      == CommandResult { stdout: one_moved.utf8_lossy() }
-    expect run_command("--amount 150,000 {sunday} 4 4.25")
-      == CommandResult { stdout: weekend_kept.utf8_lossy() }
+      == expected_output("sunday_moved")
+    expect run_command("--amount 150,000 {sunday} 4 4.25") == expected_output("sunday_kept")
   })
 }
 
@@ -328,7 +314,7 @@ test "holidays move nothing, and then there's no note" with scenarios {
   with_tool(() => {
     new_year = "--issue-date 2029-09-12 --first-interest 2030-01-01 --first-principal 2030-01-01"
     expect run_command("--amount 225,000 {new_year} --fiscal-year-end 6 --skip-weekends 3.5 3.75")
-      == CommandResult { stdout: none_moved.utf8_lossy() }
+      == expected_output("holiday_kept")
   })
 }
 
@@ -336,7 +322,7 @@ test "a move into the next month doesn't shift a later payment" with scenarios {
   with_tool(() => {
     ends = "--issue-date 2027-05-04 --first-interest 2027-09-30 --first-principal 2028-09-30"
     expect run_command("--amount 400,000 {ends} --fiscal-year-end 6 --skip-weekends 5 5 4")
-      == CommandResult { stdout: month_ends_moved.utf8_lossy() }
+      == expected_output("month_ends_moved")
   })
 }
 
@@ -448,7 +434,7 @@ test "a mistyped year of existing debt is named as left out" with scenarios {
   with_tool(() => {
     write_file("existing.txt", "2028 260,000\n2029 150,000\n2003 190,000\n2031 40,000\n")
     expect run_command("--amount 500,000 {august} {around_old} 4 4 4.2 4.4")
-      == CommandResult { stdout: mistyped.utf8_lossy() }
+      == expected_output("mistyped_year_left_out")
   })
 }
 
@@ -460,10 +446,10 @@ test "left-out years are named once, in order and in four digits, if they owe" w
       "existing.txt",
       "2031 10,000\n2027 0.01\n2040 0\n2029 30,000\n2031 5,000\n0230 20,000\n",
     )
-    expect run_command(command) == CommandResult { stdout: left_out.utf8_lossy() }
+    expect run_command(command) == expected_output("several_years_left_out")
 
     write_file("existing.txt", "2027 0.00\n2028 30,000\n2030 20,000\n2031 0\n")
-    expect run_command(command) == CommandResult { stdout: none_left_out.utf8_lossy() }
+    expect run_command(command) == expected_output("no_year_left_out")
   })
 }
 
@@ -474,7 +460,7 @@ test "debt in a year that's listed but not leveled isn't left out" with scenario
   with_tool(() => {
     write_file("existing.txt", "2029 900,000\n")
     expect run_command("--amount 500,000 {new_year_issue} {around_old} 4 4")
-      == CommandResult { stdout: first_year_kept.utf8_lossy() }
+      == expected_output("first_year_kept")
   })
 }
 
@@ -511,9 +497,8 @@ test "payments that move into the next fiscal year are counted in a note" with s
   options = "{december} --fiscal-year-end 6 --skip-weekends"
   with_tool(() => {
     expect run_command("--amount 1,000,000 {options} 5 5 5 5 5")
-      == CommandResult { stdout: two_carried.utf8_lossy() }
-    expect run_command("--amount 600,000 {options} 5 5 5")
-      == CommandResult { stdout: one_carried.utf8_lossy() }
+      == expected_output("two_payments_carried")
+    expect run_command("--amount 600,000 {options} 5 5 5") == expected_output("one_payment_carried")
   })
 }
 
@@ -521,7 +506,7 @@ test "a first payment that takes its year out of the table gets both notes" with
   with_tool(() => {
     write_file("existing.txt", "2029 900,000\n")
     expect run_command("--amount 500,000 {new_year_issue} {around_old} --skip-weekends 4 4")
-      == CommandResult { stdout: first_year_gone.utf8_lossy() }
+      == expected_output("first_year_gone")
   })
 }
 
