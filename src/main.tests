@@ -170,6 +170,7 @@ test "an amount that has lost its first digit is refused" with scenarios {
   with_tool(() => {
     outcome = run_command("--amount 0,500,000 {dates} 4")
     expect outcome.exit_code == 2 and outcome.stdout == ""
+    expect outcome.stderr.contains("--amount")
   })
 }
 
@@ -564,5 +565,59 @@ test "a refusal names the first maturity that would leave its year, and two ways
     expect run_command("{issue} {last_day} --skip-weekends") == maturity_refusal("2029-06-30")
     expect run_command("{issue} {last_day}").exit_code == 0
     expect run_command("{issue} {earlier} --skip-weekends").exit_code == 0
+  })
+}
+
+test "an amount may have a dollar sign and cents, and a rate four decimal places" with scenarios {
+  with_tool(() => {
+    june = "--issue-date 2027-03-31 --first-interest 2027-06-30 --first-principal 2027-06-30"
+    expect run_command("--amount $300,000.00 {june} 4.0625% 4.125% 4.25")
+      == expected_output("signs_and_four_places")
+  })
+}
+
+test "payments on the 30th take the last day of February" with scenarios {
+  with_tool(() => {
+    leap = "--issue-date 2027-02-28 --first-interest 2027-08-30 --first-principal 2028-02-29"
+    expect run_command("--amount 10,000 {leap} 0 0") == expected_output("short_february")
+  })
+}
+
+test "of the splits that tie, one with bonds in every year is printed" with scenarios {
+  with_tool(() => {
+    long = "--issue-date 2027-09-01 --first-interest 2029-03-01 --first-principal 2029-09-01"
+    expect run_command("--amount 60,000 {long} 8 8 8 8 8 8 8") == expected_output("full_by_a_tie")
+  })
+}
+
+test "a carried payment can make three in the first leveled year" with scenarios {
+  with_tool(() => {
+    ends = "--issue-date 2029-08-15 --first-interest 2029-12-31 --first-principal 2031-06-30"
+    expect run_command("--amount 600,000 {ends} --fiscal-year-end 6 --skip-weekends 4 4.25 4.5")
+      == expected_output("three_payments_in_first_year")
+  })
+}
+
+test "all six notes come in their order, even if the gap isn't confirmed" with scenarios {
+  ends = "--issue-date 2028-06-30 --first-interest 2028-12-31 --first-principal 2029-12-31"
+  command = "--amount 300,000 {ends} {around_old} --skip-weekends --max-steps 0 4 4.25 4.5"
+  with_tool(() => {
+    write_file("existing.txt", "\u{feff}2029 400,000\r\n2031 300,000.00\r\n2045 1,000\r\n")
+    expect run_command(command) == CommandResult {
+      ..expected_output("all_six_notes"),
+      exit_code: 3,
+      stderr: "sizer: a more even split may exist; raise --max-steps to search longer\n",
+    }
+  })
+}
+
+// Many splits tie here, so a change in the order of the search is likely to print another.
+test "an issue that takes several rounds to settle always gets the same split" with scenarios {
+  february = "--issue-date 2027-08-01 --first-interest 2028-02-01 --first-principal 2028-02-01"
+  rates = List.filled_by(30, year => model_report.percent(40_000 + 800 * year)).join(" ")
+  with_tool(() => {
+    write_file("existing.txt", owes(2028, 2029, "75,000") + owes(2028, 2043, "78,000"))
+    expect run_command("--amount 1,800,000 {february} {around_old} {rates}")
+      == expected_output("small_around_two_debts")
   })
 }
