@@ -2,6 +2,7 @@
 // range for the lowest year's payment, and a smallest maturity. Narrowing it cuts away splits whose
 // gap is over a limit, and never one that's within the limit.
 import ./debt { Terms, bond_cents }
+import ./plan { Plan, Tactic }
 import ./rules
 
 part ceilings, proofs/region
@@ -72,15 +73,6 @@ pub fn Region.only_split(self) -> List<Int> {
   List.filled_by(@outstanding.size - 1, year => @outstanding[year].low - @outstanding[year + 1].low)
 }
 
-// How much doubt about a year's coupons counts against doubt about the lowest payment, in choosing
-// which range to halve. Any choice gives the right answer, so these were picked only for speed.
-pub table Tactic  | year_weight_in_tenths: Int {
-  balanced        | 30
-  payment_first   | 3
-  years_first     | 100_000
-  last_year_first | 30
-}
-
 // Divides a region that has more than one split, and returns the likelier half first.
 pub fn Region.halves(self, terms: Terms, tactic: Tactic) -> (Region, Region) {
   claim every limit: Int, split: List<Int> {
@@ -89,7 +81,11 @@ pub fn Region.halves(self, terms: Terms, tactic: Tactic) -> (Region, Region) {
     }
   }
 
-  year = if tactic is :last_year_first { @last_undecided_year() } else { @year_to_halve(terms) }
+  year = match tactic.year {
+    :most_in_doubt => @year_most_in_doubt(terms)
+    :last_undecided => @last_undecided_year()
+  }
+
   if 10 * @lowest.width() > tactic.year_weight_in_tenths * @coupon_doubt(terms, year) {
     (lower, upper) = @lowest.halves()
     return (Region { ..self, lowest: upper }, Region { ..self, lowest: lower })
@@ -108,7 +104,7 @@ fn Range.halves(self) -> (Range, Range) {
 }
 
 // Returns the undecided year that leaves the most doubt about the interest of the years before it.
-fn Region.year_to_halve(self, terms: Terms) -> Int {
+fn Region.year_most_in_doubt(self, terms: Terms) -> Int {
   var chosen = 0, most_doubt = 0
   for year in reverse 1..terms.years() {
     doubt = @coupon_doubt(terms, year) * year
@@ -121,8 +117,6 @@ fn Region.year_to_halve(self, terms: Terms) -> Int {
   chosen
 }
 
-// The years before a costly one can often trade bonds freely, so halving them first would only
-// repeat the search of the years after it.
 fn Region.last_undecided_year(self) -> Int {
   @outstanding.find_last_where(range => range.width() > 0) else panic("there's more than one split")
 }
@@ -134,7 +128,7 @@ fn Region.coupon_doubt(self, terms: Terms, year: Int) -> Int {
 
 // Narrows each year by its neighbors, from the last year to the first and back again. Returns false
 // if that leaves no split.
-pub fn Region.narrow(edit self, terms: Terms, limit: Int, uses_ceilings: Bool = false) -> Bool {
+pub fn Region.narrow(edit self, terms: Terms, limit: Int, plan: Plan) -> Bool {
   claim every split: List<Int> {
     if (old self).has(terms, limit, split) { result and @has(terms, limit, split) }
   }
@@ -169,21 +163,19 @@ pub fn Region.narrow(edit self, terms: Terms, limit: Int, uses_ceilings: Bool = 
     if not @narrow_end(terms, limit, year, extras[year]) { return false }
   }
 
-  @has_enough_bonds(terms, limit)
-    and (not uses_ceilings or @narrow_by_ceilings(terms, limit, extras))
+  (not plan.checks_first_year or @has_enough_bonds(terms, limit))
+    and (not plan.uses_ceilings or @narrow_by_ceilings(terms, limit, extras))
 }
 
 // The first year's payment limits the coupons. That limits each later year's interest, so each
 // needs enough principal to reach the lowest payment. Returns false if that takes more bonds or
-// coupons than there are. The ranges alone are slow to show this when a long first year is the
-// highest.
+// coupons than there are.
 fn Region.has_enough_bonds(self, terms: Terms, limit: Int) -> Bool {
   claim every split: List<Int> {
     if @has(terms, limit, split) { result }
   }
 
   days = terms.interest_days(0)
-  if days <= 360 { return true }
 
   // Rounding takes less than a cent off the first year's interest.
   most_interest = @lowest.high + limit + 1 - terms.owed_in(0)

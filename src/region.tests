@@ -8,12 +8,16 @@ fn two_years(bonds: debt.BondCount, rate: debt.Rate) -> Terms {
   Terms { bonds, rates: [rate, rate], first_days: 180, pays_twice_in_first_year: true }
 }
 
+fn plan_for(terms: Terms, uses_ceilings: Bool = false) -> Plan {
+  Plan { ..Plan.for_round(terms, 0), uses_ceilings }
+}
+
 test "narrowing closes in on the only level split" {
   // At 100%, one bond and then two cost $20,000 a year.
   terms = two_years(3, 1_000_000)
   var region = Region.whole(terms)
   region.lowest = Range { low: 20_000_00, high: 20_000_00 }
-  expect region.narrow(terms, 0)
+  expect region.narrow(terms, 0, plan_for(terms))
   expect region.width() == 0 and region.outstanding[1].low == 2
 }
 
@@ -22,7 +26,7 @@ test "narrowing finds that three bonds can't be level over two years without int
   var region = Region.whole(terms)
   lowest = each(0, 5_000_00, 7_500_00, 10_000_00)
   region.lowest = Range { low: lowest, high: lowest }
-  expect not region.narrow(terms, 4_999_99)
+  expect not region.narrow(terms, 4_999_99, plan_for(terms))
 }
 
 test "narrowing keeps a split whose gap is just within the limit" (
@@ -49,7 +53,7 @@ test "narrowing keeps a split whose gap is just within the limit" (
   var region = Region.whole(terms)
   uses_ceilings = each(false, true)
   for _ in 0..10 {
-    expect region.narrow(terms, terms.gap(split), uses_ceilings)
+    expect region.narrow(terms, terms.gap(split), plan_for(terms, uses_ceilings))
     for year, range in region.outstanding { expect range.low <= split[year..].sum() <= range.high }
   }
 }
@@ -77,7 +81,7 @@ test "ceilings keep a split whose gap is just within the limit, however narrow t
     var region = Region.whole(terms)
     region.lowest = Range { low: lowest - rng.below(4), high: lowest + rng.below(4) }
     for _ in 0..3 {
-      expect region.narrow(terms, model.gap(terms, split), uses_ceilings: true)
+      expect region.narrow(terms, model.gap(terms, split), plan_for(terms, uses_ceilings: true))
     }
 
     for year, range in region.outstanding { expect range.low <= split[year..].sum() <= range.high }

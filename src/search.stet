@@ -3,7 +3,8 @@
 // leaves a year without a maturity, it then asks for a split that ties and has bonds in every year.
 import ./debt { Terms }
 import ./guess
-import ./region { Region, Tactic }
+import ./plan { Plan }
+import ./region { Region }
 import ./rules
 import ./sweep
 
@@ -29,20 +30,8 @@ pub fn Answer.is_confirmed(self, terms: Terms) -> Bool {
   @has_smallest_gap(terms) and (@split.all(bonds => bonds >= 1) or terms.gap(@split) < @full_floor)
 }
 
-data Plan { tactic: Tactic, uses_ceilings: Bool = false }
-
-// Ceilings and the fourth tactic can change which of two tied splits is found. So they're kept for
-// issues with existing debt or carried interest that the other three tactics haven't settled.
-fn Plan.for_round(terms: Terms, round: Int) -> Plan {
-  if round >= 3 and (terms.has_existing_debt() or terms.carried.has(true)) {
-    Plan { tactic: Tactic.all[round % 4], uses_ceilings: true }
-  } else {
-    Plan { tactic: Tactic.all[round % 3] }
-  }
-}
-
-// Nearly every issue is settled in the first round. A question that's slow for one tactic is often
-// quick for another, so later rounds take turns with them, and allow each question more steps.
+// Nearly every issue is settled in the first round. Each later round has its own plan, and allows
+// each question more steps.
 pub fn level(terms: Terms, max_steps: Int) -> Answer {
   claim result.is_sound(terms)
   claim rules.is_split(terms, result.split)
@@ -148,7 +137,7 @@ fn find(terms: Terms, limit: Int, take region: Region, plan: Plan, edit steps: I
     if steps <= 0 { return :undecided }
     steps -= terms.years()
     width = region.width()
-    if not region.narrow(terms, limit, plan.uses_ceilings) { return :impossible }
+    if not region.narrow(terms, limit, plan) { return :impossible }
     if region.width() >= width - width / 16 { break }  // Halving will now get there sooner.
   }
 
@@ -158,10 +147,7 @@ fn find(terms: Terms, limit: Int, take region: Region, plan: Plan, edit steps: I
     return if is_inside and terms.gap(split) <= limit { :found(split) } else { :impossible }
   }
 
-  // Only with existing debt, since it would change which of two tied splits other issues get.
-  if terms.has_existing_debt() and sweep.rules_out(region, terms, limit, edit steps) {
-    return :impossible
-  }
+  if plan.sweeps and sweep.rules_out(region, terms, limit, edit steps) { return :impossible }
 
   (first, second) = region.halves(terms, plan.tactic)
   outcome = find(terms, limit, first, plan, edit steps)

@@ -1,6 +1,7 @@
 import random
 import ./debt
 import ./model
+import ./plan { Tactic }
 import ./samples
 
 type SmallCount = Int where 1 <= it <= 14
@@ -25,12 +26,8 @@ fn expect_most_even(terms: Terms) {
 
   // Issues this small are settled before the rounds that use ceilings, so try one of those too.
   var answer = Answer { split: guess.split(terms), floor: 0 }, steps_left = 10_000_000
-  answer.improve(
-    terms,
-    Plan { tactic: :last_year_first, uses_ceilings: true },
-    10_000_000,
-    edit steps_left,
-  )
+  plan = Plan { ..Plan.for_round(terms, 0), tactic: :last_year_first, uses_ceilings: true }
+  answer.improve(terms, plan, 10_000_000, edit steps_left)
   expect answer.floor == model.gap(terms, split) == model.gap(terms, answer.split)
 }
 
@@ -141,7 +138,12 @@ test "every tactic finds the same gap" {
   rates: List<debt.Rate> = List.filled_by(20, year => 30_000 + 500 * year)
   terms = Terms { ..regular(2400, rates), first_days: each(45, 180, 330, 600) }
   var answer = Answer { split: guess.split(terms), floor: 0 }, steps_left = 10_000_000
-  plan = Plan { tactic: each(Tactic.all), uses_ceilings: each(false, true) }
+  plan = Plan {
+    ..Plan.for_round(terms, 0),
+    tactic: each(Tactic.all),
+    uses_ceilings: each(false, true),
+  }
+
   answer.improve(terms, plan, 10_000_000, edit steps_left)
   expect answer.floor == model.gap(terms, answer.split)
   expect answer.floor == model.gap(terms, confirmed_split(terms))
