@@ -79,9 +79,7 @@ fn Answer.improve(edit self, terms: Terms, plan: Plan, allowance: Int, edit step
     limit = if is_final_check { gap - 1 } else { low + (gap - low) / 2 }
     is_final_check = not is_final_check
 
-    granted = min(allowance, steps_left)
-    var unused = granted
-    match find(terms, limit, Region.whole(terms), plan, edit unused) {
+    match ask(terms, limit, Region.whole(terms), plan, allowance, edit steps_left) {
       :found(split) => @split = split
       :impossible => {
         @floor = limit + 1
@@ -89,8 +87,6 @@ fn Answer.improve(edit self, terms: Terms, plan: Plan, allowance: Int, edit step
       }
       :undecided => low = limit + 1
     }
-
-    steps_left -= granted - unused
   }
 }
 
@@ -106,18 +102,31 @@ fn Answer.fill_empty_years(
   claim @is_sound(terms)
 
   gap = terms.gap(@split)
-  granted = min(allowance, steps_left)
-  var unused = granted
-  match find(terms, gap, Region.whole(terms, fewest_due: 1), plan, edit unused) {
+  match ask(terms, gap, Region.whole(terms, fewest_due: 1), plan, allowance, edit steps_left) {
     :found(split) => @split = split
     :impossible => @full_floor = gap + 1
     :undecided => {}
   }
-
-  steps_left -= granted - unused
 }
 
 type Outcome = found(List<Int>) | impossible | undecided
+
+// Asks one question. It's granted its allowance of the steps that are left, and charged for those
+// that it uses.
+fn ask(
+  terms: Terms,
+  limit: Int,
+  take region: Region,
+  plan: Plan,
+  allowance: Int,
+  edit steps_left: Int,
+) -> Outcome {
+  granted = min(allowance, steps_left)
+  var unused = granted
+  outcome = find(terms, limit, region, plan, edit unused)
+  steps_left -= granted - unused
+  outcome
+}
 
 // Looks in the region for a split whose gap is within the limit.
 fn find(terms: Terms, limit: Int, take region: Region, plan: Plan, edit steps: Int) -> Outcome {
