@@ -2,9 +2,62 @@
 //
 // A year's interest has to fit under the highest payment, which puts a ceiling on its coupons. That
 // limits each later year's interest, so each needs enough principal to reach the lowest payment,
-// which lowers the ceiling for the next. `has_enough_bonds` argues this from a long first year.
-// Here it's from any year, since existing debt or carried interest can make any the highest.
+// which lowers the ceiling for the next.
+//
+// `has_enough_bonds` is the cheap form of that argument. It starts from the first year alone, and
+// only answers yes or no. `narrow_by_ceilings` starts from every year, and narrows the ranges too.
+// They rule out different regions, so using either for both would change which of two tied splits
+// is printed, and where a search stops. src/plan.stet says which issues get each.
 part of region
+
+// Returns false if the first year's ceiling calls for more bonds or coupons than there are.
+fn Region.has_enough_bonds(self, terms: Terms, limit: Int) -> Bool {
+  claim every split: List<Int> {
+    if @has(terms, limit, split) { result }
+  }
+
+  var most_coupons = most_coupons_at_first(terms, @lowest.high + limit)
+  var most_bonds: Int = terms.bonds
+  prove every split: List<Int> {
+    if @has(terms, limit, split) { rules.coupons(terms, split, 0) <= most_coupons }
+  } by {
+    year_of_split(terms, split, 0)
+  }
+
+  for year in 0..terms.years() {
+    invariant every split: List<Int> {
+      if @has(terms, limit, split) {
+        rules.coupons(terms, split, year) <= most_coupons
+          and outstanding_in(split, year) <= most_bonds
+      }
+    }
+
+    known_due = @known_due(year)
+    due = max(known_due, due_to_reach(terms, year, @lowest.low, most_coupons, known_due))
+
+    // Every split retires at least that many bonds this year, and their coupons with them.
+    prove every split: List<Int> {
+      if @has(terms, limit, split) {
+        outstanding_in(split, year + 1) <= most_bonds - due
+          and 0 <= rules.coupons(terms, split, year + 1)
+          and rules.coupons(terms, split, year + 1) <= most_coupons - due * terms.rates[year]
+      }
+    } by {
+      year_of_split(terms, split, year)
+      coupons_fall(terms, split, year, known_due)
+      spec most_left = most_coupons - known_due * terms.rates[year]
+      needs_principal(terms, split, year, most_coupons, most_left, @lowest.low)
+      coupons_fall(terms, split, year, due)
+    }
+
+    end = @outstanding[year + 1]
+    most_bonds = min(most_bonds - due, end.high)
+    most_coupons -= due * terms.rates[year]
+    if most_bonds < end.low or most_coupons < 0 { return false }
+  }
+
+  true
+}
 
 // A ceiling that moves with the lowest payment: it's `coupons` when that payment is `lowest`.
 //
@@ -45,8 +98,7 @@ fn Region.narrow_by_ceilings(edit self, terms: Terms, limit: Int, extras: [Range
     own = @moving_ceiling_of(terms, limit, year)
     if own.is_below(moving) { moving = copy own }
 
-    known_due = max(@fewest_due, @outstanding[year].low - @outstanding[year + 1].high)
-    var due = fewest_to_reach(terms, year, @lowest.low, most_coupons, known_due)
+    var due = fewest_to_reach(terms, year, @lowest.low, most_coupons, @known_due(year))
     if pays_two_halves(terms, year) {
       due = fewest_to_reach(terms, year, moving.lowest, moving.coupons, due)
     }
@@ -88,8 +140,22 @@ fn most_coupons_in(terms: Terms, year: Int, payment: Int) -> Int {
   days = terms.interest_days(year)
   if days == 0 { return terms.bonds * 1_000_000 }
 
-  // Rounding takes less than two cents off a year's interest.
-  ((payment + 2 - terms.owed_in(year)) * 720).floor_div(days)
+  most_coupon_days(terms, year, payment, rounding_cents: 2).floor_div(days)
+}
+
+// The same, for a first year that pays some interest.
+//
+// Rounding takes less than a cent off a year's interest, so either allowance would be sound in both
+// functions. But a ceiling that moves by a cent rules out other regions, and that changes how many
+// steps some searches take, and so what an unconfirmed run prints.
+fn most_coupons_at_first(terms: Terms, payment: Int) -> Int {
+  most_coupon_days(terms, 0, payment, rounding_cents: 1) / terms.interest_days(0)
+}
+
+// Returns the most that a year's coupons times its days can be, if it costs no more than `payment`,
+// and rounding took up to `rounding_cents` off its interest.
+fn most_coupon_days(terms: Terms, year: Int, payment: Int, rounding_cents: Int) -> Int {
+  (payment + rounding_cents - terms.owed_in(year)) * coupon_days_per_cent
 }
 
 // Returns the moving ceiling that a year sets for itself.
@@ -134,11 +200,21 @@ fn fewest_to_reach(terms: Terms, year: Int, payment: Int, coupons: Int, known_du
 
   var fewest = known_due
   loop {
-    interest = terms.interest_in(year, coupons, coupons - fewest * terms.rates[year])
-    needed = (payment - terms.owed_in(year) - interest).ceil_div(bond_cents)
+    needed = due_to_reach(terms, year, payment, coupons, fewest)
     if needed <= fewest { return fewest }
     fewest = needed
   }
+}
+
+// One try at that: the maturity that's needed beside the interest of a year that retires `due`.
+fn due_to_reach(terms: Terms, year: Int, payment: Int, coupons: Int, due: Int) -> Int {
+  interest = terms.interest_in(year, coupons, coupons - due * terms.rates[year])
+  (payment - terms.owed_in(year) - interest).ceil_div(bond_cents)
+}
+
+// Returns the smallest maturity that the ranges allow in a year.
+fn Region.known_due(self, year: Int) -> Int {
+  max(@fewest_due, @outstanding[year].low - @outstanding[year + 1].high)
 }
 
 // Narrows both ends of a year. At least `due` bonds mature in it, and its rate times the bonds at

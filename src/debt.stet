@@ -5,6 +5,10 @@ import ./rules
 
 pub const bond_cents = 500_000
 
+// Coupons are the sum of the outstanding bonds' rates. For $5,000 bonds and rates in millionths, a
+// coupon earns half a cent in 360 days.
+pub const coupon_days_per_cent = 720
+
 // The spec has no limits. These are far beyond any real issue, and keep the arithmetic in 64 bits.
 pub const max_bonds = 20_000_000
 pub const max_years = 100
@@ -53,12 +57,10 @@ pub fn Terms.is_split(self, split: [Int]) -> Bool {
 }
 
 // Returns one interest payment, rounded to the nearest cent, with half a cent rounded up.
-// `coupons` is the sum of the outstanding bonds' rates. For $5,000 bonds and rates in millionths,
-// that is 360 days' interest in half cents.
 pub fn interest(coupons: Int, days: Int) -> Int {
   claim result == rules.period_interest(coupons, days)
 
-  (coupons * days + 360).floor_div(720)
+  (coupons * days + coupon_days_per_cent / 2).floor_div(coupon_days_per_cent)
 }
 
 // Returns the total of a year's interest payments, given the coupons before and after its maturity.

@@ -1,7 +1,7 @@
 // A region is a set of splits, given by a range for the number of bonds outstanding in each year, a
 // range for the lowest year's payment, and a smallest maturity. Narrowing it cuts away splits whose
 // gap is over a limit, and never one that's within the limit.
-import ./debt { Terms, bond_cents }
+import ./debt { Terms, bond_cents, coupon_days_per_cent }
 import ./plan { Plan, Tactic }
 import ./rules
 
@@ -165,61 +165,6 @@ pub fn Region.narrow(edit self, terms: Terms, limit: Int, plan: Plan) -> Bool {
 
   (not plan.checks_first_year or @has_enough_bonds(terms, limit))
     and (not plan.uses_ceilings or @narrow_by_ceilings(terms, limit, extras))
-}
-
-// The first year's payment limits the coupons. That limits each later year's interest, so each
-// needs enough principal to reach the lowest payment. Returns false if that takes more bonds or
-// coupons than there are.
-fn Region.has_enough_bonds(self, terms: Terms, limit: Int) -> Bool {
-  claim every split: List<Int> {
-    if @has(terms, limit, split) { result }
-  }
-
-  days = terms.interest_days(0)
-
-  // Rounding takes less than a cent off the first year's interest.
-  most_interest = @lowest.high + limit + 1 - terms.owed_in(0)
-  var most_coupons = most_interest * 720 / days, most_bonds: Int = terms.bonds
-  prove every split: List<Int> {
-    if @has(terms, limit, split) { rules.coupons(terms, split, 0) <= most_coupons }
-  } by {
-    year_of_split(terms, split, 0)
-  }
-
-  for year in 0..terms.years() {
-    invariant every split: List<Int> {
-      if @has(terms, limit, split) {
-        rules.coupons(terms, split, year) <= most_coupons
-          and outstanding_in(split, year) <= most_bonds
-      }
-    }
-
-    end = @outstanding[year + 1]
-    known_due = max(@fewest_due, @outstanding[year].low - end.high)
-    most_left = most_coupons - known_due * terms.rates[year]
-    shortfall = @lowest.low - terms.owed_in(year) - terms.interest_in(year, most_coupons, most_left)
-    fewest_due = max(known_due, shortfall.ceil_div(bond_cents))
-
-    // Every split retires at least that many bonds this year, and their coupons with them.
-    prove every split: List<Int> {
-      if @has(terms, limit, split) {
-        outstanding_in(split, year + 1) <= most_bonds - fewest_due
-          and 0 <= rules.coupons(terms, split, year + 1)
-          and rules.coupons(terms, split, year + 1) <= most_coupons - fewest_due * terms.rates[year]
-      }
-    } by {
-      year_of_split(terms, split, year)
-      coupons_fall(terms, split, year, known_due)
-      needs_principal(terms, split, year, most_coupons, most_left, @lowest.low)
-      coupons_fall(terms, split, year, fewest_due)
-    }
-
-    most_bonds = min(most_bonds - fewest_due, end.high)
-    most_coupons -= fewest_due * terms.rates[year]
-    if most_bonds < end.low or most_coupons < 0 { return false }
-  }
-
-  true
 }
 
 fn Range.plus_multiple(self, factor: Int, other: Range) -> Range {
