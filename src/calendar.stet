@@ -534,7 +534,7 @@ pub fn Calendar.terms(
     pays_twice_in_first_year: first_year.dates.size == if carried[0] { 3 } else { 2 },
     pays_after_maturity: months_between(@first_principal, first_year.end) >= 6,
     existing: @years[@earlier_years..].map(year => debts.owed_in(year.end.year)),
-    carried: if carried.has(true) { carried } else { [] },
+    carried,
   }
 }
 

@@ -99,7 +99,7 @@ fn Region.narrow_by_ceilings(edit self, terms: Terms, limit: Int, extras: [Range
     if own.is_below(moving) { moving = copy own }
 
     var due = fewest_to_reach(terms, year, @lowest.low, most_coupons, @known_due(year))
-    if pays_two_halves(terms, year) {
+    if terms.payments_in(year).are_two_halves() {
       due = fewest_to_reach(terms, year, moving.lowest, moving.coupons, due)
     }
 
@@ -137,7 +137,7 @@ fn most_coupons_in(terms: Terms, year: Int, payment: Int) -> Int {
     }
   }
 
-  days = terms.interest_days(year)
+  days = terms.payments_in(year).days()
   if days == 0 { return terms.bonds * 1_000_000 }
 
   most_coupon_days(terms, year, payment, rounding_cents: 2).floor_div(days)
@@ -149,7 +149,7 @@ fn most_coupons_in(terms: Terms, year: Int, payment: Int) -> Int {
 // functions. But a ceiling that moves by a cent rules out other regions, and that changes how many
 // steps some searches take, and so what an unconfirmed run prints.
 fn most_coupons_at_first(terms: Terms, payment: Int) -> Int {
-  most_coupon_days(terms, 0, payment, rounding_cents: 1) / terms.interest_days(0)
+  most_coupon_days(terms, 0, payment, rounding_cents: 1) / terms.payments_in(0).days()
 }
 
 // Returns the most that a year's coupons times its days can be, if it costs no more than `payment`,
@@ -171,23 +171,20 @@ fn Region.moving_ceiling_of(self, terms: Terms, limit: Int, year: Int) -> Moving
   }
 
   // A year with just 360 days of interest keeps pace with the others, so these are exact.
-  days = terms.interest_days(year)
+  payments = terms.payments_in(year)
+  days = payments.days()
   with_no_interest = terms.owed_in(year) - limit
-  if pays_two_halves(terms, year) {
+  if payments.are_two_halves() {
     return MovingCeiling { lowest: with_no_interest, coupons: 1 }
   }
 
-  if days == 360 and terms.first_days == 360 {
+  if payments.odd_days == 360 and payments.halves() == 0 {
     return MovingCeiling { lowest: with_no_interest - 1, coupons: 0 }
   }
 
   // Any other drifts against them, so take the end of the range where it allows the most.
   lowest = if 0 < days < 360 { @lowest.high } else { @lowest.low }
   MovingCeiling { lowest, coupons: most_coupons_in(terms, year, lowest + limit) + 2 }
-}
-
-fn pays_two_halves(terms: Terms, year: Int) -> Bool {
-  terms.interest_days(year) == 360 and (year > 0 or terms.first_days == 180)
 }
 
 // Returns the smallest maturity, from `known_due` up, that brings a year to `payment` if it starts

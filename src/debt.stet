@@ -44,7 +44,9 @@ pub fn Terms.owed_in(self, year: Int) -> Owed {
 
 pub fn Terms.has_existing_debt(self) -> Bool { @existing.any(owed => owed > 0) }
 
-pub fn Terms.carries_into(self, year: Int) -> Bool {
+pub fn Terms.has_carried_interest(self) -> Bool { @carried.has(true) }
+
+fn Terms.carries_into(self, year: Int) -> Bool {
   claim result == rules.carries_into(self, year)
 
   @carried.get(year) else false
@@ -63,43 +65,54 @@ pub fn interest(coupons: Int, days: Int) -> Int {
   (coupons * days + coupon_days_per_cent / 2).floor_div(coupon_days_per_cent)
 }
 
-// Returns the total of a year's interest payments, given the coupons before and after its maturity.
+// The same for 180 days, in which four coupons earn a cent. The search spends most of its time
+// here, and this saves it a multiplication and a division.
+fn half_year_interest(coupons: Int) -> Int {
+  claim result == rules.period_interest(coupons, 180)
+
+  (coupons + 2).floor_div(4)
+}
+
+// The interest payments that one year makes. Those up to its maturity are on the bonds that it
+// starts with, and one after is on the bonds that are left.
+pub data InterestPayments {
+  odd_days: FirstDays?,  // What its first payment covers, if that isn't half a year.
+  halves_before: Int,    // Its payments for half a year, up to and including its maturity.
+  has_half_after: Bool,
+}
+
+// If `pays_after_maturity`, even the last year has a payment after its maturity, on no bonds.
+pub fn Terms.payments_in(self, year: Int) -> InterestPayments {
+  is_odd = year <= 0 and @first_days != 180
+  has_second_before = not @pays_after_maturity and (year > 0 or @pays_twice_in_first_year)
+  InterestPayments {
+    odd_days: if is_odd { @first_days } else { none },
+    halves_before: (if is_odd { 0 } else { 1 })
+      + (if @carries_into(year) { 1 } else { 0 })
+      + (if has_second_before { 1 } else { 0 }),
+    has_half_after: @pays_after_maturity and not @carries_into(year + 1),
+  }
+}
+
+// Returns their total, given the coupons before and after the year's maturity.
+pub fn InterestPayments.total(self, coupons: Int, coupons_left: Int) -> Int {
+  (if @odd_days is some(days) { interest(coupons, days) } else { 0 })
+    + @halves_before * half_year_interest(coupons)
+    + (if @has_half_after { half_year_interest(coupons_left) } else { 0 })
+}
+
+pub fn InterestPayments.days(self) -> Int { (@odd_days else 0) + 180 * @halves() }
+
+pub fn InterestPayments.halves(self) -> Int {
+  @halves_before + if @has_half_after { 1 } else { 0 }
+}
+
+pub fn InterestPayments.are_two_halves(self) -> Bool { @odd_days is none and @halves() == 2 }
+
 pub fn Terms.interest_in(self, year: Int, coupons: Int, coupons_left: Int) -> Int {
   claim result == rules.year_interest(self, year, coupons, coupons_left)
 
-  scheduled = @scheduled_interest_in(year, coupons, coupons_left)
-  if @carried.is_empty() { return scheduled }  // The search spends most of its time here.
-
-  gained = if @carries_into(year) { interest(coupons, 180) } else { 0 }
-  lost = if @pays_after_maturity and @carries_into(year + 1) {
-    interest(coupons_left, 180)
-  } else {
-    0
-  }
-
-  scheduled + gained - lost
-}
-
-fn Terms.scheduled_interest_in(self, year: Int, coupons: Int, coupons_left: Int) -> Int {
-  if @pays_after_maturity {
-    return interest(coupons, if year > 0 { 180 } else { @first_days }) + interest(coupons_left, 180)
-  }
-
-  half_year = interest(coupons, 180)
-  if year > 0 { return 2 * half_year }
-  interest(coupons, @first_days) + if @pays_twice_in_first_year { half_year } else { 0 }
-}
-
-// Returns how many days of interest a year pays, in all its payments.
-pub fn Terms.interest_days(self, year: Int) -> Int {
-  pays_twice = if @pays_after_maturity {
-    not @carries_into(year + 1)
-  } else {
-    year > 0 or @pays_twice_in_first_year
-  }
-
-  opening_days = if year > 0 { 180 } else { @first_days }
-  opening_days + (if @carries_into(year) { 180 } else { 0 }) + if pays_twice { 180 } else { 0 }
+  @payments_in(year).total(coupons, coupons_left)
 }
 
 // Returns the sum of the rates of the bonds that are outstanding at the start of a year.

@@ -38,6 +38,20 @@ test "the first year can pay three times" {
   expect terms.payment([1, 2, 3], 1) == 11_150_00
 }
 
+test "a year is two halves only if it makes two payments, of 180 days each" {
+  expect three_years(180, true).payments_in(0).are_two_halves()
+  expect three_years(90, false).payments_in(1).are_two_halves()
+
+  // These pay for 360 days too.
+  terms = each(three_years(360, false), Terms { ..three_years(0, true), carried: [true] })
+  expect terms.payments_in(0).days() == 360 and not terms.payments_in(0).are_two_halves()
+}
+
+test "a carried payment takes its days with it" {
+  terms = Terms { ..three_years(90, false), pays_after_maturity: true, carried: [false, true] }
+  expect [0, 1, 2].map(year => terms.payments_in(year).days()) == [90, 540, 360]
+}
+
 test "existing debt counts in its own year, and in the gap" {
   terms = Terms { ..three_years(180, true), existing: [9_000_00, 0] }
   expect terms.payment([1, 2, 3], 0) == 15_300_00

@@ -38,7 +38,7 @@ pub fn Plan.for_round(terms: Terms, round: Int) -> Plan {
     tactic: usual_turns[round % usual_turns.size],
 
     // A first year with over a year's interest is often the highest, which ranges are slow to show.
-    checks_first_year: terms.interest_days(0) > 360,
+    checks_first_year: terms.payments_in(0).days() > 360,
     uses_ceilings: false,
 
     // Around existing debt, bonds can often move between the cheaper years at almost no cost, and
@@ -48,7 +48,7 @@ pub fn Plan.for_round(terms: Terms, round: Int) -> Plan {
 
   // Existing debt or carried interest can make any year the highest. If each usual tactic has had a
   // turn and the issue isn't settled, the search works from such years.
-  can_have_costly_year = terms.has_existing_debt() or terms.carried.has(true)
+  can_have_costly_year = terms.has_existing_debt() or terms.has_carried_interest()
   if not can_have_costly_year or round < usual_turns.size { return usual }
 
   turn = (round - usual_turns.size) % costly_year_turns.size

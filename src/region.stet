@@ -228,6 +228,7 @@ fn first_to_cost(terms: Terms, year: Int, start: Range, end: Int, extra: Int, am
   claim result > start.high or cost_with(terms, year, result, end, extra) >= amount
 
   rate = terms.rates[year]
+  payments = terms.payments_in(year)
   coupons_left = rate * end + extra
   var low = start.low, high = start.high + 1
   while low < high {
@@ -236,7 +237,7 @@ fn first_to_cost(terms: Terms, year: Int, start: Range, end: Int, extra: Int, am
     invariant high > start.high or cost_with(terms, year, high, end, extra) >= amount
 
     middle = low + (high - low) / 2
-    interest = terms.interest_in(year, rate * middle + extra, coupons_left)
+    interest = payments.total(rate * middle + extra, coupons_left)
     if (middle - end) * bond_cents + interest >= amount { high = middle } else { low = middle + 1 }
   }
 

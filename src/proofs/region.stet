@@ -195,12 +195,12 @@ proof fn under_moving_ceiling(terms: Terms, split: [Int], year: Int, moving: Mov
 
   require rules.coupons(terms, split, year) <= moving.at(lowest)
 
-  claim if pays_two_halves(terms, year) {
+  claim if terms.payments_in(year).are_two_halves() {
     moving.lowest <= cost_from(terms, year, moving.coupons, split[year])
   }
 
   under_ceiling(terms, split, year, moving.at(lowest))
-  prove if pays_two_halves(terms, year) {
+  prove if terms.payments_in(year).are_two_halves() {
     cost_from(terms, year, moving.at(lowest), split[year])
       == cost_from(terms, year, moving.coupons, split[year])
         + 2 * (lowest - moving.lowest).floor_div(2)
@@ -214,9 +214,12 @@ proof fn interest_fits(terms: Terms, split: [Int], year: Int) {
 
   spec coupons = rules.coupons(terms, split, year)
   spec paid = rules.payment(terms, split, year) - rules.owed_in(terms, year)
-  spec days = terms.interest_days(year)
+  spec days = terms.payments_in(year).days()
   claim coupons * days <= (paid + 2) * 720
-  claim if pays_two_halves(terms, year) { 2 * rules.period_interest(coupons, 180) <= paid }
+  claim if terms.payments_in(year).are_two_halves() {
+    2 * rules.period_interest(coupons, 180) <= paid
+  }
+
   claim if year == 0 and terms.first_days == 360 { coupons <= 2 * paid }
 }
 
@@ -225,7 +228,7 @@ proof fn moves_with_lowest(terms: Terms, split: [Int], year: Int, limit: Int, ra
   require rules.is_split(terms, split), 0 <= year < split.size, rules.gap(terms, split) <= limit
 
   spec lowest = rules.lowest(terms, split, split.size)
-  spec days = terms.interest_days(year)
+  spec days = terms.payments_in(year).days()
   spec end = if days < 360 { range.high } else { range.low }
   spec coupons = rules.coupons(terms, split, year)
 
