@@ -209,7 +209,7 @@ pub proof fn shape_of_year(calendar: Calendar, terms: debt.Terms, debts: Debts, 
   spec first = rules.months_between(calendar.first_principal, dates[0])
   spec last = first + 6 * (dates.size - 1)
   spec is_last = year + 1 == terms.rates.size
-  spec pays_before = not terms.pays_after_maturity and (year > 0 or terms.pays_twice_in_first_year)
+  spec pays_before = not terms.pays_after_maturity and (year > 0 or terms.first_year_has_both_dates)
   spec pays_after =
     terms.pays_after_maturity and not is_last and not rules.carries_into(terms, year + 1)
   claim 1 <= dates.size <= 3
@@ -258,7 +258,7 @@ pub spec fn Calendar.fits(self, terms: debt.Terms, debts: Debts) -> Bool {
   first_days = rules.days_between(@issue_date, @first_interest)
   terms.rates.size == @years.size - @earlier_years
     and terms.first_days == (if first_year.dates.has(@first_interest) { first_days } else { 180 })
-    and terms.pays_twice_in_first_year
+    and terms.first_year_has_both_dates
       == (first_year.dates.size == if first_year.is_carried_into() { 3 } else { 2 })
     and terms.pays_after_maturity == (rules.months_between(@first_principal, first_year.end) >= 6)
     and every at, year in @years[@earlier_years..] {
@@ -531,7 +531,7 @@ pub fn Calendar.terms(
     bonds,
     rates,
     first_days: if @earlier_years == 0 { @first_days } else { 180 },
-    pays_twice_in_first_year: first_year.dates.size == if carried[0] { 3 } else { 2 },
+    first_year_has_both_dates: first_year.dates.size == if carried[0] { 3 } else { 2 },
     pays_after_maturity: months_between(@first_principal, first_year.end) >= 6,
     existing: @years[@earlier_years..].map(year => debts.owed_in(year.end.year)),
     carried,

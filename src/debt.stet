@@ -21,11 +21,12 @@ pub type Rates = List<Rate> where 1 <= it.size <= max_years
 pub type FirstDays = Int where 0 <= it <= max_first_days
 pub type Owed = Int where 0 <= it <= max_owed  // What older debt costs in one year.
 
+// A year has two interest dates of its own. `payments_in` works out which payments it makes.
 pub data Terms {
   bonds: BondCount,
   rates: Rates,  // The rate of the bonds that mature in each year.
   first_days: FirstDays,  // The 30/360 days that year 0's first interest payment covers.
-  pays_twice_in_first_year: Bool,  // Not counting a payment that's carried into it.
+  first_year_has_both_dates: Bool,  // Whether year 0 pays on both, besides any that's carried in.
   pays_after_maturity: Bool = false,  // Whether a year's maturity is on the first of its two dates.
   existing: List<Owed> = [],  // By year. A year past the end of the list owes nothing.
 
@@ -84,7 +85,7 @@ pub data InterestPayments {
 // If `pays_after_maturity`, even the last year has a payment after its maturity, on no bonds.
 pub fn Terms.payments_in(self, year: Int) -> InterestPayments {
   is_odd = year <= 0 and @first_days != 180
-  has_second_before = not @pays_after_maturity and (year > 0 or @pays_twice_in_first_year)
+  has_second_before = not @pays_after_maturity and (year > 0 or @first_year_has_both_dates)
   InterestPayments {
     odd_days: if is_odd { @first_days } else { none },
     halves_before: (if is_odd { 0 } else { 1 })

@@ -1,5 +1,5 @@
-fn three_years(first_days: FirstDays, pays_twice_in_first_year: Bool) -> Terms {
-  Terms { bonds: 6, rates: [30_000, 40_000, 50_000], first_days, pays_twice_in_first_year }
+fn three_years(first_days: FirstDays, first_year_has_both_dates: Bool) -> Terms {
+  Terms { bonds: 6, rates: [30_000, 40_000, 50_000], first_days, first_year_has_both_dates }
 }
 
 // $5,000 at 3%, $10,000 at 4% and $15,000 at 5% cost $150, $400 and $750 a year.

@@ -11,7 +11,7 @@ test "the guess for an ordinary issue is within a few bonds of level" {
     bonds: 2400,
     rates,
     first_days: each(30, 180, 300),
-    pays_twice_in_first_year: true,
+    first_year_has_both_dates: true,
   }
 
   expect terms.gap(split(terms)) < 3 * bond_cents

@@ -25,7 +25,7 @@ fn interest_payments(terms: Terms, split: [Int], year: Int) -> List<Int> {
     return payments + [interest_paid(terms, split, year + 1, 180)]
   }
 
-  if year == 0 and not terms.pays_twice_in_first_year { return payments }
+  if year == 0 and not terms.first_year_has_both_dates { return payments }
   payments + [interest_paid(terms, split, year, 180)]
 }
 
@@ -163,7 +163,7 @@ pub fn terms_of(issue: Issue) -> Terms {
     bonds: issue.bonds,
     rates: issue.rates,
     first_days: if first_year[0] == issue.first_interest { first_days(issue) } else { 180 },
-    pays_twice_in_first_year: first_year.count(date => not is_carried(issue, date)) == 2,
+    first_year_has_both_dates: first_year.count(date => not is_carried(issue, date)) == 2,
     pays_after_maturity: dates.any(date => issue.first_principal < date <= first_end),
     existing: List.filled_by(
       issue.rates.size,

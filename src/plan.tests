@@ -2,7 +2,7 @@ const plain = Terms {
   bonds: 10,
   rates: [40_000, 40_000],
   first_days: 180,
-  pays_twice_in_first_year: true,
+  first_year_has_both_dates: true,
 }
 
 fn first_plans(terms: Terms) -> List<Plan> {

@@ -5,7 +5,7 @@ import ./model
 type Few = Int where 0 <= it <= 40
 
 fn two_years(bonds: debt.BondCount, rate: debt.Rate) -> Terms {
-  Terms { bonds, rates: [rate, rate], first_days: 180, pays_twice_in_first_year: true }
+  Terms { bonds, rates: [rate, rate], first_days: 180, first_year_has_both_dates: true }
 }
 
 fn plan_for(terms: Terms, uses_ceilings: Bool = false) -> Plan {
@@ -32,7 +32,7 @@ test "narrowing finds that three bonds can't be level over two years without int
 test "narrowing keeps a split whose gap is just within the limit" (
   years: List<(Few, debt.Rate)>,
   first_days: debt.FirstDays,
-  pays_twice_in_first_year: Bool,
+  first_year_has_both_dates: Bool,
   pays_after_maturity: Bool,
   existing: List<debt.Owed>,
   carried: List<Bool>,
@@ -44,7 +44,7 @@ test "narrowing keeps a split whose gap is just within the limit" (
     bonds,
     rates,
     first_days,
-    pays_twice_in_first_year,
+    first_year_has_both_dates,
     pays_after_maturity,
     existing,
     carried,
@@ -61,7 +61,7 @@ test "narrowing keeps a split whose gap is just within the limit" (
 // The first year has no maturity and is the highest, and the rest are level to within a bond.
 test "ceilings keep a split whose gap is just within the limit, however narrow the region" {
   first_days: debt.FirstDays = each(0, 90, 179, 180, 181, 360, 540)
-  (pays_twice_in_first_year, pays_after_maturity) =
+  (first_year_has_both_dates, pays_after_maturity) =
     each((false, false), (true, false), (true, true))
   for seed in 0..100 {
     var rng = random.new(seed)
@@ -70,7 +70,7 @@ test "ceilings keep a split whose gap is just within the limit, however narrow t
       bonds: split.sum(),
       rates: List.filled_by(6, _ => 40_000 + rng.below(8)),
       first_days,
-      pays_twice_in_first_year,
+      first_year_has_both_dates,
       pays_after_maturity,
       existing: [50_000_00 + rng.below(4)]
         + split[1..].map(bonds => debt.Owed((2 - bonds) * 5_000_00)),

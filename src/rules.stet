@@ -54,7 +54,7 @@ pub spec fn year_interest(terms: Terms, year: Int, rate_sum: Int, rate_sum_left:
     + if carries_into(terms, year) { period_interest(rate_sum, 180) } else { 0 }
   if terms.pays_after_maturity {
     opening + if carries_into(terms, year + 1) { 0 } else { period_interest(rate_sum_left, 180) }
-  } else if year > 0 or terms.pays_twice_in_first_year {
+  } else if year > 0 or terms.first_year_has_both_dates {
     opening + period_interest(rate_sum, 180)
   } else {
     opening

@@ -8,7 +8,7 @@ type SmallCount = Int where 1 <= it <= 14
 type FewRates = List<debt.Rate> where 1 <= it.size <= 5
 
 fn regular(bonds: debt.BondCount, rates: debt.Rates) -> Terms {
-  Terms { bonds, rates, first_days: 180, pays_twice_in_first_year: true }
+  Terms { bonds, rates, first_days: 180, first_year_has_both_dates: true }
 }
 
 fn confirmed_split(terms: Terms) -> List<Int> {
@@ -60,7 +60,7 @@ test "no split is more even, at any rates" (
   bonds: SmallCount,
   rates: FewRates,
   first_days: debt.FirstDays,
-  pays_twice_in_first_year: Bool,
+  first_year_has_both_dates: Bool,
   pays_after_maturity: Bool,
   existing: List<debt.Owed>,
   carried: List<Bool>,
@@ -69,7 +69,7 @@ test "no split is more even, at any rates" (
     bonds,
     rates,
     first_days,
-    pays_twice_in_first_year,
+    first_year_has_both_dates,
     pays_after_maturity,
     existing,
     carried,
@@ -83,7 +83,7 @@ test "no split is more even, at market rates" {
     bonds: 1 + rng.below(most_bonds),
     rates: List.filled_by(years, _ => 20_000 + 1250 * rng.below(32)),
     first_days: rng.below(540),
-    pays_twice_in_first_year: rng.below(2) == 0,
+    first_year_has_both_dates: rng.below(2) == 0,
     pays_after_maturity: each(false, true),
   })
 }
@@ -97,7 +97,7 @@ test "no split is more even, around older debts of about the same size" {
       bonds,
       rates: List.filled_by(years, _ => 20_000 + 1250 * rng.below(32)),
       first_days: rng.below(540),
-      pays_twice_in_first_year: rng.below(2) == 0,
+      first_year_has_both_dates: rng.below(2) == 0,
       pays_after_maturity: rng.below(2) == 0,
       existing: List.filled_by(years, _ => rng.below(2) * rng.below(bonds * 15_000_00 / years)),
     })
@@ -112,7 +112,7 @@ test "no split is more even, when some years' interest is carried into the next"
       bonds: 1 + rng.below(most_bonds),
       rates: List.filled_by(years, _ => 20_000 + 1250 * rng.below(32)),
       first_days: rng.below(900),
-      pays_twice_in_first_year: true,
+      first_year_has_both_dates: true,
       pays_after_maturity: true,
       carried: List.filled_by(years, _ => rng.below(2) == 0),
     })
@@ -122,12 +122,12 @@ test "no split is more even, when some years' interest is carried into the next"
 // Splits tie most often with few bonds, one round rate and a first period of whole months.
 test "a year is left without a maturity only if that makes the gap smaller" {
   rate: debt.Rate = each(0, 50_000, 80_000, 100_000, 250_000)
-  pays_twice_in_first_year = each(false, true)
+  first_year_has_both_dates = each(false, true)
   for years in 2..=15 {
     for bonds in years - 1..=years + 3 {
       for months in 1..=24 {
         rates: List<debt.Rate> = List.filled(years, rate)
-        terms = Terms { bonds, rates, first_days: 30 * months, pays_twice_in_first_year }
+        terms = Terms { bonds, rates, first_days: 30 * months, first_year_has_both_dates }
         expect_no_needless_empty_year(terms, confirmed_split(terms))
       }
     }

@@ -11,7 +11,7 @@ test "it keeps a region that has a split within the limit, and mostly rules out 
       bonds,
       rates: List.filled_by(years, _ => 40_000 + 1250 * rng.below(4)),
       first_days: rng.below(540),
-      pays_twice_in_first_year: rng.below(2) == 0,
+      first_year_has_both_dates: rng.below(2) == 0,
       pays_after_maturity: rng.below(2) == 0,
       existing: List.filled_by(years, _ => rng.below(bonds * 10_000_00 / years)),
     }
