@@ -1,10 +1,11 @@
-// The payment dates, the years that hold them, and the 30/360 day count.
+// The payment dates, and the years that hold them.
 import time { Date, Month }
+import ./day_count { days_30_360, months_between }
 import ./debt
 import ./existing { Debts }
 import ./rules
 
-part proofs/calendar
+part calendar_terms, proofs/calendar
 
 const max_deferral_months = 120
 
@@ -107,23 +108,6 @@ spec fn YearDates.lists_its_dates(
         and rules.is_in_year(rules.pay_day(date, can_carry), @end)
         and rules.months_between(first, date) == 6 * at
     }
-}
-
-// Whether the terms count the years, the days and the payments that these dates give, and the debts
-// that fall in each leveled year.
-pub spec fn Calendar.fits(self, terms: debt.Terms, debts: Debts) -> Bool {
-  first_year = @years[@earlier_years]
-  first_days = rules.days_between(@issue_date, @first_interest)
-  terms.rates.size == @years.size - @earlier_years
-    and terms.first_days == (if first_year.dates.has(@first_interest) { first_days } else { 180 })
-    and terms.first_year_has_both_dates
-      == (first_year.dates.size == if first_year.is_carried_into() { 3 } else { 2 })
-    and terms.pays_after_maturity == (rules.months_between(@first_principal, first_year.end) >= 6)
-    and every at, year in @years[@earlier_years..] {
-      rules.owed_in(terms, at) == debts.owed_in(year.end.year)
-        and rules.carries_into(terms, at) == year.is_carried_into()
-    }
-    and terms.carried.size <= terms.rates.size
 }
 
 pub fn Calendar.new(
@@ -373,36 +357,6 @@ spec fn Calendar.changes_year_of(self, scheduled: Date) -> Bool {
   rules.changes_fiscal_year(scheduled, @skips_weekends, @fiscal_year_end)
 }
 
-pub fn Calendar.terms(
-  self,
-  bonds: debt.BondCount,
-  rates: debt.Rates,
-  debts: Debts = Debts {},
-) -> debt.Terms {
-  require rates.size == @leveled_years()
-  claim @fits(result, debts)
-  claim result.bonds == bonds and result.rates == rates
-
-  first_year = @years[@earlier_years]
-  carried = @years[@earlier_years..].map(year => year.is_carried_into())
-  debt.Terms {
-    bonds,
-    rates,
-    first_days: if @earlier_years == 0 { @first_days } else { 180 },
-    first_year_has_both_dates: first_year.dates.size == if carried[0] { 3 } else { 2 },
-    pays_after_maturity: months_between(@first_principal, first_year.end) >= 6,
-    existing: @years[@earlier_years..].map(year => debts.owed_in(year.end.year)),
-    carried,
-  }
-}
-
-// Counts pages of the calendar, whatever the days are.
-pub fn months_between(start: Date, end: Date) -> Int {
-  claim result == rules.months_between(start, end)
-
-  12 * (end.year - start.year) + end.month - start.month
-}
-
 fn is_on_cycle(first_interest: Date, first_principal: Date, most_months: Int) -> Bool {
   months = months_between(first_interest, first_principal)
   day = payment_day(first_interest, first_principal)
@@ -410,20 +364,6 @@ fn is_on_cycle(first_interest: Date, first_principal: Date, most_months: Int) ->
     and months % 6 == 0
     and first_interest.with_day(day) == first_interest
     and first_principal.with_day(day) == first_principal
-}
-
-// Counts days by the municipal bond rule (MSRB G-33). A 31st at the start counts as the 30th, and
-// so does one at the end if the start is a 30th or a 31st. February's last day counts as it is.
-fn days_30_360(start: Date, end: Date) -> Int {
-  claim result == rules.days_between(start, end)
-
-  // No period earns negative interest, and a whole number of months costs just those months.
-  claim if start <= end { result >= 0 }
-  claim if start.day == end.day { result == 30 * rules.months_between(start, end) }
-
-  start_day = min(start.day, 30)
-  end_day = if start_day == 30 { min(end.day, 30) } else { end.day }
-  360 * (end.year - start.year) + 30 * (end.month - start.month) + end_day - start_day
 }
 
 // Returns the day of the month on which payments fall, in the months that are long enough.

@@ -1,7 +1,5 @@
-import time { Date }
 import ./calendar { Calendar }
-
-fn date(text: Str) -> Date { Date.read(text) else panic("not a date") }
+import ./helpers { date }
 
 // Six bonds over four years, without interest, can't have a gap below one bond.
 fn six_bonds(floor: Int) -> Evenness {

@@ -1,10 +1,8 @@
-import time { Date }
+import ./helpers { date }
 import ./model
 import ./model_report
 import ./samples
 import ./search
-
-fn date(text: Str) -> Date { Date.read(text) else panic("not a date") }
 
 // The command counts steps in millions, which is too coarse to stop a small search partway.
 test "wherever the search stops, the report is the model's and its floor is true" {

@@ -1,6 +1,7 @@
 // Turns a split into dated payments. Money is in cents.
 import time { Date }
-import ./calendar { Calendar, months_between, pay_day, shape_of_year }
+import ./calendar { Calendar, pay_day, shape_of_year }
+import ./day_count { months_between }
 import ./debt { Terms, bond_cents }
 import ./existing { Debts }
 import ./rules

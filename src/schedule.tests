@@ -1,8 +1,7 @@
+import ./helpers { date }
 import ./model
 
 type Few = Int where 0 <= it <= 4000
-
-fn date(text: Str) -> Date { Date.read(text) else panic("not a date") }
 
 test "principal is paid on the year's last date, and interest on both" {
   dates = Calendar(date("2027-03-01"), date("2027-12-01"), date("2028-06-01"), 2)
