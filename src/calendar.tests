@@ -1,9 +1,10 @@
-import ./helpers { date }
+import time { Month }
+import ./helpers { date, timetable_of }
 import ./model
 
 // Returns two years of payment dates, with a bar between the years.
 fn two_years(issue_date: Str, first_interest: Str, first_principal: Str) -> Text {
-  calendar = Calendar(date(issue_date), date(first_interest), date(first_principal), 2)
+  calendar = Calendar(timetable_of(issue_date, first_interest, first_principal, 2))
   calendar.years.map(year => year.dates.map(each => "{each}").join(" ")).join(" | ")
 }
 
@@ -46,7 +47,8 @@ test "a first maturity that's off the cycle is called that, even late in the yea
 }
 
 fn expect_models_dates(first_interest: Date, first_principal: Date, year_count: Int) {
-  calendar = Calendar(date("2026-12-31"), first_interest, first_principal, year_count)
+  calendar =
+    Calendar(timetable_of("2026-12-31", "{first_interest}", "{first_principal}", year_count))
   expect calendar.years.map(year => year.dates)
     == model.payment_dates(first_interest, first_principal, year_count)
 }
@@ -77,7 +79,8 @@ test "the dates don't drift in a century, which takes in 2100, not a leap year" 
 // Returns the fiscal years of two maturities, each as its last day and then its payment dates.
 fn budgets(first_interest: Str, first_principal: Str, month: Month) -> List<Text> {
   issue_date = date(first_interest).plus_days(-90) else panic("it's after the year 0")
-  calendar = Calendar(issue_date, date(first_interest), date(first_principal), 2, month)
+  given = timetable_of("{issue_date}", first_interest, first_principal, 2)
+  calendar = Calendar(Timetable { ..given, fiscal_year_end: month })
   calendar.years.map(year => "{year.end}: {year.dates.map(each => "{each}").join(" ")}")
 }
 
@@ -114,7 +117,8 @@ test "every payment is in the one fiscal year that holds it" {
   for month in 1..=12 {
     for half_years in 0..=20 {
       first_principal = first_interest.plus_months(6 * half_years) else panic("it's before 2040")
-      calendar = Calendar(date("2026-12-31"), first_interest, first_principal, 3, Month(month))
+      given = timetable_of("2026-12-31", "{first_interest}", "{first_principal}", 3)
+      calendar = Calendar(Timetable { ..given, fiscal_year_end: Month(month) })
       expect calendar.years.flat_map(year => year.dates)
         == model.payment_dates(first_interest, first_principal, 3).flat_map(dates => dates)
       for year in calendar.years {
@@ -126,26 +130,10 @@ test "every payment is in the one fiscal year that holds it" {
   }
 }
 
-test "a weekend's payment is made on the Monday after, even in the next month or year" {
-  (scheduled, paid) = each(
-    ("2027-01-08", "2027-01-08"),
-    ("2027-01-09", "2027-01-11"),
-    ("2027-01-10", "2027-01-11"),
-    ("2027-01-11", "2027-01-11"),
-    ("2032-02-28", "2032-03-01"),
-    ("2028-12-30", "2029-01-01"),  // New Year's Day, since holidays move nothing.
-    ("0000-01-01", "0000-01-03"),
-    ("9999-12-31", "9999-12-31"),
-  )
-
-  expect pay_day(date(scheduled), true) == date(paid)
-  expect pay_day(date(scheduled), false) == date(scheduled)
-}
-
 // The same as `budgets`, for years that end in June, with weekends skipped.
 fn weekday_budgets(first_interest: Str, first_principal: Str, maturities: Int) -> List<Text> {
-  (interest, principal) = (date(first_interest), date(first_principal))
-  calendar = Calendar(date("2026-12-31"), interest, principal, maturities, 6, skips_weekends: true)
+  given = timetable_of("2026-12-31", first_interest, first_principal, maturities)
+  calendar = Calendar(Timetable { ..given, fiscal_year_end: 6, skips_weekends: true })
   calendar.years.map(year => "{year.end}: {year.dates.map(each => "{each}").join(" ")}")
 }
 

@@ -1,9 +1,9 @@
 import ./calendar { Calendar }
-import ./helpers { date }
+import ./helpers { date, timetable_of }
 
 // Six bonds over four years, without interest, can't have a gap below one bond.
 fn six_bonds(floor: Int) -> Evenness {
-  dates = Calendar(date("2027-06-01"), date("2027-12-01"), date("2028-06-01"), 4)
+  dates = Calendar(timetable_of("2027-06-01", "2027-12-01", "2028-06-01", 4))
   terms = dates.terms(6, [0, 0, 0, 0])
   answer = Answer { split: [1, 2, 2, 1], floor }
   Evenness(schedule.lay_out(dates, terms, answer.split), terms, answer)

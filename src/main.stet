@@ -11,6 +11,7 @@ import ./report
 import ./rules
 import ./schedule
 import ./search
+import ./timetable { Timetable }
 
 // Divides a bond issue into yearly maturities, in $5,000 steps, so that the annual payments are as
 // even as possible.
@@ -45,13 +46,24 @@ Options is cli.Cli {
   rates as "RATE"
 }
 
+fn Options.timetable(self) -> Timetable {
+  Timetable {
+    issue_date: @issue_date,
+    first_interest: @first_interest,
+    first_principal: @first_principal,
+    maturities: @rates.size,
+    fiscal_year_end: @fiscal_year_end,
+    skips_weekends: @skip_weekends,
+  }
+}
+
 // Whether these are the dates, the amount and the rates that the user gave.
 spec fn Options.asks_for(self, dates: Calendar, terms: debt.Terms) -> Bool {
-  dates.issue_date == @issue_date
-    and dates.first_interest == @first_interest
-    and dates.first_principal == @first_principal
-    and dates.fiscal_year_end == @fiscal_year_end
-    and dates.skips_weekends == @skip_weekends
+  dates.given.issue_date == @issue_date
+    and dates.given.first_interest == @first_interest
+    and dates.given.first_principal == @first_principal
+    and dates.given.fiscal_year_end == @fiscal_year_end
+    and dates.given.skips_weekends == @skip_weekends
     and terms.bonds == @amount.bonds
     and terms.rates.size == @rates.size
     and every year, rate in @rates { terms.rates[year] == rate.millionths }
@@ -99,10 +111,7 @@ fn main() -> u8 {
     return cli.report(cli.invalid("sizer", "--skip-weekends was given twice"))
   }
 
-  dates = Calendar(
-    options.issue_date, options.first_interest, options.first_principal, options.rates.size,
-    options.fiscal_year_end, options.skip_weekends,
-  ) catch e {
+  dates = Calendar(options.timetable()) catch e {
     return match e {
       calendar.Problem(problem) => cli.report(cli.invalid("sizer", problem.message))
       calendar.MaturityMovesOut(maturity) => cli.report(cli.invalid("sizer", maturity.message()))

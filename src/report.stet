@@ -27,8 +27,8 @@ pub fn text(
 fn heading(calendar: Calendar, years: [Year]) -> Text {
   amount = dollars(years.sum(year => year.principal()))
   days = calendar.first_days.with_noun("day", "days")
-  "${amount} of serial bonds, issued {calendar.issue_date}\n"
-    + "First interest period: {days} (30/360), to {calendar.first_interest}\n"
+  "${amount} of serial bonds, issued {calendar.given.issue_date}\n"
+    + "First interest period: {days} (30/360), to {calendar.given.first_interest}\n"
 }
 
 fn by_year(years: [Year], shows_existing: Bool) -> Text {

@@ -1,4 +1,4 @@
-import ./helpers { date }
+import ./helpers { timetable_of }
 import ./model
 import ./model_report
 import ./samples
@@ -7,7 +7,9 @@ import ./search
 // The command counts steps in millions, which is too coarse to stop a small search partway.
 test "wherever the search stops, the report is the model's and its floor is true" {
   issue = samples.erratic(each(0..5), 20, 4)
-  dates = Calendar(issue.issue_date, issue.first_interest, issue.first_principal, 4)
+  dates = Calendar(
+    timetable_of("{issue.issue_date}", "{issue.first_interest}", "{issue.first_principal}", 4)
+  )
   terms = dates.terms(issue.bonds, issue.rates)
   smallest_gap = model.smallest_gap(model.terms_of(issue))
   var stopped_partway = false
@@ -28,7 +30,7 @@ test "wherever the search stops, the report is the model's and its floor is true
 // At 8%, 12 bonds can be in every year with no wider a gap. At 9% they can't.
 test "a search that stops before it has tried to fill an empty year says so" {
   (rate, ends_full) = each((80_000, true), (90_000, false))
-  dates = Calendar(date("2027-09-01"), date("2029-03-01"), date("2029-09-01"), 7)
+  dates = Calendar(timetable_of("2027-09-01", "2029-03-01", "2029-09-01", 7))
   terms = dates.terms(12, List.filled(7, rate))
   var remarks = List<Text>(), is_full = false
   for steps in 0..3000 by 7 {

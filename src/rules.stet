@@ -1,6 +1,7 @@
 // The spec's terms, as the claims use them. None of this is built into the program.
 import time { Date, Month }
 import ./debt { Terms }
+import ./timetable { Timetable }
 
 // Each year has a whole number of $5,000 bonds, and together they are the amount borrowed.
 pub spec fn is_split(terms: Terms, split: [Int]) -> Bool {
@@ -129,40 +130,31 @@ pub spec fn last_day(date: Date) -> Int { time.days_in_month(date.year, date.mon
 
 // If both given dates end their months, every payment does. Otherwise payments keep their day, or
 // take the last day of a month that's too short.
-pub spec fn is_on_payment_day(date: Date, first_interest: Date, first_principal: Date) -> Bool {
-  if first_interest.day == last_day(first_interest)
-      and first_principal.day == last_day(first_principal) {
+pub spec fn is_on_payment_day(given: Timetable, date: Date) -> Bool {
+  if given.first_interest.day == last_day(given.first_interest)
+      and given.first_principal.day == last_day(given.first_principal) {
     date.day == last_day(date)
   } else {
-    date.day == min(max(first_interest.day, first_principal.day), last_day(date))
+    date.day == min(max(given.first_interest.day, given.first_principal.day), last_day(date))
   }
 }
 
 // The first maturity is on the first or the second interest date. With fiscal years, it may be on
 // any that's up to ten years after the first.
-pub spec fn is_on_cycle(
-  first_interest: Date,
-  first_principal: Date,
-  fiscal_year_end: Month?,
-) -> Bool {
-  months = months_between(first_interest, first_principal)
-  0 <= months <= (if fiscal_year_end is none { 6 } else { 10 * 12 })
+pub spec fn is_on_cycle(given: Timetable) -> Bool {
+  months = months_between(given.first_interest, given.first_principal)
+  0 <= months <= (if given.fiscal_year_end is none { 6 } else { 10 * 12 })
     and months % 6 == 0
-    and is_on_payment_day(first_interest, first_interest, first_principal)
-    and is_on_payment_day(first_principal, first_interest, first_principal)
+    and is_on_payment_day(given, given.first_interest)
+    and is_on_payment_day(given, given.first_principal)
 }
 
 // Payments fall every six months, from the first interest date to the last maturity.
-pub spec fn is_payment_date(
-  date: Date,
-  first_interest: Date,
-  first_principal: Date,
-  maturities: Int,
-) -> Bool {
-  months_between(first_interest, date) >= 0
-    and months_between(first_interest, date) % 6 == 0
-    and months_between(first_principal, date) <= 12 * (maturities - 1)
-    and is_on_payment_day(date, first_interest, first_principal)
+pub spec fn is_payment_date(given: Timetable, date: Date) -> Bool {
+  months_between(given.first_interest, date) >= 0
+    and months_between(given.first_interest, date) % 6 == 0
+    and months_between(given.first_principal, date) <= 12 * (given.maturities - 1)
+    and is_on_payment_day(given, date)
 }
 
 pub spec fn is_weekend(date: Date) -> Bool { time.weekday_of(date) >= 6 }
@@ -185,21 +177,26 @@ pub spec fn pay_day(scheduled: Date, skips_weekends: Bool) -> Date {
   time.date_of_epoch_day(time.epoch_day(scheduled) + wait)
 }
 
+// Whether a weekend can carry a payment into the next year. A year that ends on a maturity moves
+// with it, so that takes fiscal years.
+pub spec fn can_carry(given: Timetable) -> Bool {
+  given.skips_weekends and given.fiscal_year_end is not none
+}
+
 // Whether a weekend would move the payment that's this many months after the first maturity into
 // the next month.
-pub spec fn leaves_its_month(first_interest: Date, first_principal: Date, months: Int) -> Bool {
+pub spec fn leaves_its_month(given: Timetable, months: Int) -> Bool {
   opaque
 
   claim every date: Date {
-    if is_on_payment_day(date, first_interest, first_principal)
-        and months_between(first_principal, date) == months {
+    if is_on_payment_day(given, date) and months_between(given.first_principal, date) == months {
       months_between(date, pay_day(date, true)) == if result { 1 } else { 0 }
     }
   }
 
   any date: Date {
-    is_on_payment_day(date, first_interest, first_principal)
-      and months_between(first_principal, date) == months
+    is_on_payment_day(given, date)
+      and months_between(given.first_principal, date) == months
       and pay_day(date, true).month != date.month
   }
 }
@@ -210,47 +207,33 @@ pub spec fn fiscal_year_of(date: Date, last_month: Month) -> Int {
 }
 
 // Whether a payment is made in another fiscal year than it was scheduled for.
-pub spec fn changes_fiscal_year(
-  scheduled: Date,
-  skips_weekends: Bool,
-  fiscal_year_end: Month?,
-) -> Bool {
-  fiscal_year_end is some(month)
-    and fiscal_year_of(pay_day(scheduled, skips_weekends), month)
+pub spec fn changes_fiscal_year(given: Timetable, scheduled: Date) -> Bool {
+  given.fiscal_year_end is some(month)
+    and fiscal_year_of(pay_day(scheduled, given.skips_weekends), month)
       != fiscal_year_of(scheduled, month)
 }
 
-// Whether bonds mature in a fiscal year's last month, and a weekend would take some out of it.
-pub spec fn moves_a_maturity_out(
-  first_interest: Date,
-  first_principal: Date,
-  maturities: Int,
-  fiscal_year_end: Month?,
-) -> Bool {
-  fiscal_year_end == first_principal.month
-    and any year in 0..maturities { leaves_its_month(first_interest, first_principal, 12 * year) }
+// Whether bonds mature in a fiscal year's last month, and a weekend takes some out of it.
+pub spec fn moves_a_maturity_out(given: Timetable) -> Bool {
+  given.skips_weekends
+    and given.fiscal_year_end == given.first_principal.month
+    and any year in 0..given.maturities { leaves_its_month(given, 12 * year) }
 }
 
 // Whether this is the date of the earliest maturity that a weekend would move into the next month.
-pub spec fn is_first_to_move_out(
-  date: Date,
-  first_interest: Date,
-  first_principal: Date,
-  maturities: Int,
-) -> Bool {
-  year = date.year - first_principal.year
-  0 <= year < maturities
-    and date.month == first_principal.month
-    and is_on_payment_day(date, first_interest, first_principal)
-    and leaves_its_month(first_interest, first_principal, 12 * year)
-    and every before in 0..year {
-      not leaves_its_month(first_interest, first_principal, 12 * before)
-    }
+pub spec fn is_first_to_move_out(given: Timetable, date: Date) -> Bool {
+  year = date.year - given.first_principal.year
+  0 <= year < given.maturities
+    and date.month == given.first_principal.month
+    and is_on_payment_day(given, date)
+    and leaves_its_month(given, 12 * year)
+    and every before in 0..year { not leaves_its_month(given, 12 * before) }
 }
 
 // How many months after a maturity its year ends.
-pub spec fn months_to_year_end(maturity: Date, fiscal_year_end: Month?) -> Int {
-  month = fiscal_year_end else return 0
+pub spec fn months_to_year_end(given: Timetable) -> Int {
+  month = given.fiscal_year_end else return 0
+  maturity = given.first_principal
   if month >= maturity.month { month - maturity.month } else { month + 12 - maturity.month }
 }
 

@@ -1,10 +1,11 @@
 // Turns a split into dated payments. Money is in cents.
 import time { Date }
-import ./calendar { Calendar, pay_day, shape_of_year }
+import ./calendar { Calendar, shape_of_year }
 import ./day_count { months_between }
 import ./debt { Terms, bond_cents }
 import ./existing { Debts }
 import ./rules
+import ./timetable { pay_day }
 
 // Its date is the day on which it's made.
 pub data Payment { date: Date, principal: Int, interest: Int }
@@ -44,7 +45,11 @@ pub spec fn combined_paid(year: Year) -> Int { total_paid(year) + year.existing 
 
 // The first payment covers the days since the issue, and each later one covers half a year.
 spec fn days_paid_for(calendar: Calendar, date: Date) -> Int {
-  if date == calendar.first_interest { rules.days_between(calendar.issue_date, date) } else { 180 }
+  if date == calendar.given.first_interest {
+    rules.days_between(calendar.given.issue_date, date)
+  } else {
+    180
+  }
 }
 
 // Whether a payment has the interest for its scheduled period on the bonds that hadn't matured
@@ -56,7 +61,7 @@ spec fn is_payment_of(
   terms: Terms,
   split: [Int],
 ) -> Bool {
-  months = rules.months_between(calendar.first_principal, scheduled)
+  months = rules.months_between(calendar.given.first_principal, scheduled)
   next_maturity = if months <= 0 { 0 } else { (months + 11) / 12 }
   bonds = split.get(next_maturity) else return false
   coupons = rules.coupons(terms, split, next_maturity)
@@ -73,9 +78,9 @@ pub proof fn waiting_is_free(
   scheduled: Date,
   split: [Int],
 ) {
-  require calendars.0.issue_date == calendars.1.issue_date
-  require calendars.0.first_interest == calendars.1.first_interest
-  require calendars.0.first_principal == calendars.1.first_principal
+  require calendars.0.given.issue_date == calendars.1.given.issue_date
+  require calendars.0.given.first_interest == calendars.1.given.first_interest
+  require calendars.0.given.first_principal == calendars.1.given.first_principal
   require terms.0.rates == terms.1.rates
   require is_payment_of(payments.0, scheduled, calendars.0, terms.0, split)
   require is_payment_of(payments.1, scheduled, calendars.1, terms.1, split)
@@ -93,12 +98,14 @@ spec fn is_year_of(
 ) -> Bool {
   held = calendar.years.get(at) else return false
   year.rate == terms.rates.get(at - calendar.earlier_years)
-    and year.end
-      == rules.pay_day(held.end, calendar.skips_weekends and calendar.fiscal_year_end is none)
+    and year.end == rules.pay_day(
+      held.end,
+      calendar.given.skips_weekends and calendar.given.fiscal_year_end is none,
+    )
     and year.existing == debts.owed_in(held.end.year)
     and year.payments.size == held.dates.size
     and every position, payment in year.payments {
-      payment.date == rules.pay_day(held.dates[position], calendar.skips_weekends)
+      payment.date == rules.pay_day(held.dates[position], calendar.given.skips_weekends)
         and is_payment_of(payment, held.dates[position], calendar, terms, split)
     }
 }
@@ -136,11 +143,11 @@ pub fn lay_out(
   // Nothing is due before the money is borrowed, or is counted in a year that doesn't hold it.
   claim every at, year in result {
     every position, payment in year.payments {
-      calendar.issue_date < payment.date
+      calendar.given.issue_date < payment.date
         and payment.date <= year.end
         and (at == 0 or result[at - 1].end < payment.date)
         and (rules.is_in_year(payment.date, year.end)
-          or (calendar.skips_weekends and calendar.fiscal_year_end is none))
+          or (calendar.given.skips_weekends and calendar.given.fiscal_year_end is none))
     }
   } by {
     holds_its_payments(result, calendar, terms, split, debts, at, position)
@@ -149,9 +156,10 @@ pub fn lay_out(
   // Bonds are repaid only for the first principal date, or for an anniversary of it.
   claim every at, year in result {
     every position, payment in year.payments {
-      months = rules.months_between(calendar.first_principal, calendar.years[at].dates[position])
+      months =
+        rules.months_between(calendar.given.first_principal, calendar.years[at].dates[position])
       payment.principal == 0
-        or (calendar.first_principal <= payment.date
+        or (calendar.given.first_principal <= payment.date
           and months == 12 * (at - calendar.earlier_years))
     }
   } by {
@@ -161,7 +169,7 @@ pub fn lay_out(
   // When weekends are skipped, no payment is shown on one.
   claim every year in result {
     every payment in year.payments {
-      not (calendar.skips_weekends and rules.is_weekend(payment.date))
+      not (calendar.given.skips_weekends and rules.is_weekend(payment.date))
     }
   }
 
@@ -216,7 +224,11 @@ fn lay_out_year(calendar: Calendar, terms: Terms, split: [Int], debts: Debts, at
 
   end = calendar.years[at].end
   laid_out = Year {
-    end: if calendar.fiscal_year_end is none { pay_day(end, calendar.skips_weekends) } else { end },
+    end: if calendar.given.fiscal_year_end is none {
+      pay_day(end, calendar.given.skips_weekends)
+    } else {
+      end
+    },
     rate: terms.rates.get(at - calendar.earlier_years),
     payments: calendar.years[at].dates.map(date => payment_on(date, calendar, terms, split)),
     existing: debts.owed_in(end.year),
@@ -243,13 +255,13 @@ proof fn adds_up(
   claim if leveled >= 0 { combined_paid(year) == rules.payment(terms, split, leveled) }
   claim every position, payment in year.payments {
     payment.principal == 0
-      or rules.months_between(calendar.first_principal, calendar.years[at].dates[position])
+      or rules.months_between(calendar.given.first_principal, calendar.years[at].dates[position])
         == 12 * leveled
   }
 
   shape_of_year(calendar, terms, debts, at)
   spec payments = year.payments
-  spec first = rules.months_between(calendar.first_principal, calendar.years[at].dates[0])
+  spec first = rules.months_between(calendar.given.first_principal, calendar.years[at].dates[0])
   spec dates = calendar.years[at].dates
   prove if leveled >= 0 {
     12 * leveled - 12 <= first and first + 6 * (payments.size - 1) <= 12 * leveled + 6
@@ -257,7 +269,8 @@ proof fn adds_up(
 
   prove every position, payment in payments {
     is_payment_of(payment, dates[position], calendar, terms, split)
-      and rules.months_between(calendar.first_principal, dates[position]) == first + 6 * position
+      and rules.months_between(calendar.given.first_principal, dates[position])
+        == first + 6 * position
   }
 
   prove every position, payment in payments {
@@ -316,16 +329,16 @@ proof fn holds_its_payments(
     0 <= position < years[at].payments.size
 
   spec paid = years[at].payments[position].date
-  claim calendar.issue_date < paid <= years[at].end
+  claim calendar.given.issue_date < paid <= years[at].end
   claim at == 0 or years[at - 1].end < paid
   claim rules.is_in_year(paid, years[at].end)
-    or (calendar.skips_weekends and calendar.fiscal_year_end is none)
+    or (calendar.given.skips_weekends and calendar.given.fiscal_year_end is none)
 
   spec scheduled = calendar.years[at].dates[position]
   shape_of_year(calendar, terms, debts, at)
   prove is_year_of(years[at], calendar, terms, split, debts, at)
-  prove paid == rules.pay_day(scheduled, calendar.skips_weekends)
-  prove calendar.first_interest <= scheduled
+  prove paid == rules.pay_day(scheduled, calendar.given.skips_weekends)
+  prove calendar.given.first_interest <= scheduled
 
   if at > 0 {
     prove is_year_of(years[at - 1], calendar, terms, split, debts, at - 1)
@@ -334,16 +347,17 @@ proof fn holds_its_payments(
 }
 
 fn payment_on(scheduled: Date, calendar: Calendar, terms: Terms, split: [Int]) -> Payment {
-  claim result.date == rules.pay_day(scheduled, calendar.skips_weekends)
-  claim if rules.months_between(calendar.first_principal, scheduled) <= 12 * (split.size - 1) {
+  claim result.date == rules.pay_day(scheduled, calendar.given.skips_weekends)
+  claim if rules.months_between(calendar.given.first_principal, scheduled)
+      <= 12 * (split.size - 1) {
     is_payment_of(result, scheduled, calendar, terms, split)
   }
 
-  months = months_between(calendar.first_principal, scheduled)
+  months = months_between(calendar.given.first_principal, scheduled)
   next_maturity = max(months, 0).ceil_div(12)
-  days = if scheduled == calendar.first_interest { calendar.first_days } else { 180 }
+  days = if scheduled == calendar.given.first_interest { calendar.first_days } else { 180 }
   Payment {
-    date: pay_day(scheduled, calendar.skips_weekends),
+    date: pay_day(scheduled, calendar.given.skips_weekends),
     principal: if months == 12 * next_maturity { split[next_maturity] * bond_cents } else { 0 },
     interest: debt.interest(terms.coupons(split, next_maturity), days),
   }

@@ -1,10 +1,11 @@
-import ./helpers { date }
+import ./helpers { date, timetable_of }
 import ./model
+import ./timetable { Timetable }
 
 type Few = Int where 0 <= it <= 4000
 
 test "principal is paid on the year's last date, and interest on both" {
-  dates = Calendar(date("2027-03-01"), date("2027-12-01"), date("2028-06-01"), 2)
+  dates = Calendar(timetable_of("2027-03-01", "2027-12-01", "2028-06-01", 2))
   years = lay_out(dates, dates.terms(3, [30_000, 40_000]), [1, 2])
   expect years.flat_map(year => year.payments) == [
     Payment { date: date("2027-12-01"), principal: 0, interest: 412_50 },
@@ -15,7 +16,7 @@ test "principal is paid on the year's last date, and interest on both" {
 }
 
 test "a first year with one payment, and rates that step down" {
-  dates = Calendar(date("2027-03-31"), date("2027-06-30"), date("2027-06-30"), 2)
+  dates = Calendar(timetable_of("2027-03-31", "2027-06-30", "2027-06-30", 2))
   expect lay_out(dates, dates.terms(3, [50_000, 40_000]), [1, 2]) == [
     Year {
       end: date("2027-06-30"),
@@ -34,8 +35,8 @@ test "a first year with one payment, and rates that step down" {
 }
 
 test "a payment that waits for Monday costs the same, and its year ends then too" {
-  (first, second) = (date("2029-12-30"), date("2030-06-30"))
-  dates = Calendar(date("2029-03-30"), first, second, 1, skips_weekends: true)
+  given = timetable_of("2029-03-30", "2029-12-30", "2030-06-30", 1)
+  dates = Calendar(Timetable { ..given, skips_weekends: true })
   expect lay_out(dates, dates.terms(1, [40_000]), [1]) == [
     Year {
       end: date("2030-07-01"),
@@ -52,8 +53,8 @@ test "each year's payments add up to the model's" (maturities: List<(Few, debt.R
   split: List<Int> = maturities.map(maturity => Int(maturity.0))
   bonds = debt.BondCount.of(split.sum()) else return
   rates = debt.Rates.of(maturities.map(maturity => maturity.1)) else return
-  first_principal = date(each("2027-12-01", "2028-06-01"))
-  dates = Calendar(date("2027-03-14"), date("2027-12-01"), first_principal, rates.size)
+  first_principal = each("2027-12-01", "2028-06-01")
+  dates = Calendar(timetable_of("2027-03-14", "2027-12-01", first_principal, rates.size))
   terms = dates.terms(bonds, rates)
   expect lay_out(dates, terms, split).map(year => year.total())
     == model.annual_payments(terms, split)
