@@ -3,33 +3,11 @@ import time { Date }
 import ./day_count { days_30_360, months_between }
 import ./debt
 import ./existing { Debts }
+import ./refusals { MaturityMovesOut, Problem }
 import ./rules
 import ./timetable { Timetable, months_later, pay_day }
 
 part calendar_terms, proofs/calendar
-
-const max_deferral_months = 120
-
-pub table Problem       | message: LogLine {
-  interest_before_issue | "--first-interest has to be after --issue-date"
-  first_period_too_long | "--first-interest has to be within five years of --issue-date"
-  principal_off_cycle   | "--first-principal has to be on --first-interest, or six months after it"
-  deferral_off_cycle    | "--first-principal has to be an interest date within ten years of the first"
-  past_last_year        | "the last maturity would be after the year 9999"
-  past_last_budget      | "the last fiscal year would end after the year 9999"
-}
-
-// The first maturity that a weekend would take out of its fiscal year.
-pub data MaturityMovesOut { scheduled: Date }
-
-pub fn MaturityMovesOut.message(self) -> LogLine {
-  var message: LogLine =
-    "--skip-weekends would move the maturity on {@scheduled} into the next fiscal year; "
-  message.add(
-    "leave the option off, or have bonds mature at least two days before the year's last day"
-  )
-  message
-}
 
 // A year's last day, and the dates of the payments that are made in it. These are all as scheduled,
 // so if a weekend carries a payment into a fiscal year, its date is in the year before.
@@ -92,60 +70,14 @@ pub fn Calendar.new(given: Timetable) -> Calendar {
   claim if succeeds { result.given == given }
 
   // Dates are refused for these reasons alone, and the reason that's given is true.
-  spec is_too_early = given.first_interest <= given.issue_date
-  spec is_too_long = rules.days_between(given.issue_date, given.first_interest) > 5 * 360
-  spec is_off_cycle = not rules.is_on_cycle(given)
-  spec last_year = given.first_principal.year + given.maturities - 1
-  spec closes_next_year =
-    given.fiscal_year_end is some(month) and month < given.first_principal.month
-  spec ends_too_late = last_year > 9999
-  spec closes_too_late = last_year == 9999 and closes_next_year
-  spec moves_out = rules.moves_a_maturity_out(given)
-  claim fails
-    == (is_too_early
-      or is_too_long
-      or is_off_cycle
-      or ends_too_late
-      or closes_too_late
-      or moves_out)
-  claim if fails Problem.interest_before_issue { is_too_early }
-  claim if fails Problem.first_period_too_long { is_too_long }
-  claim if fails Problem.principal_off_cycle { is_off_cycle and given.fiscal_year_end is none }
-  claim if fails Problem.deferral_off_cycle { is_off_cycle and given.fiscal_year_end is not none }
-  claim if fails Problem.past_last_year { ends_too_late }
-  claim if fails Problem.past_last_budget { closes_too_late }
+  claim fails == refusals.has_a_reason(given)
+  claim if fails Problem(problem) { problem.is_true_of(given) }
   claim if fails MaturityMovesOut { scheduled } {
-    moves_out and rules.is_first_to_move_out(given, scheduled)
+    rules.moves_a_maturity_out(given) and rules.is_first_to_move_out(given, scheduled)
   }
 
-  if given.first_interest <= given.issue_date { fail Problem.interest_before_issue }
-  first_days = debt.FirstDays.of(days_30_360(given.issue_date, given.first_interest))
-    else fail Problem.first_period_too_long
-
-  if given.fiscal_year_end is none {
-    if not is_on_cycle(given, 6) { fail Problem.principal_off_cycle }
-  } else if not is_on_cycle(given, max_deferral_months) {
-    fail Problem.deferral_off_cycle
-  }
-
+  refusals.check(given)
   months_to_end = given.months_to_year_end()
-  if given.first_principal.year + given.maturities - 1 > 9999 { fail Problem.past_last_year }
-  if given.first_principal.plus_months(12 * (given.maturities - 1) + months_to_end) is none {
-    fail Problem.past_last_budget
-  }
-
-  // Such a year would have no principal, and a later one might have two maturities.
-  if given.can_carry() and months_to_end == 0 {
-    for year in 0..given.maturities {
-      invariant every before in 0..year { not rules.leaves_its_month(given, 12 * before) }
-
-      if given.leaves_its_month(12 * year) {
-        fail MaturityMovesOut { scheduled: given.payment_date(2 * year) }
-      }
-    }
-  }
-
-  prove not rules.moves_a_maturity_out(given)
   prove if rules.can_carry(given) and months_to_end == 0 { not rules.leaves_its_month(given, 0) }
 
   first_counted = pay_day(given.first_interest, given.can_carry())
@@ -169,6 +101,7 @@ pub fn Calendar.new(given: Timetable) -> Calendar {
     years.push(YearDates(given, end))
   }
 
+  first_days = debt.FirstDays(days_30_360(given.issue_date, given.first_interest))
   Calendar { given, first_days, years, earlier_years }
 }
 
@@ -248,12 +181,4 @@ pub fn Calendar.carried_payments(self) -> Int {
   }
 
   @years.count(year => year.is_carried_into())
-}
-
-fn is_on_cycle(given: Timetable, most_months: Int) -> Bool {
-  months = months_between(given.first_interest, given.first_principal)
-  0 <= months <= most_months
-    and months % 6 == 0
-    and given.first_interest.with_day(given.payment_day()) == given.first_interest
-    and given.first_principal.with_day(given.payment_day()) == given.first_principal
 }

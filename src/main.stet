@@ -7,6 +7,7 @@ import ./debt
 import ./evenness { Evenness }
 import ./existing { BadLine, Debts }
 import ./figures { Amount, InterestRate }
+import ./refusals
 import ./report
 import ./rules
 import ./schedule
@@ -113,8 +114,8 @@ fn main() -> u8 {
 
   dates = Calendar(options.timetable()) catch e {
     return match e {
-      calendar.Problem(problem) => cli.report(cli.invalid("sizer", problem.message))
-      calendar.MaturityMovesOut(maturity) => cli.report(cli.invalid("sizer", maturity.message()))
+      refusals.Problem(problem) => cli.report(cli.invalid("sizer", problem.message))
+      refusals.MaturityMovesOut(maturity) => cli.report(cli.invalid("sizer", maturity.message()))
     }
   }
 
