@@ -16,11 +16,7 @@ pub fn text(
   claim summary(evenness: evenness) called
   claim before summary(shown) { shown == evenness }
 
-  findings = summary(evenness)
-    + notes(years[..calendar.earlier_years], years[calendar.earlier_years..], evenness)
-    + weekend_note(calendar.moved_payments())
-    + carried_note(calendar.carried_payments())
-    + left_out_note(left_out)
+  findings = summary(evenness) + notes(calendar, years, evenness, left_out)
   [heading(calendar, years), by_year(years, shows_existing), findings, by_date(years)].join("\n")
 }
 
@@ -32,31 +28,26 @@ fn heading(calendar: Calendar, years: [Year]) -> Text {
 }
 
 fn by_year(years: [Year], shows_existing: Bool) -> Text {
-  var rows: List<List<Text>> = [["Year ending", "Rate", "Principal", "Interest", "Total"]]
-  for year in years {
+  var titles: List<Text> = ["Year ending", "Rate", "Principal", "Interest", "Total"]
+  if shows_existing { titles.append(["Existing", "Combined"]) }
+
+  var rows: List<List<Text>> = [titles]
+  for at, year in years {
     rate: Text = if year.rate is some(given) { percent(given) } else { "" }
-    rows.push(row(["{year.end}", rate], year.principal(), year.interest()))
+    rows.push(row_of_years(["{year.end}", rate], years[at..at + 1], shows_existing))
   }
 
-  principal = years.sum(year => year.principal())
-  rows.push(row(["Total", ""], principal, years.sum(year => year.interest())))
-  if shows_existing {
-    for at, cells in existing_columns(years) { rows[at].extend(cells) }
-  }
-
+  rows.push(row_of_years(["Total", ""], years, shows_existing))
   unicode.format_table(rows, [:left, :right, :right, :right, :right, :right, :right])
 }
 
-// Returns the two cells that each row of the yearly table gains.
-fn existing_columns(years: [Year]) -> List<List<Text>> {
-  var rows: List<List<Text>> = [["Existing", "Combined"]]
-  for year in years {
-    rows.push([dollars(year.existing), dollars(year.combined())])
-  }
+// Returns the row that adds up these years.
+fn row_of_years(take labels: List<Text>, years: [Year], shows_existing: Bool) -> List<Text> {
+  cells = row(labels, years.sum(year => year.principal()), years.sum(year => year.interest()))
+  if not shows_existing { return cells }
 
   existing = years.sum(year => Int(year.existing))
-  rows.push([dollars(existing), dollars(years.sum(year => year.combined()))])
-  rows
+  cells + [dollars(existing), dollars(years.sum(year => year.combined()))]
 }
 
 fn by_date(years: [Year]) -> Text {
@@ -102,41 +93,42 @@ fn summary(evenness: Evenness) -> Text {
   unicode.format_table(rows, [:left, :right, :left])
 }
 
-fn notes(earlier: [Year], leveled: [Year], evenness: Evenness) -> Text {
-  var lines = ""
+// Returns all the notes that apply, in the order that they're printed.
+fn notes(calendar: Calendar, years: [Year], evenness: Evenness, left_out: [Int]) -> Text {
+  earlier = years[..calendar.earlier_years]
+  leveled = years[calendar.earlier_years..]
+  var lines = List<Text>()
   if not earlier.is_empty() {
-    lines.add("Note: leveling starts with the year ending {leveled[0].end}.\n")
+    lines.push("leveling starts with the year ending {leveled[0].end}")
   }
 
   for year in earlier {
     if year.combined() > evenness.highest.combined() {
-      lines.add("Note: the year ending {year.end} costs more than any leveled year.\n")
+      lines.push("the year ending {year.end} costs more than any leveled year")
     }
   }
 
   empty_years = leveled.count(year => year.principal() == 0)
   if empty_years > 0 {
-    lines.add("Note: no bonds mature in {empty_years.with_noun("year", "years")}.\n")
+    lines.push("no bonds mature in {empty_years.with_noun("year", "years")}")
   }
 
-  lines
-}
-
-fn weekend_note(moved: Int) -> Text {
-  if moved == 0 {
-    ""
-  } else {
-    "Note: weekends move {moved.with_noun("payment", "payments")}.\n"
+  moved = calendar.moved_payments()
+  if moved > 0 {
+    lines.push("weekends move {moved.with_noun("payment", "payments")}")
   }
-}
 
-fn carried_note(carried: Int) -> Text {
-  if carried == 0 { return "" }
-  "Note: weekends move {carried.with_noun("payment", "payments")} into the next fiscal year, "
-    + "which may change the maturities.\n"
-}
+  carried = calendar.carried_payments()
+  if carried > 0 {
+    payments = carried.with_noun("payment", "payments")
+    lines.push(
+      "weekends move {payments} into the next fiscal year, which may change the maturities"
+    )
+  }
 
-fn left_out_note(years: [Int]) -> Text {
-  if years.is_empty() { return "" }
-  "Note: existing debt is left out for {years.map(year => year.zero_pad(4)).join(", ")}.\n"
+  if not left_out.is_empty() {
+    lines.push("existing debt is left out for {left_out.map(year => year.zero_pad(4)).join(", ")}")
+  }
+
+  lines.map(line => "Note: {line}.\n").join("")
 }
