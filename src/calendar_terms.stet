@@ -20,12 +20,7 @@ pub spec fn Calendar.fits(self, terms: debt.Terms, debts: Debts) -> Bool {
     and terms.carried.size <= terms.rates.size
 }
 
-pub fn Calendar.terms(
-  self,
-  bonds: debt.BondCount,
-  rates: debt.Rates,
-  debts: Debts = Debts {},
-) -> debt.Terms {
+pub fn Calendar.terms(self, bonds: debt.BondCount, rates: debt.Rates, debts: Debts) -> debt.Terms {
   require rates.size == @given.maturities
   claim @fits(result, debts)
   claim result.bonds == bonds and result.rates == rates

@@ -1,12 +1,12 @@
 import ./calendar { Calendar }
-import ./helpers { date, timetable_of }
+import ./helpers { date, no_debts, timetable_of }
 
 // Six bonds over four years, without interest, can't have a gap below one bond.
 fn six_bonds(floor: Int) -> Evenness {
   dates = Calendar(timetable_of("2027-06-01", "2027-12-01", "2028-06-01", 4))
-  terms = dates.terms(6, [0, 0, 0, 0])
+  terms = dates.terms(6, [0, 0, 0, 0], no_debts)
   answer = Answer { split: [1, 2, 2, 1], floor }
-  Evenness(schedule.lay_out(dates, terms, answer.split), terms, answer)
+  Evenness(schedule.lay_out(dates, terms, answer.split, no_debts), terms, answer)
 }
 
 test "a gap is confirmed only if not one cent is in doubt" {

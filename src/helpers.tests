@@ -1,6 +1,9 @@
 // What several files of tests share.
 import time { Date }
+import ./existing { Debts }
 import ./timetable { Maturities, Timetable }
+
+pub const no_debts = Debts {}
 
 pub fn date(text: Str) -> Date { Date.read(text) else panic("not a date") }
 

@@ -9,8 +9,8 @@ pub fn text(
   calendar: Calendar,
   years: [Year],
   evenness: Evenness,
-  shows_existing: Bool = false,
-  left_out: [Int] = [],
+  shows_existing: Bool,
+  left_out: [Int],
 ) -> Text {
   // The summary is of the gap and the verdict that were handed in.
   claim summary(evenness: evenness) called

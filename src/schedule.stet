@@ -12,7 +12,7 @@ pub data Payment { date: Date, principal: Int, interest: Int }
 
 // A year's payments on the new bonds, the rate of its maturity, and what older debt costs in it.
 // Years before the first maturity's have no rate.
-pub data Year { end: Date, rate: debt.Rate?, payments: List<Payment>, existing: debt.Owed = 0 }
+pub data Year { end: Date, rate: debt.Rate?, payments: List<Payment>, existing: debt.Owed }
 
 pub fn Year.principal(self) -> Int {
   claim result == principal_paid(self)
@@ -122,12 +122,7 @@ pub spec fn is_schedule_of(
     and every at, year in years { is_year_of(year, calendar, terms, split, debts, at) }
 }
 
-pub fn lay_out(
-  calendar: Calendar,
-  terms: Terms,
-  split: [Int],
-  debts: Debts = Debts {},
-) -> List<Year> {
+pub fn lay_out(calendar: Calendar, terms: Terms, split: [Int], debts: Debts) -> List<Year> {
   proved require rules.is_split(terms, split) and calendar.fits(terms, debts)
   claim is_schedule_of(result, calendar, terms, split, debts)
 
