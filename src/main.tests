@@ -17,6 +17,14 @@ fn expected_output(name: Str) -> CommandResult {
   CommandResult { stdout: file.1.utf8_lossy() }
 }
 
+fn unconfirmed(schedule: Str) -> CommandResult {
+  CommandResult {
+    exit_code: 3,
+    stdout: schedule,
+    stderr: "sizer: a more even split may exist; raise --max-steps to search longer\n",
+  }
+}
+
 fn refusal(message: Str) -> CommandResult {
   CommandResult { exit_code: 2, stderr: "sizer: {message} (see --help)\n" }
 }
@@ -93,6 +101,33 @@ fn printed_split(printed: Str, issue: Issue) -> List<Int> {
   split
 }
 
+// Runs an issue, checks all that it prints against the model, and returns its gap. That has to be
+// confirmed, unless `searches` is false, and then it mustn't be.
+fn checked_gap(issue: Issue, searches: Bool = true) -> Int {
+  outcome = run_issue(issue, if searches { "" } else { "--max-steps 0" })
+  split = printed_split(outcome.stdout, issue)
+  gap = model.gap(model.terms_of(issue), split)
+  expect outcome
+    == if searches {
+      CommandResult { stdout: model_report.text(issue, split, floor: gap) }
+    } else {
+      unconfirmed(model_report.text(issue, split, floor: 0))
+    }
+
+  gap
+}
+
+// Checks the whole answer, and that no split is more even. Returns false if it's rightly refused.
+fn matches_model(issue: Issue) -> Bool {
+  if model.first_maturity_moved_out(issue) is some(scheduled) {
+    expect run_issue(issue) == maturity_refusal("{scheduled}")
+    return false
+  }
+
+  expect checked_gap(issue) == model.smallest_gap(model.terms_of(issue))
+  true
+}
+
 // Each model test is run by bond years, by fiscal years, and around existing debt.
 type Budget = bond_years | fiscal_years | existing_debt
 
@@ -109,12 +144,7 @@ test "a small issue prints the model's whole schedule, with the smallest gap" wi
   budget = each(Budget.all)
   with_tool(
     () => for seed in 0..20 {
-      issue = budget.for_issue(samples.erratic(seed, most_bonds, years), seed)
-      outcome = run_issue(issue)
-      split = printed_split(outcome.stdout, issue)
-      smallest_gap = model.smallest_gap(model.terms_of(issue))
-      expect model.gap(model.terms_of(issue), split) == smallest_gap
-      expect outcome == CommandResult { stdout: model_report.text(issue, split, smallest_gap) }
+      expect matches_model(budget.for_issue(samples.erratic(seed, most_bonds, years), seed))
     }
   )
 }
@@ -123,11 +153,7 @@ test "an ordinary issue is confirmed, and prints the model's whole schedule" wit
   budget = each(Budget.all)
   with_tool(() => {
     for seed in 0..60 {
-      issue = budget.for_issue(samples.ordinary(seed), seed)
-      outcome = run_issue(issue)
-      split = printed_split(outcome.stdout, issue)
-      gap = model.gap(model.terms_of(issue), split)
-      expect outcome == CommandResult { stdout: model_report.text(issue, split, gap) }
+      _ = checked_gap(budget.for_issue(samples.ordinary(seed), seed))
     }
   })
 }
@@ -138,12 +164,7 @@ test "with no search, it prints the model's whole schedule and the warning" with
   with_tool(
     () => for seed in 0..5 {
       issue = budget.for_issue(samples.erratic(seed, debt.max_bonds, years), seed)
-      outcome = run_issue(issue, "--max-steps 0")
-      expect outcome == CommandResult {
-        exit_code: 3,
-        stdout: model_report.text(issue, printed_split(outcome.stdout, issue), 0),
-        stderr: "sizer: a more even split may exist; raise --max-steps to search longer\n",
-      }
+      _ = checked_gap(issue, searches: false)
     }
   )
 }
@@ -355,20 +376,6 @@ test "interest that's paid in the next fiscal year is budgeted and leveled there
     expect printed.contains("2030-06-30   20.000%   50,000.00  10,000.00   60,000.00\n")
     expect printed.contains("2029-07-02         0.00   5,000.00   5,000.00\n")
   })
-}
-
-// Checks the whole answer, and that no split is more even. Returns false if it's rightly refused.
-fn matches_model(issue: Issue) -> Bool {
-  outcome = run_issue(issue)
-  if model.first_maturity_moved_out(issue) is some(scheduled) {
-    expect outcome == maturity_refusal("{scheduled}")
-    return false
-  }
-
-  split = printed_split(outcome.stdout, issue)
-  smallest_gap = model.smallest_gap(model.terms_of(issue))
-  expect outcome == CommandResult { stdout: model_report.text(issue, split, smallest_gap) }
-  true
 }
 
 test "with weekends skipped, a small issue prints the model's whole schedule" with scenarios {
@@ -603,11 +610,7 @@ test "all six notes come in their order, even if the gap isn't confirmed" with s
   command = "--amount 300,000 {ends} {around_old} --skip-weekends --max-steps 0 4 4.25 4.5"
   with_tool(() => {
     write_file("existing.txt", "\u{feff}2029 400,000\r\n2031 300,000.00\r\n2045 1,000\r\n")
-    expect run_command(command) == CommandResult {
-      ..expected_output("all_six_notes"),
-      exit_code: 3,
-      stderr: "sizer: a more even split may exist; raise --max-steps to search longer\n",
-    }
+    expect run_command(command) == unconfirmed(expected_output("all_six_notes").stdout)
   })
 }
 
