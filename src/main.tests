@@ -415,6 +415,7 @@ fn owes(first_year: Int, last_year: Int, amount: Str) -> Text {
   List.filled_by(last_year - first_year + 1, at => "{first_year + at} {amount}\n").join("")
 }
 
+// The three issues in this test and the next need over 300 million steps without the ceilings.
 test "an issue is confirmed when a year has both older debt and carried interest" with scenarios {
   june = "--first-interest 2029-06-30 --first-principal 2029-06-30 --fiscal-year-end 12"
   with_tool(() => {

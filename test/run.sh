@@ -96,24 +96,6 @@ expect_exit 0 "$PROGRAM" --amount 9,655,000 $fitted --first-principal 2029-02-15
   5 5 5 5 5 $(rising 40 63)
 expect_text out ' 566,000.00  no other split has a smaller one'
 
-# These three need over 300 million steps without the ceilings.
-june='--first-interest 2029-06-30 --first-principal 2029-06-30 --fiscal-year-end 12 --existing owed'
-
-owes 2029 2035 1,900,000 > owed
-expect_exit 0 "$PROGRAM" --amount 100,000,000 --issue-date 2029-03-01 $june --skip-weekends \
-  $(rising 400 7 603)
-expect_text out ' 2,261,629.00  no other split has a smaller one'
-
-owes 2029 2035 3,111,000 > owed
-expect_exit 0 "$PROGRAM" --amount 85,110,000 --issue-date 2029-04-23 $june --skip-weekends \
-  $(rising 3000 125 6625)
-expect_text out ' 3,412,174.99  no other split has a smaller one'
-
-{ owes 2028 2029 75,000; owes 2028 2043 78,000; } > owed
-expect_exit 0 "$PROGRAM" --amount 1,800,000 --issue-date 2027-08-01 --first-interest 2028-02-01 \
-  --first-principal 2028-02-01 --fiscal-year-end 6 --existing owed $(rising 400 8 632)
-expect_text out ' 75,000.00  no other split has a smaller one'
-
 # The largest figures again, after ten years of interest only, and with the most existing debt.
 seq 1000 2 9999 | sed 's/$/ 100,000,000,000/' > owed
 expect_exit 0 "$PROGRAM" --amount 100,000,000,000 $fitted --first-principal 2039-02-15 \
