@@ -1,15 +1,14 @@
 // These tests run the real main on a simulated machine.
 import random
 import server/scenarios { CommandResult, run_command, write_file }
-import ./model
 import ./model_report
 import ./samples { Issue }
 
-const dates = "--issue-date 2027-03-15 --first-interest 2027-12-01 --first-principal 2028-06-01"
-const autumn = "--issue-date 2027-03-15 --first-interest 2027-09-01"
+pub const dates = "--issue-date 2027-03-15 --first-interest 2027-12-01 --first-principal 2028-06-01"
+pub const autumn = "--issue-date 2027-03-15 --first-interest 2027-09-01"
 const expected_files = embed "../test/expected/"
 
-fn with_tool(scene: fn()) { scenarios.run(main, autostart: false, scene) }
+pub fn with_tool(scene: fn()) { scenarios.run(main, autostart: false, scene) }
 
 // A run that succeeds, and prints just what's in test/expected/NAME.out.
 fn expected_output(name: Str) -> CommandResult {
@@ -17,7 +16,7 @@ fn expected_output(name: Str) -> CommandResult {
   CommandResult { stdout: file.1.utf8_lossy() }
 }
 
-fn unconfirmed(schedule: Str) -> CommandResult {
+pub fn unconfirmed(schedule: Str) -> CommandResult {
   CommandResult {
     exit_code: 3,
     stdout: schedule,
@@ -25,7 +24,7 @@ fn unconfirmed(schedule: Str) -> CommandResult {
   }
 }
 
-fn refusal(message: Str) -> CommandResult {
+pub fn refusal(message: Str) -> CommandResult {
   CommandResult { exit_code: 2, stderr: "sizer: {message} (see --help)\n" }
 }
 
@@ -80,7 +79,7 @@ fn arguments(issue: Issue) -> Text {
     + issue.rates.map(rate => model_report.percent(rate)).join(" ")
 }
 
-fn run_issue(issue: Issue, options: Str = "") -> CommandResult {
+pub fn run_issue(issue: Issue, options: Str = "") -> CommandResult {
   lines = issue.existing else return run_command("{arguments(issue)} {options}")
   write_file(
     "owed",
@@ -90,7 +89,7 @@ fn run_issue(issue: Issue, options: Str = "") -> CommandResult {
 }
 
 // Reads the Principal column. Splits can tie, so the model has to be told which one was chosen.
-fn printed_split(printed: Str, issue: Issue) -> List<Int> {
+pub fn printed_split(printed: Str, issue: Issue) -> List<Int> {
   split = printed.lines().filter(line => line.contains("%")).map(line => {
     digits = line.words().list()[2].replace(",", "").replace(".", "")
     (digits.to_int() else panic("not an amount")) / 5_000_00
@@ -99,108 +98,6 @@ fn printed_split(printed: Str, issue: Issue) -> List<Int> {
   expect split.size == issue.rates.size
   expect split.sum() == issue.bonds and split.all(bonds => bonds >= 0)
   split
-}
-
-// Runs an issue, checks all that it prints against the model, and returns its gap. That has to be
-// confirmed, unless `searches` is false, and then it mustn't be.
-fn checked_gap(issue: Issue, searches: Bool = true) -> Int {
-  outcome = run_issue(issue, if searches { "" } else { "--max-steps 0" })
-  split = printed_split(outcome.stdout, issue)
-  gap = model.gap(model.terms_of(issue), split)
-  expect outcome
-    == if searches {
-      CommandResult { stdout: model_report.text(issue, split, floor: gap) }
-    } else {
-      unconfirmed(model_report.text(issue, split, floor: 0))
-    }
-
-  gap
-}
-
-// Checks the whole answer, and that no split is more even. Returns false if it's rightly refused.
-fn matches_model(issue: Issue) -> Bool {
-  if model.first_maturity_moved_out(issue) is some(scheduled) {
-    expect run_issue(issue) == maturity_refusal("{scheduled}")
-    return false
-  }
-
-  expect checked_gap(issue) == model.smallest_gap(model.terms_of(issue))
-  true
-}
-
-// Each model test is run by bond years, by fiscal years, and around existing debt.
-type Budget = bond_years | fiscal_years | existing_debt
-
-fn Budget.for_issue(self, issue: Issue, seed: Int) -> Issue {
-  match self {
-    :bond_years => issue
-    :fiscal_years => samples.budgeted(issue, seed)
-    :existing_debt => samples.with_older_issues(issue, seed)
-  }
-}
-
-test "a small issue prints the model's whole schedule, with the smallest gap" with scenarios {
-  (years, most_bonds) = each((1, debt.max_bonds), (2, 1000), (3, 50), (6, 8))
-  budget = each(Budget.all)
-  with_tool(
-    () => for seed in 0..20 {
-      expect matches_model(budget.for_issue(samples.erratic(seed, most_bonds, years), seed))
-    }
-  )
-}
-
-test "an ordinary issue is confirmed, and prints the model's whole schedule" with scenarios {
-  budget = each(Budget.all)
-  with_tool(() => {
-    for seed in 0..60 {
-      _ = checked_gap(budget.for_issue(samples.ordinary(seed), seed))
-    }
-  })
-}
-
-test "with no search, it prints the model's whole schedule and the warning" with scenarios {
-  years = each(2, 30, debt.max_years)
-  budget = each(Budget.all)
-  with_tool(
-    () => for seed in 0..5 {
-      issue = budget.for_issue(samples.erratic(seed, debt.max_bonds, years), seed)
-      _ = checked_gap(issue, searches: false)
-    }
-  )
-}
-
-test "mistakes are refused with the option's name" with scenarios {
-  with_tool(() => {
-    expect run_command("{dates} 4") == refusal("--amount is needed")
-    expect run_command("--amount 5000 --amount 10000 {dates} 4")
-      == refusal("--amount was given twice")
-    expect run_command("--amount 12000 {dates} 4") == refusal(
-      "--amount must be a multiple of $5,000, from $5,000 to $100 billion, written as 1,250,000"
-    )
-    expect run_command("--amount 5000 {dates} 4 -1")
-      == refusal("RATE must be a percentage from 0 to 100, with at most four decimal places")
-    expect run_command("--amount 5000 {dates}{" 4".repeat(each(0, 101))}")
-      == refusal("RATE: needs one rate for each year, for 1 to 100 years")
-    expect run_command("--amount 5000 {dates.replace("2028-06", "2028-07")} 4")
-      == refusal("--first-principal has to be on --first-interest, or six months after it")
-  })
-}
-
-// A shell turns an unquoted $10,500,000 into this, because it takes $1 for a variable.
-test "an amount that has lost its first digit is refused" with scenarios {
-  with_tool(() => {
-    outcome = run_command("--amount 0,500,000 {dates} 4")
-    expect outcome.exit_code == 2 and outcome.stdout == ""
-    expect outcome.stderr.contains("--amount")
-  })
-}
-
-test "a fiscal year ends in a month from 1 to 12" with scenarios {
-  with_tool(() => {
-    outcome = run_command("--amount 5000 {dates} --fiscal-year-end {each("0", "13", "June")} 4")
-    expect outcome.exit_code == 2 and outcome.stdout == ""
-    expect outcome.stderr.contains("--fiscal-year-end")
-  })
 }
 
 test "fiscal years that end on February's last day" with scenarios {
@@ -227,17 +124,7 @@ test "an interest-only year is listed, but not leveled" with scenarios {
   })
 }
 
-test "principal can be put off only with fiscal years, and only for ten years" with scenarios {
-  with_tool(() => {
-    expect run_command("--amount 1,000,000 {autumn} --first-principal 2028-09-01 3 3.1")
-      == refusal("--first-principal has to be on --first-interest, or six months after it")
-    too_late = "{autumn} --first-principal 2038-03-01"
-    expect run_command("--amount 1,000,000 {too_late} --fiscal-year-end 6 3 3.1")
-      == refusal("--first-principal has to be an interest date within ten years of the first")
-  })
-}
-
-const around_old = "--fiscal-year-end 6 --existing existing.txt"
+pub const around_old = "--fiscal-year-end 6 --existing existing.txt"
 
 test "new bonds are fitted around old ones" with scenarios {
   with_tool(() => {
@@ -284,27 +171,6 @@ test "an empty file of existing debt still adds its columns" with scenarios {
   })
 }
 
-test "existing debt is refused without fiscal years, or if it can't be read" with scenarios {
-  with_tool(() => {
-    issue = "--amount 1,000,000 {autumn} --first-principal 2028-03-01 3 3.1"
-    expect run_command("{issue} {around_old}") == CommandResult {
-      exit_code: 2,
-      stderr: "sizer: --existing: \"existing.txt\": no such file or folder\n",
-    }
-
-    write_file("existing.txt", "2029 205,500\n")
-    expect run_command("{issue} --existing existing.txt")
-      == refusal("--existing needs --fiscal-year-end")
-
-    write_file("existing.txt", "2029 205,500\n\n2030 20,10.00\n")
-    expect run_command("{issue} {around_old}") == CommandResult {
-      exit_code: 2,
-      stderr: "sizer: --existing: line 3: "
-        + "the amount has to be from 0 to $100 billion, written as 61,250.50 or 61250\n",
-    }
-  })
-}
-
 test "a year is named for the day on which its maturity is paid" with scenarios {
   with_tool(() => {
     expect run_command("--amount 1,000,000 {dates} --skip-weekends 3 3.1 3.25 3.4 3.5")
@@ -348,23 +214,6 @@ test "a move into the next month doesn't shift a later payment" with scenarios {
   })
 }
 
-test "the dates that are given are the scheduled ones" with scenarios {
-  with_tool(() => {
-    monday = "--issue-date 2029-06-12 --first-interest 2029-12-01 --first-principal 2030-06-03"
-    expect run_command("--amount 150,000 {monday} --skip-weekends 4 4")
-      == refusal("--first-principal has to be on --first-interest, or six months after it")
-  })
-}
-
-test "--skip-weekends takes no value, and is given once" with scenarios {
-  with_tool(() => {
-    expect run_command("--amount 5000 {dates} --skip-weekends=yes 4")
-      == refusal("--skip-weekends doesn't take a value")
-    expect run_command("--amount 5000 {dates} --skip-weekends --skip-weekends 4")
-      == refusal("--skip-weekends was given twice")
-  })
-}
-
 // Saturday 2029-06-30's interest is paid on July 2. Counted in the year before, it would make the
 // totals of this split 65,000 and 55,000, and another would be more even.
 test "interest that's paid in the next fiscal year is budgeted and leveled there" with scenarios {
@@ -375,30 +224,6 @@ test "interest that's paid in the next fiscal year is budgeted and leveled there
     expect printed.contains("2029-06-30   20.000%   50,000.00  10,000.00   60,000.00\n")
     expect printed.contains("2030-06-30   20.000%   50,000.00  10,000.00   60,000.00\n")
     expect printed.contains("2029-07-02         0.00   5,000.00   5,000.00\n")
-  })
-}
-
-test "with weekends skipped, a small issue prints the model's whole schedule" with scenarios {
-  (years, most_bonds) = each((1, debt.max_bonds), (3, 50), (6, 8))
-  budget = each(Budget.all)
-  with_tool(
-    () => for seed in 0..20 {
-      issue = budget.for_issue(samples.erratic(seed, most_bonds, years), seed)
-      _ = matches_model(Issue { ..issue, skips_weekends: true })
-      expect matches_model(samples.carrying(issue))
-    }
-  )
-}
-
-test "an issue that matures as its fiscal year ends is refused just if a maturity moves out"
-    with scenarios {
-  with_tool(() => {
-    printed = List.filled_by(100, seed => {
-      issue = samples.carrying(samples.budgeted(samples.erratic(seed, 200, 2), seed))
-      matches_model(Issue { ..issue, fiscal_year_end: issue.first_principal.month })
-    })
-
-    expect printed.has(true) and printed.has(false)
   })
 }
 
@@ -556,24 +381,11 @@ test "--skip-weekends says when it changes a payment's fiscal year, or the bonds
   )
 }
 
-fn maturity_refusal(scheduled: Str) -> CommandResult {
+pub fn maturity_refusal(scheduled: Str) -> CommandResult {
   refusal(
     "--skip-weekends would move the maturity on {scheduled} into the next fiscal year; leave the "
       + "option off, or have bonds mature at least two days before the year's last day"
   )
-}
-
-// June 30 is a Saturday in 2029, and a Sunday in 2030.
-test "a refusal names the first maturity that would leave its year, and two ways out"
-    with scenarios {
-  issue = "--amount 1,000,000 --issue-date 2027-03-15 --fiscal-year-end 6 4 4 4 4 4"
-  last_day = "--first-interest 2027-12-31 --first-principal 2028-06-30"
-  earlier = "--first-interest 2027-12-28 --first-principal 2028-06-28"
-  with_tool(() => {
-    expect run_command("{issue} {last_day} --skip-weekends") == maturity_refusal("2029-06-30")
-    expect run_command("{issue} {last_day}").exit_code == 0
-    expect run_command("{issue} {earlier} --skip-weekends").exit_code == 0
-  })
 }
 
 test "an amount may have a dollar sign and cents, and a rate four decimal places" with scenarios {
