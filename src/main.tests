@@ -1,5 +1,4 @@
 // These tests run the real main on a simulated machine.
-import random
 import server/scenarios { CommandResult, run_command, write_file }
 import ./model_report
 import ./samples { Issue }
@@ -11,7 +10,7 @@ const expected_files = embed "../test/expected/"
 pub fn with_tool(scene: fn()) { scenarios.run(main, autostart: false, scene) }
 
 // A run that succeeds, and prints just what's in test/expected/NAME.out.
-fn expected_output(name: Str) -> CommandResult {
+pub fn expected_output(name: Str) -> CommandResult {
   file = expected_files.first_where(file => file.0 == "{name}.out") else panic("no such file")
   CommandResult { stdout: file.1.utf8_lossy() }
 }
@@ -126,106 +125,8 @@ test "an interest-only year is listed, but not leveled" with scenarios {
 
 pub const around_old = "--fiscal-year-end 6 --existing existing.txt"
 
-test "new bonds are fitted around old ones" with scenarios {
-  with_tool(() => {
-    write_file(
-      "existing.txt",
-      "2026 300,000\n2028 210,000\n2029 205,500\n2030 201,000\n\n"
-        + "2029 61,250.50\n2030   59000\n2031\t56,750.25\n2040 10,000.00\n",
-    )
-    may = "--issue-date 2027-05-12 --first-interest 2027-11-01 --first-principal 2029-05-01"
-    expect run_command("--amount 2,000,000 {may} {around_old} 3.2 3.3 3.45 3.6 3.75")
-      == expected_output("around_old_bonds")
-  })
-}
-
-const august = "--issue-date 2027-06-15 --first-interest 2028-02-01 --first-principal 2029-08-01"
-
-test "all three notes come in their order" with scenarios {
-  with_tool(() => {
-    write_file("existing.txt", "2028 260,000\n2029 150,000\n2030 190,000\n2031 40,000\n")
-    expect run_command("--amount 500,000 {august} {around_old} 4 4 4.2 4.4")
-      == expected_output("costly_earlier_year")
-  })
-}
-
-test "an earlier year is noted if it costs a cent more, and not if it ties" with scenarios {
-  with_tool(() => {
-    write_file("existing.txt", "2028 5,000.00\n2029 5,000.01\n")
-    printed = run_command("--amount 5,000 {august} {around_old} 0").stdout
-    expect printed.lines().filter(line => line.contains("costs more"))
-      == ["Note: the year ending 2029-06-30 costs more than any leveled year."]
-  })
-}
-
-test "an empty file of existing debt still adds its columns" with scenarios {
-  with_tool(() => {
-    write_file("existing.txt", "")
-    printed = run_command("--amount 5,000 {august} {around_old} 0").stdout
-    expect printed.contains(
-      "Year ending    Rate  Principal  Interest     Total  Existing  Combined\n"
-    )
-    expect printed.contains(
-      "Total                 5,000.00      0.00  5,000.00      0.00  5,000.00\n"
-    )
-  })
-}
-
-test "a year is named for the day on which its maturity is paid" with scenarios {
-  with_tool(() => {
-    expect run_command("--amount 1,000,000 {dates} --skip-weekends 3 3.1 3.25 3.4 3.5")
-      == expected_output("school_weekends_skipped")
-  })
-}
-
-test "fiscal years keep their names, and the note on weekends comes last" with scenarios {
-  with_tool(() => {
-    write_file(
-      "existing.txt",
-      "2028 260,000.00\n2029 150,000.00\n2030 190,000.00\n2031 40,000.00\n",
-    )
-    expect run_command("--amount 500,000 {august} {around_old} --skip-weekends 4 4 4.2 4.4")
-      == expected_output("costly_earlier_year_weekends_skipped")
-  })
-}
-
-test "a first payment on a Sunday moves only with the option, and costs the same" with scenarios {
-  with_tool(() => {
-    sunday = "--issue-date 2027-01-10 --first-interest 2027-08-15 --first-principal 2028-02-15"
-    expect run_command("--amount 150,000 {sunday} --skip-weekends 4 4.25")
-      == expected_output("sunday_moved")
-    expect run_command("--amount 150,000 {sunday} 4 4.25") == expected_output("sunday_kept")
-  })
-}
-
-test "holidays move nothing, and then there's no note" with scenarios {
-  with_tool(() => {
-    new_year = "--issue-date 2029-09-12 --first-interest 2030-01-01 --first-principal 2030-01-01"
-    expect run_command("--amount 225,000 {new_year} --fiscal-year-end 6 --skip-weekends 3.5 3.75")
-      == expected_output("holiday_kept")
-  })
-}
-
-test "a move into the next month doesn't shift a later payment" with scenarios {
-  with_tool(() => {
-    ends = "--issue-date 2027-05-04 --first-interest 2027-09-30 --first-principal 2028-09-30"
-    expect run_command("--amount 400,000 {ends} --fiscal-year-end 6 --skip-weekends 5 5 4")
-      == expected_output("month_ends_moved")
-  })
-}
-
-// Saturday 2029-06-30's interest is paid on July 2. Counted in the year before, it would make the
-// totals of this split 65,000 and 55,000, and another would be more even.
-test "interest that's paid in the next fiscal year is budgeted and leveled there" with scenarios {
-  with_tool(() => {
-    ends = "--issue-date 2028-06-30 --first-interest 2028-12-31 --first-principal 2028-12-31"
-    printed =
-      run_command("--amount 100,000 {ends} --fiscal-year-end 6 --skip-weekends 20 20").stdout
-    expect printed.contains("2029-06-30   20.000%   50,000.00  10,000.00   60,000.00\n")
-    expect printed.contains("2030-06-30   20.000%   50,000.00  10,000.00   60,000.00\n")
-    expect printed.contains("2029-07-02         0.00   5,000.00   5,000.00\n")
-  })
-}
+pub const august =
+  "--issue-date 2027-06-15 --first-interest 2028-02-01 --first-principal 2029-08-01"
 
 // Returns the gap's line, for thirty years of rising rates, in a thirtieth of the default steps.
 fn confirmed_gap(issue: Str, first_rate: Int, rise: Int) -> Text {
@@ -264,122 +165,8 @@ test "a small issue is confirmed when two years with no maturity set its gap" wi
   })
 }
 
-test "a mistyped year of existing debt is named as left out" with scenarios {
-  with_tool(() => {
-    write_file("existing.txt", "2028 260,000\n2029 150,000\n2003 190,000\n2031 40,000\n")
-    expect run_command("--amount 500,000 {august} {around_old} 4 4 4.2 4.4")
-      == expected_output("mistyped_year_left_out")
-  })
-}
-
-test "left-out years are named once, in order and in four digits, if they owe" with scenarios {
-  february = "--issue-date 2027-06-15 --first-interest 2028-02-01 --first-principal 2029-02-01"
-  command = "--amount 300,000 {february} {around_old} 4 4.25"
-  with_tool(() => {
-    write_file(
-      "existing.txt",
-      "2031 10,000\n2027 0.01\n2040 0\n2029 30,000\n2031 5,000\n0230 20,000\n",
-    )
-    expect run_command(command) == expected_output("several_years_left_out")
-
-    write_file("existing.txt", "2027 0.00\n2028 30,000\n2030 20,000\n2031 0\n")
-    expect run_command(command) == expected_output("no_year_left_out")
-  })
-}
-
-const new_year_issue =
+pub const new_year_issue =
   "--issue-date 2029-01-01 --first-interest 2029-06-30 --first-principal 2029-12-31"
-
-test "debt in a year that's listed but not leveled isn't left out" with scenarios {
-  with_tool(() => {
-    write_file("existing.txt", "2029 900,000\n")
-    expect run_command("--amount 500,000 {new_year_issue} {around_old} 4 4")
-      == expected_output("first_year_kept")
-  })
-}
-
-// This reads only the file and what's printed, so it doesn't share the model's idea of the table.
-test "every cent of existing debt is in the table, or its year is named as left out"
-    with scenarios {
-  options = each("", "--max-steps 0")
-  with_tool(
-    () => for seed in 0..100 {
-      var rng = random.new(seed)
-      budgeted = samples.budgeted(samples.erratic(seed, 50, 3), seed)
-      lines = List.filled_by(rng.below(12), _ => {
-        year = if rng.below(4) == 0 { rng.below(10_000) } else { 2025 + rng.below(25) }
-        (year, debt.Owed(rng.below(3) * rng.below(100_000_00)))
-      })
-
-      issue = Issue {
-        ..if seed % 2 == 0 { budgeted } else { samples.carrying(budgeted) },
-        existing: lines,
-      }
-
-      printed = run_issue(issue, options).stdout.lines()
-      note = printed.first_where(line => line.contains("is left out for")) else ""
-      shown =
-        lines.sum(((year, cents)) => if note.contains(year.zero_pad(4)) { 0 } else { Int(cents) })
-      totals = printed.first_where(line => line.starts_with("Total")) else panic("no totals")
-      expect totals.words().list()[4] == model_report.money(shown)
-    }
-  )
-}
-
-test "payments that move into the next fiscal year are counted in a note" with scenarios {
-  december = "--issue-date 2027-06-30 --first-interest 2027-12-31 --first-principal 2027-12-31"
-  options = "{december} --fiscal-year-end 6 --skip-weekends"
-  with_tool(() => {
-    expect run_command("--amount 1,000,000 {options} 5 5 5 5 5")
-      == expected_output("two_payments_carried")
-    expect run_command("--amount 600,000 {options} 5 5 5") == expected_output("one_payment_carried")
-  })
-}
-
-test "a first payment that takes its year out of the table gets both notes" with scenarios {
-  with_tool(() => {
-    write_file("existing.txt", "2029 900,000\n")
-    expect run_command("--amount 500,000 {new_year_issue} {around_old} --skip-weekends 4 4")
-      == expected_output("first_year_gone")
-  })
-}
-
-// Returns the fiscal year of each line in the dated table.
-fn fiscal_years_paid(printed: Str, last_month: Month) -> List<Int> {
-  table_lines = printed.cut_text("Payment date").1 else panic("no dated table")
-  table_lines.lines()[1..].map(line => {
-    date = Date.read(line.cut(' ').0) else panic("not a date")
-    if date.month > last_month { date.year + 1 } else { date.year }
-  })
-}
-
-// This compares two runs, so it doesn't share the model's idea of a weekend.
-test "--skip-weekends says when it changes a payment's fiscal year, or the bonds" with scenarios {
-  options = each("", "--max-steps 0")
-  with_tool(
-    () => for seed in 0..100 {
-      budgeted = samples.budgeted(samples.erratic(seed, 200, 3), seed)
-      month = samples.carrying(budgeted).fiscal_year_end else panic("it has fiscal years")
-      issue = if seed % 2 == 0 {
-        Issue { ..budgeted, fiscal_year_end: month }
-      } else {
-        samples.carrying(budgeted)
-      }
-
-      kept = run_issue(Issue { ..issue, skips_weekends: false }, options).stdout
-      moved = run_issue(Issue { ..issue, skips_weekends: true }, options).stdout
-      (before, after) = (fiscal_years_paid(kept, month), fiscal_years_paid(moved, month))
-      changes = List.filled_by(before.size, at => before[at] != after[at]).count(differs => differs)
-      notes = moved.lines().filter(line => line.contains("into the next fiscal year"))
-      expect notes.map(note => note.words().list()[3].to_int() else 0)
-        == if changes > 0 { [changes] } else { [] }
-      expect not kept.contains("into the next fiscal year")
-      if changes == 0 {
-        expect printed_split(moved, issue) == printed_split(kept, issue)
-      }
-    }
-  )
-}
 
 pub fn maturity_refusal(scheduled: Str) -> CommandResult {
   refusal(
@@ -407,14 +194,6 @@ test "of the splits that tie, one with bonds in every year is printed" with scen
   with_tool(() => {
     long = "--issue-date 2027-09-01 --first-interest 2029-03-01 --first-principal 2029-09-01"
     expect run_command("--amount 60,000 {long} 8 8 8 8 8 8 8") == expected_output("full_by_a_tie")
-  })
-}
-
-test "a carried payment can make three in the first leveled year" with scenarios {
-  with_tool(() => {
-    ends = "--issue-date 2029-08-15 --first-interest 2029-12-31 --first-principal 2031-06-30"
-    expect run_command("--amount 600,000 {ends} --fiscal-year-end 6 --skip-weekends 4 4.25 4.5")
-      == expected_output("three_payments_in_first_year")
   })
 }
 
