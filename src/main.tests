@@ -1,74 +1,22 @@
-// These tests run the real main on a simulated machine.
+// These tests run the real main on a simulated machine. This file has what they share, and then the
+// tests of a schedule's dates and notes. Each other topic has a file in src/command.
 import server/scenarios { CommandResult, run_command, write_file }
 import ./model_report
 import ./samples { Issue }
 
 pub const dates = "--issue-date 2027-03-15 --first-interest 2027-12-01 --first-principal 2028-06-01"
 pub const autumn = "--issue-date 2027-03-15 --first-interest 2027-09-01"
+
+pub const august =
+  "--issue-date 2027-06-15 --first-interest 2028-02-01 --first-principal 2029-08-01"
+
+pub const new_year_issue =
+  "--issue-date 2029-01-01 --first-interest 2029-06-30 --first-principal 2029-12-31"
+
+pub const around_old = "--fiscal-year-end 6 --existing existing.txt"
 const expected_files = embed "../test/expected/"
 
 pub fn with_tool(scene: fn()) { scenarios.run(main, autostart: false, scene) }
-
-// A run that succeeds, and prints just what's in test/expected/NAME.out.
-pub fn expected_output(name: Str) -> CommandResult {
-  file = expected_files.first_where(file => file.0 == "{name}.out") else panic("no such file")
-  CommandResult { stdout: file.1.utf8_lossy() }
-}
-
-pub fn unconfirmed(schedule: Str) -> CommandResult {
-  CommandResult {
-    exit_code: 3,
-    stdout: schedule,
-    stderr: "sizer: a more even split may exist; raise --max-steps to search longer\n",
-  }
-}
-
-pub fn refusal(message: Str) -> CommandResult {
-  CommandResult { exit_code: 2, stderr: "sizer: {message} (see --help)\n" }
-}
-
-test "the README's example" with scenarios {
-  with_tool(() => {
-    expect run_command("--amount 1,000,000 {dates} 3 3.1 3.25 3.4 3.5") == expected_output("school")
-  })
-}
-
-test "a short first period that ends with the first maturity" with scenarios {
-  with_tool(() => {
-    short = "--issue-date 2027-03-01 --first-interest 2027-06-01 --first-principal 2027-06-01"
-    printed = run_command("--amount 100000 {short} 4% 5%").stdout
-    expect printed.contains("First interest period: 90 days (30/360), to 2027-06-01\n")
-    expect printed.contains("2027-06-01   4.000%   50,000.00  1,125.00   51,125.00\n")
-    expect printed.contains("2028-06-01   5.000%   50,000.00  2,500.00   52,500.00\n")
-  })
-}
-
-test "a year with no maturity is pointed out" with scenarios {
-  with_tool(() => {
-    printed = run_command("--amount 10000 {dates} 4 4 4").stdout
-    expect printed.contains("Note: no bonds mature in 1 year.\n")
-  })
-}
-
-test "no year is left without a maturity when a split that ties has one in each" with scenarios {
-  with_tool(() => {
-    long = "--issue-date 2027-06-01 --first-interest 2028-03-01 --first-principal 2028-09-01"
-    outcome = run_command("--amount 750,000 {long}{" 5".repeat(30)}")
-    expect outcome.exit_code == 0
-    expect outcome.stdout.contains(" 5,125.00  no other split has a smaller one\n")
-    expect not outcome.stdout.contains("no bonds mature")
-  })
-}
-
-test "a search that's cut short says so" with scenarios {
-  with_tool(() => {
-    outcome = run_command("--amount 1,000,000 {dates} --max-steps 0 3 3.1 3.25 3.4 3.5")
-    expect outcome.exit_code == 3
-    expect outcome.stdout.contains("NOT CONFIRMED: the smallest may be as low as 0.00\n")
-    expect outcome.stderr
-      == "sizer: a more even split may exist; raise --max-steps to search longer\n"
-  })
-}
 
 fn arguments(issue: Issue) -> Text {
   "--amount {issue.bonds * 5000} --issue-date {issue.issue_date} "
@@ -99,6 +47,62 @@ pub fn printed_split(printed: Str, issue: Issue) -> List<Int> {
   split
 }
 
+// A run that succeeds, and prints just what's in test/expected/NAME.out.
+pub fn expected_output(name: Str) -> CommandResult {
+  file = expected_files.first_where(file => file.0 == "{name}.out") else panic("no such file")
+  CommandResult { stdout: file.1.utf8_lossy() }
+}
+
+pub fn unconfirmed(schedule: Str) -> CommandResult {
+  CommandResult {
+    exit_code: 3,
+    stdout: schedule,
+    stderr: "sizer: a more even split may exist; raise --max-steps to search longer\n",
+  }
+}
+
+pub fn refusal(message: Str) -> CommandResult {
+  CommandResult { exit_code: 2, stderr: "sizer: {message} (see --help)\n" }
+}
+
+pub fn maturity_refusal(scheduled: Str) -> CommandResult {
+  refusal(
+    "--skip-weekends would move the maturity on {scheduled} into the next fiscal year; leave the "
+      + "option off, or have bonds mature at least two days before the year's last day"
+  )
+}
+
+test "the README's example" with scenarios {
+  with_tool(() => {
+    expect run_command("--amount 1,000,000 {dates} 3 3.1 3.25 3.4 3.5") == expected_output("school")
+  })
+}
+
+test "an amount may have a dollar sign and cents, and a rate four decimal places" with scenarios {
+  with_tool(() => {
+    june = "--issue-date 2027-03-31 --first-interest 2027-06-30 --first-principal 2027-06-30"
+    expect run_command("--amount $300,000.00 {june} 4.0625% 4.125% 4.25")
+      == expected_output("signs_and_four_places")
+  })
+}
+
+test "a short first period that ends with the first maturity" with scenarios {
+  with_tool(() => {
+    short = "--issue-date 2027-03-01 --first-interest 2027-06-01 --first-principal 2027-06-01"
+    printed = run_command("--amount 100000 {short} 4% 5%").stdout
+    expect printed.contains("First interest period: 90 days (30/360), to 2027-06-01\n")
+    expect printed.contains("2027-06-01   4.000%   50,000.00  1,125.00   51,125.00\n")
+    expect printed.contains("2028-06-01   5.000%   50,000.00  2,500.00   52,500.00\n")
+  })
+}
+
+test "payments on the 30th take the last day of February" with scenarios {
+  with_tool(() => {
+    leap = "--issue-date 2027-02-28 --first-interest 2027-08-30 --first-principal 2028-02-29"
+    expect run_command("--amount 10,000 {leap} 0 0") == expected_output("short_february")
+  })
+}
+
 test "fiscal years that end on February's last day" with scenarios {
   with_tool(() => {
     leap = "--issue-date 2027-01-20 --first-interest 2028-02-29 --first-principal 2028-02-29"
@@ -123,77 +127,10 @@ test "an interest-only year is listed, but not leveled" with scenarios {
   })
 }
 
-pub const around_old = "--fiscal-year-end 6 --existing existing.txt"
-
-pub const august =
-  "--issue-date 2027-06-15 --first-interest 2028-02-01 --first-principal 2029-08-01"
-
-// Returns the gap's line, for thirty years of rising rates, in a thirtieth of the default steps.
-fn confirmed_gap(issue: Str, first_rate: Int, rise: Int) -> Text {
-  rates = List.filled_by(30, year => model_report.percent(first_rate + rise * year)).join(" ")
-  outcome = run_command("{issue} --existing owed --max-steps 10 {rates}")
-  expect outcome.exit_code == 0
-  line = outcome.stdout.lines().first_where(line => line.starts_with("Gap")) else panic("no gap")
-  line.words().list().join(" ")
-}
-
-fn owes(first_year: Int, last_year: Int, amount: Str) -> Text {
-  List.filled_by(last_year - first_year + 1, at => "{first_year + at} {amount}\n").join("")
-}
-
-// The three issues in this test and the next need over 300 million steps without the ceilings.
-test "an issue is confirmed when a year has both older debt and carried interest" with scenarios {
-  june = "--first-interest 2029-06-30 --first-principal 2029-06-30 --fiscal-year-end 12"
+test "a year with no maturity is pointed out" with scenarios {
   with_tool(() => {
-    write_file("owed", owes(2029, 2035, "1,900,000"))
-    larger = "--amount 100,000,000 --issue-date 2029-03-01 {june} --skip-weekends"
-    expect confirmed_gap(larger, 40_000, 700) == "Gap 2,261,629.00 no other split has a smaller one"
-
-    write_file("owed", owes(2029, 2035, "3,111,000"))
-    steeper = "--amount 85,110,000 --issue-date 2029-04-23 {june} --skip-weekends"
-    expect confirmed_gap(steeper, 30_000, 1250)
-      == "Gap 3,412,174.99 no other split has a smaller one"
-  })
-}
-
-test "a small issue is confirmed when two years with no maturity set its gap" with scenarios {
-  february = "--issue-date 2027-08-01 --first-interest 2028-02-01 --first-principal 2028-02-01"
-  with_tool(() => {
-    write_file("owed", owes(2028, 2029, "75,000") + owes(2028, 2043, "78,000"))
-    expect confirmed_gap("--amount 1,800,000 {february} --fiscal-year-end 6", 40_000, 800)
-      == "Gap 75,000.00 no other split has a smaller one"
-  })
-}
-
-pub const new_year_issue =
-  "--issue-date 2029-01-01 --first-interest 2029-06-30 --first-principal 2029-12-31"
-
-pub fn maturity_refusal(scheduled: Str) -> CommandResult {
-  refusal(
-    "--skip-weekends would move the maturity on {scheduled} into the next fiscal year; leave the "
-      + "option off, or have bonds mature at least two days before the year's last day"
-  )
-}
-
-test "an amount may have a dollar sign and cents, and a rate four decimal places" with scenarios {
-  with_tool(() => {
-    june = "--issue-date 2027-03-31 --first-interest 2027-06-30 --first-principal 2027-06-30"
-    expect run_command("--amount $300,000.00 {june} 4.0625% 4.125% 4.25")
-      == expected_output("signs_and_four_places")
-  })
-}
-
-test "payments on the 30th take the last day of February" with scenarios {
-  with_tool(() => {
-    leap = "--issue-date 2027-02-28 --first-interest 2027-08-30 --first-principal 2028-02-29"
-    expect run_command("--amount 10,000 {leap} 0 0") == expected_output("short_february")
-  })
-}
-
-test "of the splits that tie, one with bonds in every year is printed" with scenarios {
-  with_tool(() => {
-    long = "--issue-date 2027-09-01 --first-interest 2029-03-01 --first-principal 2029-09-01"
-    expect run_command("--amount 60,000 {long} 8 8 8 8 8 8 8") == expected_output("full_by_a_tie")
+    printed = run_command("--amount 10000 {dates} 4 4 4").stdout
+    expect printed.contains("Note: no bonds mature in 1 year.\n")
   })
 }
 
@@ -203,16 +140,5 @@ test "all six notes come in their order, even if the gap isn't confirmed" with s
   with_tool(() => {
     write_file("existing.txt", "\u{feff}2029 400,000\r\n2031 300,000.00\r\n2045 1,000\r\n")
     expect run_command(command) == unconfirmed(expected_output("all_six_notes").stdout)
-  })
-}
-
-// Many splits tie here, so a change in the order of the search is likely to print another.
-test "an issue that takes several rounds to settle always gets the same split" with scenarios {
-  february = "--issue-date 2027-08-01 --first-interest 2028-02-01 --first-principal 2028-02-01"
-  rates = List.filled_by(30, year => model_report.percent(40_000 + 800 * year)).join(" ")
-  with_tool(() => {
-    write_file("existing.txt", owes(2028, 2029, "75,000") + owes(2028, 2043, "78,000"))
-    expect run_command("--amount 1,800,000 {february} {around_old} {rates}")
-      == expected_output("small_around_two_debts")
   })
 }
