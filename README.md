@@ -1,10 +1,13 @@
 # Level Debt Service Sizer
 
-`sizer` divides a serial bond issue into yearly maturities, in $5,000 steps, so that the gap between
-the highest and the lowest annual payment is as small as it can be, and prints the schedule.
+A town that borrows for a new school often sells serial bonds, some of which come due each year.
+`sizer` is a command for its finance officer. It picks how much should mature each year, in $5,000
+steps, so that the gap between the highest and the lowest annual payment is as small as it can be.
+Then it prints the schedule.
 
-Build it with `stet release -o out/sizer`. Then give it the amount, the dates, and a rate in percent
-for each year's bonds. The number of rates is the number of years.
+## Sizing an issue
+Build the command with `stet release -o out/sizer`. Then give it the amount, the dates, and a rate
+in percent for each year's bonds. The number of rates is the number of years.
 
     out/sizer --amount 1,000,000 --issue-date 2027-03-15 \
       --first-interest 2027-12-01 --first-principal 2028-06-01 \
@@ -27,39 +30,57 @@ It prints this, followed by what's due on each payment date:
     Lowest year   219,495.00  ending 2031-06-01
     Gap             4,975.11  no other split has a smaller one
 
-Leave the dollar sign off the amount, or put it in single quotes. A shell turns an unquoted
-`$25,000,000` into `5,000,000` before `sizer` sees it.
+Two slips can size the wrong issue with no error, so check the heading and the Rate column:
+- A shell turns an unquoted `$25,000,000` into `5,000,000` before `sizer` sees it. Leave the dollar
+  sign off the amount, or put it in single quotes.
+- A stray number is read as a rate. So `--fiscal-year-end 6 30 4 4`, meant as June 30, sizes three
+  years, with the first at 30%.
 
-It exits with 0 on success, 1 if the output couldn't be written, 2 for a mistake in the command or
-in the file of existing debt, and 3 if it printed a schedule that it couldn't confirm is the best
-(see Search).
+The command exits with 0 on success, and 1 if the output couldn't be written. It exits with 2 for a
+mistake in the command or in the file of existing debt, and 3 if the schedule is `NOT CONFIRMED`.
+`out/sizer --help` lists all the options.
+
+## If it says NOT CONFIRMED
+The schedule is still a valid one, and its payments are right. But the search stopped before it
+could show that no other split is better. The gap's line says what's in doubt:
+- "The smallest may be as low as" gives a figure that no split's gap is below. If that's close to
+  the gap that you have, there's little to gain.
+- "A split with bonds in every year may tie it" means that the gap is the smallest, but a year has
+  no maturity, and that may be needless.
+
+You can use the schedule as it is, or run the command again with `--max-steps 3000`, which searches
+ten times as long. That option counts millions of steps, and is 300 by default. Some steps cost more
+than others, so the default runs out after anything from a few seconds to about two minutes.
+
+Most issues are confirmed in a few milliseconds, and ordinary ones within seconds, even around older
+debt or with weekends skipped. An issue may not be confirmed in these cases:
+- Its rates jump up and down by several percent from year to year.
+- It runs for 60 years or more, especially if its rates fall or rise steeply.
+- It's shorter, but its rates fall or rise steeply, and one year's interest and existing debt alone
+  are more than a level payment, as after a first period of several years.
 
 ## Leveling a town's budget
 `--fiscal-year-end MONTH`, from 1 to 12, levels by fiscal year. `--first-principal` may then be any
 interest date up to ten years after `--first-interest`. Years before the one that holds it are
 listed, but not leveled.
 
-`--existing FILE` then fits the new bonds around what the town already owes. Each line has the year
-in which a fiscal year ends, then spaces or tabs, then dollars:
+`--existing FILE` fits the new bonds around what the town already owes, and needs
+`--fiscal-year-end`. Each line of the file has the four-digit year in which a fiscal year ends, then
+spaces or tabs, then dollars. To try it, save these lines as existing.txt:
 
     2028 260,000
     2029 150,000.00
     2030 190000
     2031 40,000
 
-Amounts have correct commas or none, two decimal places or none, and no sign, dollar sign or
-needless leading zero. Lines may be blank, or in any order. Those for one year add up, to $100
-billion at most. A missing year owes nothing.
-
-A year that owes something but has no row in the yearly table isn't counted, and the last note names
-it, as in `Note: existing debt is left out for 2003, 2040.` A wrong year inside the table, a
-shortened amount or a repeated line can't be detected, so check the Existing column.
+Then run this in the same folder:
 
     out/sizer --amount 500,000 --issue-date 2027-06-15 \
       --first-interest 2028-02-01 --first-principal 2029-08-01 \
       --fiscal-year-end 6 --existing existing.txt 4 4 4.2 4.4
 
-Combined is what's leveled, and what the summary and the notes compare:
+The yearly table gains two columns. Combined is what's leveled, and what the summary and the notes
+compare:
 
     Year ending    Rate   Principal   Interest       Total    Existing      Combined
     2028-06-30                 0.00  13,246.11   13,246.11  260,000.00    273,246.11
@@ -76,6 +97,14 @@ Combined is what's leveled, and what the summary and the notes compare:
     Note: leveling starts with the year ending 2030-06-30.
     Note: the year ending 2028-06-30 costs more than any leveled year.
     Note: no bonds mature in 1 year.
+
+Amounts in the file have correct commas or none, two decimal places or none, and no sign, dollar
+sign or needless leading zero. Lines may be blank, or in any order. Those for one year add up, to
+$100 billion at most. A missing year owes nothing.
+
+A year that owes something but has no row in the yearly table isn't counted, and the last note names
+it, as in `Note: existing debt is left out for 2003, 2040.` A wrong year inside the table, a
+shortened amount or a repeated line can't be detected, so check the Existing column.
 
 ## Skipping weekends
 With `--skip-weekends`, a payment that's scheduled for a Saturday or a Sunday is made on the Monday
@@ -112,33 +141,21 @@ A Monday can be in the next fiscal year, as July 2 is after Saturday, June 30:
 - **Cents.** Each date's interest is added up exactly over all the outstanding bonds, and then
   rounded once to the nearest cent, with half a cent going up. The sizing uses those rounded
   payments. A paying agent who rounds each maturity separately may differ by a few cents.
-- **Limits.** Up to $100 billion, 100 maturities and a first period of five years. Rates run from 0
-  to 100%, with up to four decimal places.
+- **Limits.** An issue can have up to $100 billion, 100 maturities and a first period of five years,
+  and its last year has to end by 9999. Rates run from 0 to 100%, with up to four decimal places.
 
-## Search
-It starts from a split that's sized from the last year back, as it would be by hand. Then it asks,
-by branch and bound, whether any split has a gap within some limit, and moves the limit until it has
-a split and has ruled out a gap of one cent less. If that split leaves a year without a maturity, it
-looks for one with the same gap that has bonds in every year. Of other ties, it prints the first
-that it finds, which is the same on every run. With existing debt, it also rules out groups of
-similar splits by following them together from the last year back.
+## How it searches
+The search starts from a split that's sized from the last year back, as it would be by hand. Then it
+asks, by branch and bound, whether any split has a gap within some limit, and moves the limit until
+it has a split and has ruled out a gap of one cent less. If that split leaves a year without a
+maturity, it looks for one with the same gap that has bonds in every year. Of other ties, it prints
+the first that it finds, which is the same on every run.
 
-If that hasn't settled an issue with existing debt or carried interest, it also works forward from
-the costliest years. Their interest limits the later bonds, and so the least that each later year
-has to retire.
-
-That usually takes a few milliseconds, and ordinary issues are confirmed within seconds, even around
-older debt or with interest carried into the next fiscal year. These kinds still may not be:
-- Issues whose rates jump up and down by several percent from year to year.
-- Issues that run for 60 years or more, especially if their rates fall or rise steeply.
-- Shorter issues whose rates fall or rise steeply, if one year's interest and existing debt alone
-  are more than a level payment, as after a first period of several years.
-
-So the search stops after 300 million steps. Some steps cost more than others, so that can take from
-a few seconds to about a minute, or two minutes for the largest issues. It then prints its best
-schedule, marks the gap `NOT CONFIRMED`, says how low the smallest gap could be, and exits with 3.
-If it has the smallest gap but hasn't yet shown that an empty year is needed, it says that instead,
-and also exits with 3. `--max-steps 3000` searches ten times as long.
+Some issues get more methods, and src/plan.stet says which and why. With existing debt, the search
+rules out groups of similar splits by following them together from the last year back. It can also
+work forward from a costly year, whose interest limits the later bonds, and so sets the least that
+each later year has to retire. It does that from a first year with over a year's interest, and from
+every year if an issue with existing debt or carried interest is slow to settle.
 
 ## What's proved
 These hold for every run that prints a schedule. The proofs start from the options and each year's
@@ -176,17 +193,19 @@ src/rules.stet defines the terms that the claims use, and the claims in src/main
 the command.
 
 ## What's only tested
-- **That the search finishes, and confirms its split.** The tests size 2,000 ordinary issues: $1
-  million to $150 million over 10 to 30 years, with a first period of 1 to 18 months, and rates that
-  rise gently or step down from 5% to 4% and then rise. Each has to be confirmed in a thirtieth of
-  the default steps, and 98% of them in 20,000 steps. Four unusually slow ones are tested too. The
-  same 2,000 are sized by fiscal year, alone and around one to four older issues, where 98% may take
-  100,000 steps, and so are three slow ones. So are 500 whose interest weekends carry into the next
-  fiscal year, in the same thirtieth, 200 more of those over 30 years around one older debt, and 500
-  of $1 to $5 million around two. Small issues are also compared with trying every split.
-- **Reading the command line and the file of existing debt,** and the wording of their refusals.
-- **Turning the figures into text:** which row and column each goes in, the tables' totals, the
-  heading, the notes, how numbers are written, and that every part is printed. The whole output is
-  compared with a separate model's for about 900 issues, of 1 to 100 years, confirmed and not.
-- **That the arithmetic fits in 64 bits,** up to the limits. That's also checked as the program
-  runs, so an overflow would stop it and not give a wrong figure.
+- **Finishing the search.** It isn't proved that the search finishes, or confirms its split. The
+  tests size thousands of ordinary issues, and each has to be confirmed in a thirtieth of the
+  default steps. Those borrow $1 million to $150 million over 10 to 30 years, with a first period of
+  1 to 18 months, and rates that rise gently or step down from 5% to 4% and then rise. They're also
+  sized by fiscal year, around older debt and with weekends skipped. Small issues are compared with
+  trying every split.
+- **Reading the input.** Reading the command line and the file of existing debt is only tested, and
+  so is the wording of the refusals.
+- **Writing the report.** Only tests check which row and column each figure goes in, the tables'
+  totals, the heading, the notes, how numbers are written, and that every part is printed. They
+  compare the whole output with a separate model's, for hundreds of issues of 1 to 100 years,
+  confirmed and not.
+- **Large figures.** Tests check that the arithmetic fits in 64 bits, up to the limits. That's also
+  checked as the program runs, so an overflow would stop it and not give a wrong figure.
+
+`stet prove --thorough` checks the proofs, and `stet test --thorough --scripts` runs the tests.
