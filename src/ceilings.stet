@@ -43,7 +43,6 @@ fn Region.has_enough_bonds(self, terms: Terms, limit: Int) -> Bool {
           and rules.coupons(terms, split, year + 1) <= most_coupons - due * terms.rates[year]
       }
     } by {
-      year_of_split(terms, split, year)
       coupons_fall(terms, split, year, known_due)
       spec most_left = most_coupons - known_due * terms.rates[year]
       needs_principal(terms, split, year, most_coupons, most_left, @lowest.low)

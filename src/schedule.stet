@@ -258,9 +258,6 @@ proof fn adds_up(
   spec payments = year.payments
   spec first = rules.months_between(calendar.given.first_principal, calendar.years[at].dates[0])
   spec dates = calendar.years[at].dates
-  prove if leveled >= 0 {
-    12 * leveled - 12 <= first and first + 6 * (payments.size - 1) <= 12 * leveled + 6
-  }
 
   prove every position, payment in payments {
     is_payment_of(payment, dates[position], calendar, terms, split)
