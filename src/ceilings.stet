@@ -6,7 +6,7 @@
 //
 // `has_enough_bonds` is the cheap form of that argument. It starts from the first year alone, and
 // only answers yes or no. `narrow_by_ceilings` starts from every year, and narrows the ranges too.
-// They rule out different regions, so using either for both would change which of two tied splits
+// They rule out different regions, so using either for both could change which of two tied splits
 // is printed, and where a search stops. src/plan.stet says which issues get each.
 part of region
 

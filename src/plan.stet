@@ -1,8 +1,8 @@
 // Which methods the search uses on an issue, and why.
 //
-// No method loses a split, so any plan arrives at the same gap. But each changes the order in which
-// splits are met, and so which of two tied splits is printed, and how far a search gets before it
-// stops. That's why an issue only gets the methods that its kind has been seen to need.
+// No method loses a split, so any plan confirms the same gap. But each can change which of two tied
+// splits is printed, and how far a search gets before it stops. That's why an issue only gets the
+// methods that its kind has been seen to need.
 import ./debt { Terms }
 
 // Every plan narrows each year by its neighbors, and halves a region when that stalls.
