@@ -50,7 +50,7 @@ could show that no other split is better. The gap's line says what's in doubt:
 
 You can use the schedule as it is, or run the command again with `--max-steps 3000`, which searches
 ten times as long. That option counts millions of steps, and is 300 by default. Some steps cost more
-than others, so the default runs out after anything from a few seconds to about two minutes.
+than others, so the default runs out after anything from a few seconds to a minute or so.
 
 Most issues are confirmed in a few milliseconds, and ordinary ones within seconds, even around older
 debt or with weekends skipped. An issue may not be confirmed in these cases:
